@@ -19,8 +19,8 @@ pub spec fn Fraction.equals(self, top: Int, bottom: Int) -> Bool {
   bottom != 0 and @top.value() * bottom == top * @bottom.value()
 }
 
-pub fn Fraction.whole(take number: Integer) -> Fraction {
-  claim result.equals((old number).value(), 1)
+pub fn Fraction.whole(number: Integer) -> Fraction {
+  claim result.equals(number.value(), 1)
 
   Fraction { top: number, bottom: Integer.from_int(1) }
 }

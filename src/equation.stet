@@ -1,0 +1,131 @@
+// An equation as it's written: a tree of the symbols on the page.
+import big { Integer }
+import ./fraction { Fraction }
+
+pub data Equation { left: List<Term>, right: List<Term> }
+
+// One term of a sum. Every term has a sign, though a leading plus isn't shown.
+pub data Term { sign: Mark = Mark {}, negative: Bool = false, factors: List<Factor> }
+
+pub type Factor = number(Number) | letter(Letter) | group(Group) | quotient(Quotient)
+
+// A whole number or a decimal, without a sign. It's written with `places` digits after the point.
+pub data Number { mark: Mark = Mark {}, value: Fraction, places: Size = 0 }
+
+pub data Letter { mark: Mark = Mark {}, name: Char }
+
+// A sum in parentheses.
+pub data Group { open: Mark = Mark {}, terms: List<Term>, close: Mark = Mark {} }
+
+// One sum over another.
+pub data Quotient { top: List<Term>, bar: Mark = Mark {}, bottom: List<Term> }
+
+// A symbol's position in its equation, in reading order.
+pub type SymbolId = Size
+
+// Says which symbols of the current line a symbol stands for. In that line itself, each symbol has
+// just its own id. So a step records where things went simply by moving, copying and joining marks.
+pub data Mark { ids: List<SymbolId> = [] }
+
+pub fn whole_number(value: Integer, mark: Mark) -> Factor {
+  require not value.negative
+
+  :number(Number { mark, value: Fraction.whole(value) })
+}
+
+pub fn has_letter(terms: [Term]) -> Bool { terms.any(term => term.has_letter()) }
+
+pub fn Term.has_letter(self) -> Bool { @factors.any(factor => factor.has_letter()) }
+
+pub fn Factor.has_letter(self) -> Bool {
+  match self {
+    :number(_) => false
+    :letter(_) => true
+    :group(group) => has_letter(group.terms)
+    :quotient(quotient) => has_letter(quotient.top) or has_letter(quotient.bottom)
+  }
+}
+
+// Works out a sum. Returns none if it has a letter or divides by zero.
+pub fn evaluate(terms: [Term]) -> Fraction? {
+  var total = Fraction.from_int(0)
+  for term in terms {
+    var product = Fraction.from_int(if term.negative { -1 } else { 1 })
+    for factor in term.factors { product = product.times(try factor.evaluate()) }
+    total = total.plus(product)
+  }
+
+  total
+}
+
+fn Factor.evaluate(self) -> Fraction? {
+  match self {
+    :number(number) => number.value
+    :letter(_) => none
+    :group(group) => evaluate(group.terms)
+    :quotient(quotient) => (try evaluate(quotient.top)).over(try evaluate(quotient.bottom))
+  }
+}
+
+// True if this factor needs a dot to part it from the one before, as in 2 · 3 but not in 2x.
+pub fn Factor.needs_dot(self) -> Bool { self is :number(_) | :quotient(_) }
+
+pub fn Number.text(self) -> Text {
+  scaled = @value.times(Fraction.whole(Integer.from_int(10).pow(@places)))
+  if not scaled.is_whole() { panic("a number has all the places that it needs") }
+  if @places == 0 { return "{scaled}" }
+
+  digits = "{scaled}".pad_start(@places + 1, '0')
+  point = digits.size - @places
+  "{digits[..point]}.{digits[point..]}"
+}
+
+pub fn Equation.text(self) -> Text { "{sum_text(@left)} = {sum_text(@right)}" }
+
+// Writes a sum on one line, in a form that can be typed back in.
+pub fn sum_text(terms: [Term]) -> Text {
+  var text = ""
+  for index, term in terms {
+    if index == 0 {
+      text.add(term.text())
+    } else {
+      text.add(if term.negative { " − " } else { " + " })
+      text.add(product_text(term.factors))
+    }
+  }
+
+  text
+}
+
+pub fn Term.text(self) -> Text {
+  if @negative { "−{product_text(@factors)}" } else { product_text(@factors) }
+}
+
+fn product_text(factors: [Factor]) -> Text {
+  var text = ""
+  for index, factor in factors {
+    if index > 0 and factor.needs_dot() { text.add(" · ") }
+    touches_next = factors.get(index + 1) is some(next) and not next.needs_dot()
+    text.add(match factor {
+      :number(number) => number.text()
+      :letter(letter) => "{letter.name}"
+      :group(group) => "({sum_text(group.terms)})"
+      :quotient(quotient) => if touches_next { "({quotient.text()})" } else { quotient.text() }
+    })
+  }
+
+  text
+}
+
+fn Quotient.text(self) -> Text {
+  top_is_bare = @top is [term]
+    and not term.negative
+    and term.factors.first() is not some(:quotient(_))
+    and term.factors.last_items(term.factors.size - 1).all(factor => not factor.needs_dot())
+  bottom_is_bare = @bottom is [Term { negative: false, factors: [:number(_)], .. }]
+  "{enclosed_unless(top_is_bare, @top)}/{enclosed_unless(bottom_is_bare, @bottom)}"
+}
+
+fn enclosed_unless(is_bare: Bool, terms: [Term]) -> Text {
+  if is_bare { sum_text(terms) } else { "({sum_text(terms)})" }
+}

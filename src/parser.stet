@@ -1,0 +1,166 @@
+// Reads the equation that a teacher typed, and refuses one that isn't linear or divides by zero.
+import big { Integer }
+import scan { Scanner }
+import system
+import ./equation { Equation, Factor, Group, Letter, Number, Quotient, Term, evaluate, has_letter }
+import ./fraction { Fraction }
+
+const digits = ascii_set("0123456789")
+
+// Word processors turn hyphens into dashes, so pasted equations have these too.
+const minus_signs: List<Text> = ["-", "−", "–"]
+const times_signs: List<Text> = ["*", "×", "·", "⋅"]
+const divide_signs: List<Text> = ["/", "÷"]
+
+type Parser { input: Scanner, letter: Char? = none }
+
+pub fn parse(typed: Str) -> Equation {
+  var one_line = ""
+  for c in typed.chars {
+    one_line.push_char(if is_space(c) { ' ' } else { c })
+  }
+
+  var parser = Parser { input: scan.new(one_line) }
+  left = parser.sum()
+  if not parser.input.eat_token("=") { fail parser.unexpected("an equals sign") }
+  right = parser.sum()
+  if parser.input.skip_to_token() is not none { fail parser.unexpected("the end of the equation") }
+
+  Equation { left, right }
+}
+
+fn is_space(c: Char) -> Bool { c.is_space() or c is '\u{a0}' | '\u{2009}' | '\u{202f}' }
+
+fn Parser.unexpected(edit self, expected: Str) -> scan.ParseError {
+  _ = @input.skip_to_token()
+  match @input.peek() {
+    some('^' | '²' | '³') => @input.error("a linear equation has no powers")
+    some('<' | '>' | '≤' | '≥' | '≠') => @input.error("this solves equations, not inequalities")
+    else => @input.error("expected {expected}")
+  }
+}
+
+fn Parser.eat_any(edit self, signs: [Text]) -> Bool {
+  for sign in signs {
+    if @input.eat_token(sign) { return true }
+  }
+
+  false
+}
+
+// Skips any spaces, and returns where the next symbol starts.
+fn Parser.next_offset(edit self) -> Size {
+  _ = @input.skip_to_token()
+  @input.offset()
+}
+
+fn Parser.sum(edit self) -> List<Term> {
+  var terms = List<Term>()
+  loop {
+    negative = @eat_any(minus_signs)
+    has_sign = negative or @input.eat_token("+")
+    if not has_sign and not terms.is_empty() { return terms }
+    terms.push(Term { negative, factors: @product() })
+  }
+}
+
+// A fraction bar goes under the factors since the last times sign, and over just the next factor.
+// So 1/2 * 3x/4 is two fractions, and 1/2x is half of x.
+fn Parser.product(edit self) -> List<Factor> {
+  var factors = List<Factor>(), numerator_start: Size = 0
+  @multiply_by_next(edit factors)
+  loop {
+    if @eat_any(divide_signs) {
+      top = as_sum(factors.split_off(numerator_start))
+      factors.push(:quotient(Quotient { top, bottom: @denominator() }))
+    } else if @eat_any(times_signs) {
+      numerator_start = factors.size
+      @multiply_by_next(edit factors)
+    } else if @input.peek() is some('(' | '[' | 'a'..='z' | 'A'..='Z') {
+      @multiply_by_next(edit factors)
+    } else if @input.peek() is some('0'..='9' | '.') {
+      fail @input.error("expected + or * before this number")
+    } else {
+      return factors
+    }
+  }
+}
+
+fn Parser.multiply_by_next(edit self, edit factors: List<Factor>) {
+  start = @next_offset()
+  factor = @factor()
+  if not factors.is_empty() and factor.has_letter() and factors.any(each => each.has_letter()) {
+    fail @input.error_at(start, "this multiplies the unknown by itself, so it isn't linear")
+  }
+
+  factors.push(factor)
+}
+
+fn Parser.denominator(edit self) -> List<Term> {
+  start = @next_offset()
+  bottom = as_sum([@factor()])
+  if has_letter(bottom) {
+    fail @input.error_at(start, "this divides by the unknown, so it isn't linear")
+  }
+
+  value = evaluate(bottom) else panic("the denominators inside this one were checked first")
+  if value.is_zero() { fail @input.error_at(start, "this divides by zero") }
+  bottom
+}
+
+// A fraction bar holds its parts together, so they don't need their parentheses.
+fn as_sum(take factors: List<Factor>) -> List<Term> {
+  if factors is [:group(group)] { group.terms } else { [Term { factors }] }
+}
+
+fn Parser.factor(edit self) -> Factor {
+  if not @eat_any(minus_signs) { return @unsigned_factor() }
+
+  // 2 * -3 is written as 2(−3).
+  :group(Group { terms: [Term { negative: true, factors: [@unsigned_factor()] }] })
+}
+
+fn Parser.unsigned_factor(edit self) -> Factor {
+  if @input.eat_token("(") { return @group_until(")") }
+  if @input.eat_token("[") { return @group_until("]") }
+
+  match @input.peek() {
+    some('0'..='9' | '.') => :number(@number())
+    some(name) if name is 'a'..='z' | 'A'..='Z' => :letter(@unknown(name))
+    else => fail @unexpected("a number, a letter or a parenthesis")
+  }
+}
+
+fn Parser.group_until(edit self, close: Str) -> Factor {
+  terms = @sum()
+  if not @input.eat_token(close) { fail @unexpected("a closing {close}") }
+
+  // The parentheses in (2/3)x are only needed to type it on one line.
+  if terms is [Term { negative: false, factors: [:quotient(quotient)], .. }] {
+    return :quotient(quotient)
+  }
+
+  :group(Group { terms })
+}
+
+fn Parser.unknown(edit self, name: Char) -> Letter {
+  if @letter is some(first) and first != name {
+    fail @input.error("there can be only one unknown, and this has both {first} and {name}")
+  }
+
+  @letter = name
+  _ = @input.eat("{name}")
+  Letter { name }
+}
+
+fn Parser.number(edit self) -> Number {
+  whole = @input.eat_while(digits)
+  has_point = @input.eat(".")
+  decimals = @input.eat_while(digits)
+  if has_point and decimals.is_empty() { fail @input.error("expected a digit after the point") }
+
+  top = Integer.parse_decimal(whole + decimals, system.no_limit) else panic("these are all digits")
+  value = Fraction.reduced(top, Integer.from_int(10).pow(decimals.size))
+    else panic("a power of ten isn't zero")
+  Number { value, places: decimals.size }
+}
