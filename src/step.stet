@@ -1,0 +1,68 @@
+// One captioned step from a line to the next, with a record of where each symbol went.
+import ./equation { Equation, SymbolId }
+import ./symbols { Symbol, number_symbols }
+
+pub table Move     | headline: Str                       | brings_new_numbers: Bool {
+  rewrite_decimals | "Write the decimals as fractions"   | false
+  work_out         | "Multiply and divide"               | false
+  cancel           | "Cancel what adds up to zero"       | false
+  combine          | "Combine like terms"                | false
+  distribute       | "Multiply out the parentheses"      | false
+  clear_fractions  | "Clear the fractions"               | true
+  collect_letters  | "Collect the unknown on one side"   | false
+  collect_numbers  | "Move the number to the other side" | false
+  divide           | "Divide to leave the unknown alone" | false
+  swap_sides       | "Swap the sides"                    | false
+}
+
+// One thing that a step does. The ids are those of the line before the step.
+pub data Action {
+  words: Text,                    // its part of the caption
+  symbols: List<SymbolId>,        // the symbols that it's about
+  canceled: List<SymbolId> = [],  // those of them that are struck out
+}
+
+// What a rule proposes. The marks in its equation refer to the line that the rule was given.
+pub data Change { move: Move, actions: List<Action>, equation: Equation }
+
+// A numbered line.
+pub data Stage { equation: Equation, symbols: List<Symbol> }
+
+pub fn Stage.new(take equation: Equation) -> Stage {
+  symbols = number_symbols(edit equation)
+  Stage { equation, symbols }
+}
+
+pub data Step { move: Move, actions: List<Action>, after: Stage }
+
+pub fn Step.new(take change: Change) -> Step {
+  Step { move: change.move, actions: take change.actions, after: Stage.new(take change.equation) }
+}
+
+pub fn Step.caption(self) -> Text { @actions.map(action => action.words).join("; ") }
+
+// True if this step has a caption, and no number or letter appears or vanishes unexplained. One may
+// vanish only by being canceled, and appear only in a move that says it brings new numbers.
+pub fn Step.accounts_for(self, before: Stage) -> Bool {
+  var reached = Set<SymbolId>()
+  for symbol in @after.symbols {
+    if symbol.kind.is_quantity() { reached.extend(symbol.sources) }
+  }
+
+  for action in @actions { reached.extend(action.canceled) }
+
+  is_captioned = not @actions.is_empty() and @actions.all(action => not action.words.is_empty())
+  is_captioned
+    and @after.symbols.all(symbol => @explains(symbol, before))
+    and every id in 0..before.symbols.size {
+      reached.has(id) or not before.symbols[id].kind.is_quantity()
+    }
+}
+
+fn Step.explains(self, symbol: Symbol, before: Stage) -> Bool {
+  if symbol.sources.is_empty() {
+    not symbol.kind.is_quantity() or (symbol.kind is :number and @move.brings_new_numbers)
+  } else {
+    symbol.sources.all(id => id < before.symbols.size)
+  }
+}

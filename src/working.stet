@@ -1,0 +1,32 @@
+// The lines of a solution. A step gets in only if it keeps the solutions and accounts for every
+// term, so a mistake in a rule stops the program before a student can see it.
+import ./equation { Equation }
+import ./solutions { Solutions, solutions_of }
+import ./step { Change, Stage, Step }
+
+pub type Working {
+  pub readonly first: Stage,
+  pub readonly steps: List<Step>,
+  pub readonly solutions: Solutions,
+}
+  claim @solutions.solve(@first.equation)
+  claim every step in @steps { @solutions.solve(step.after.equation) }
+
+// The equation has to be one that the parser accepts.
+pub fn Working.new(take equation: Equation) -> Working {
+  first = Stage.new(equation)
+  solutions =
+    solutions_of(first.equation) else panic("the equation is linear, with no zero divisor")
+  Working { first, steps: [], solutions }
+}
+
+pub fn Working.last(self) -> read Stage {
+  if @steps.last() is some(step) { step.after } else { @first }
+}
+
+pub fn Working.apply(edit self, take change: Change) {
+  step = Step.new(change)
+  if solutions_of(step.after.equation) != @solutions { panic("a step changed the solutions") }
+  if not step.accounts_for(@last()) { panic("a step lost track of a term") }
+  @steps.push(step)
+}
