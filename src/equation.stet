@@ -33,6 +33,11 @@ pub fn whole_number(value: Integer, mark: Mark) -> Factor {
   :number(Number { mark, value: Fraction.whole(value) })
 }
 
+// A fraction bar holds its parts together, so they don't need their parentheses.
+pub fn as_sum(take factors: List<Factor>) -> List<Term> {
+  if factors is [:group(group)] { group.terms } else { [Term { factors }] }
+}
+
 pub fn has_letter(terms: [Term]) -> Bool { terms.any(term => term.has_letter()) }
 
 pub fn Term.has_letter(self) -> Bool { @factors.any(factor => factor.has_letter()) }

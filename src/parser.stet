@@ -2,7 +2,9 @@
 import big { Integer }
 import scan { Scanner }
 import system
-import ./equation { Equation, Factor, Group, Letter, Number, Quotient, Term, evaluate, has_letter }
+import ./equation {
+  Equation, Factor, Group, Letter, Number, Quotient, Term, as_sum, evaluate, has_letter,
+}
 import ./fraction { Fraction }
 
 const digits = ascii_set("0123456789")
@@ -106,11 +108,6 @@ fn Parser.denominator(edit self) -> List<Term> {
   value = evaluate(bottom) else panic("the denominators inside this one were checked first")
   if value.is_zero() { fail @input.error_at(start, "this divides by zero") }
   bottom
-}
-
-// A fraction bar holds its parts together, so they don't need their parentheses.
-fn as_sum(take factors: List<Factor>) -> List<Term> {
-  if factors is [:group(group)] { group.terms } else { [Term { factors }] }
 }
 
 fn Parser.factor(edit self) -> Factor {

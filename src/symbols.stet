@@ -21,6 +21,11 @@ pub fn number_symbols(edit equation: Equation) -> List<Symbol> {
 // Returns the ids in all the marks of these terms.
 pub fn ids_in(terms: [Term]) -> List<SymbolId> { symbols_in(terms).flat_map(each => each.sources) }
 
+// The same, for just the numbers and letters.
+pub fn quantities_in(terms: [Term]) -> List<SymbolId> {
+  symbols_in(terms).filter(each => each.kind.is_quantity()).flat_map(each => each.sources)
+}
+
 pub fn symbols_in(terms: [Term]) -> List<Symbol> {
   var symbols = List<Symbol>(), scratch = copy terms
   number_sum(edit scratch, edit symbols)
