@@ -56,7 +56,7 @@ fn Product.absorb_group(edit self, group: Group, divides: Bool) -> Bool {
   true
 }
 
-pub fn ids_of(numbers: [Number]) -> List<SymbolId> { numbers.flat_map(number => number.mark.ids) }
+fn ids_of(numbers: [Number]) -> List<SymbolId> { numbers.flat_map(number => number.mark.ids) }
 
 // Takes out the numbers that the product can do without, and returns their ids: those that are both
 // above and below the bar, or all of them if they multiply the rest by one.

@@ -1,5 +1,6 @@
 // The rules that rewrite part of one side, and keep that side's value.
-import ./equation { Equation, Factor, Mark, Term }
+import ./equation { Equation, Factor, Group, Mark, Term, sum_text }
+import ./like_terms
 import ./product { Product, number_term }
 import ./step { Action, Change, Move }
 import ./symbols { ids_in }
@@ -7,20 +8,30 @@ import ./symbols { ids_in }
 pub table Rule     | move: Move {
   rewrite_decimals | :rewrite_decimals
   work_out         | :work_out
+  cancel           | :cancel
+  combine_inside   | :combine  // only inside parentheses and fractions
+  combine          | :combine
+  distribute       | :distribute
 }
 
 // Applies the rule everywhere that it fits, or returns none if it fits nowhere.
 pub fn Rule.apply(self, equation: Equation) -> Change? {
   var actions = List<Action>()
-  left = @rewrite_sum(equation.left, edit actions)
-  right = @rewrite_sum(equation.right, edit actions)
+  left = @rewrite_sum(equation.left, edit actions, is_side: true)
+  right = @rewrite_sum(equation.right, edit actions, is_side: true)
   if actions.is_empty() { return none }
   Change { move: @move, actions, equation: Equation { left, right } }
 }
 
 // Works from the inside out. Whatever changed inside is left for a later step, so that no symbol
 // has two things happen to it at once.
-fn Rule.rewrite_sum(self, terms: [Term], edit actions: List<Action>) -> List<Term> {
+fn Rule.rewrite_sum(
+  self,
+  terms: [Term],
+  edit actions: List<Action>,
+  is_side: Bool = false,
+) -> List<Term> {
+  before_sum = actions.size
   var rewritten = List<Term>()
   for term in terms {
     before_term = actions.size
@@ -32,7 +43,13 @@ fn Rule.rewrite_sum(self, terms: [Term], edit actions: List<Action>) -> List<Ter
     }
   }
 
-  rewritten
+  if actions.size > before_sum { return rewritten }
+  match self {
+    :cancel => like_terms.cancel(terms, edit actions)
+    :combine_inside if is_side => rewritten
+    :combine_inside | :combine => like_terms.combine(terms, edit actions)
+    :rewrite_decimals | :work_out | :distribute => rewritten
+  }
 }
 
 fn Rule.rewrite_inside(self, take term: Term, edit actions: List<Action>) -> Term {
@@ -54,6 +71,8 @@ fn Rule.rewrite_term(self, term: Term, edit actions: List<Action>) -> List<Term>
   match self {
     :rewrite_decimals => rewrite_decimals(term, edit actions)
     :work_out => work_out(term, edit actions)
+    :distribute => distribute(term, edit actions)
+    :cancel | :combine_inside | :combine => none
   }
 }
 
@@ -81,9 +100,55 @@ fn work_out(term: Term, edit actions: List<Action>) -> List<Term>? {
     [shortest]
   }
 
-  words = "{term.text()} makes {equation.sum_text(terms)}"
+  words = "{term.text()} makes {sum_text(terms)}"
   actions.push(Action { words, symbols: ids_in([term]), canceled })
   terms
+}
+
+// A fractional multiplier is left alone, since clearing the fractions makes it whole.
+fn distribute(term: Term, edit actions: List<Action>) -> List<Term>? {
+  match term.factors {
+    [:number(multiplier), :group(group)] => {
+      signed = Term { ..term, factors: [:number(multiplier)] }
+      actions.push(Action {
+        words: "{signed.text()} multiplies each term of {sum_text(group.terms)}",
+        symbols: if term.negative { ids_in([signed]) } else { multiplier.mark.ids },
+      })
+
+      group.terms.map(inner => multiplied(signed, inner))
+    }
+    [:group(group)] if term.negative => {
+      words = "the minus sign changes each sign in {sum_text(group.terms)}"
+      actions.push(Action { words, symbols: term.sign.ids })
+      group.terms.map(inner => Term {
+        sign: Mark { ids: term.sign.ids + inner.sign.ids },
+        negative: not inner.negative,
+        factors: inner.factors,
+      })
+    }
+    [:group(group)] => {
+      words = "{sum_text(group.terms)} doesn't need its parentheses"
+      actions.push(Action { words, symbols: ids_in(group.terms) })
+      without_parentheses(term.sign, group.terms)
+    }
+    else => none
+  }
+}
+
+// Writes the product without working it out. A negative multiplier takes its sign along, as in
+// −3(−2), so that the next step can show two minus signs making a plus.
+fn multiplied(multiplier: Term, inner: Term) -> Term {
+  if not multiplier.negative {
+    return Term { ..inner, factors: multiplier.factors + inner.factors }
+  }
+
+  factors: List<Factor> = if inner.negative {
+    [:group(Group { terms: [inner] })]
+  } else {
+    inner.factors
+  }
+
+  Term { ..multiplier, factors: multiplier.factors + factors }
 }
 
 // The plus sign before the parentheses joins the sign of the first term inside.

@@ -30,3 +30,36 @@ test "equal numbers above and below a bar are struck out" {
   change = Rule.work_out.apply(stage.equation) else panic("there's a product to work out")
   expect change.actions[0].canceled == [1, 7]
 }
+
+test "opposites and zeros cancel" {
+  expect applied(:cancel, "2x + 5 - 2x + 0")
+    == "5 | 2x and −2x are opposites; adding 0 changes nothing"
+  expect applied(:cancel, "3(x/2 - (1/2)x)") == "3(0) | x/2 and −(1/2)x are opposites"
+  expect applied(:cancel, "3 + 3 - 3") == "3 | 3 and −3 are opposites"
+  expect applied(:cancel, "2x - 2") == "nothing to do"
+}
+
+test "like terms combine" {
+  expect applied(:combine, "1 + x + 2(x + 1) + x - 4")
+    == "−3 + 2x + 2(x + 1) | 1 and −4 make −3; x and x make 2x"
+  expect applied(:combine, "3x - 2x + 1/2 + 1/3")
+    == "x + 5/6 | 3x and −2x make x; 1/2 and 1/3 make 5/6"
+  expect applied(:combine, "x + 2x - 3x") == "0 | x, 2x and −3x make 0"
+  expect applied(:combine_inside, "1 + 2 + x/(1 + 2)") == "1 + 2 + x/3 | 1 and 2 make 3"
+  expect applied(:combine_inside, "1 + 2") == "nothing to do"
+}
+
+test "a multiplier splits across parentheses, the innermost first" {
+  expect applied(:distribute, "3(x - 2)") == "3x − 3 · 2 | 3 multiplies each term of x − 2"
+  expect applied(:distribute, "-3(x - 2)") == "−3x − 3(−2) | −3 multiplies each term of x − 2"
+  expect applied(:distribute, "2(1 - (x - 2))")
+    == "2(1 − x + 2) | the minus sign changes each sign in x − 2"
+  expect applied(:distribute, "1 + (-x + 2)") == "1 − x + 2 | −x + 2 doesn't need its parentheses"
+}
+
+test "each copy of a multiplier remembers it" {
+  // The symbols are numbered + 3 ( + x − 2 ), and become + 3 x − 3 2.
+  var working = Working.new(parser.parse("3(x - 2) = 0"))
+  working.apply(Rule.distribute.apply(working.last().equation) else panic("it has parentheses"))
+  expect working.last().symbols[..6].map(each => each.sources) == [[3], [1], [4], [5], [1], [6]]
+}
