@@ -12,6 +12,7 @@ pub table Move     | headline: Str                       | brings_new_numbers: B
   collect_letters  | "Collect the unknown on one side"   | false
   collect_numbers  | "Move the number to the other side" | false
   divide           | "Divide to leave the unknown alone" | false
+  change_signs     | "Change the signs"                  | false
   swap_sides       | "Swap the sides"                    | false
 }
 
