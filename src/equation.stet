@@ -38,6 +38,20 @@ pub fn as_sum(take factors: List<Factor>) -> List<Term> {
   if factors is [:group(group)] { group.terms } else { [Term { factors }] }
 }
 
+// Returns this factor with each sum that's directly inside it changed.
+pub fn Factor.map_sums(self, change: fn([Term]) -> List<Term>) -> Factor {
+  match self {
+    :number(_) | :letter(_) => self
+    :group(group) =>
+      :group(Group { open: group.open, terms: change(group.terms), close: group.close })
+    :quotient(quotient) => :quotient(Quotient {
+      top: change(quotient.top),
+      bar: quotient.bar,
+      bottom: change(quotient.bottom),
+    })
+  }
+}
+
 pub fn has_letter(terms: [Term]) -> Bool { terms.any(term => term.has_letter()) }
 
 pub fn Term.has_letter(self) -> Bool { @factors.any(factor => factor.has_letter()) }

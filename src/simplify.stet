@@ -52,19 +52,9 @@ fn Rule.rewrite_sum(
   }
 }
 
-fn Rule.rewrite_inside(self, take term: Term, edit actions: List<Action>) -> Term {
-  for edit factor in term.factors {
-    match edit factor {
-      :number(_) | :letter(_) => {}
-      :group(group) => group.terms = @rewrite_sum(group.terms, edit actions)
-      :quotient(quotient) => {
-        quotient.top = @rewrite_sum(quotient.top, edit actions)
-        quotient.bottom = @rewrite_sum(quotient.bottom, edit actions)
-      }
-    }
-  }
-
-  term
+fn Rule.rewrite_inside(self, term: Term, edit actions: List<Action>) -> Term {
+  factors = term.factors.map(factor => factor.map_sums(sum => @rewrite_sum(sum, edit actions)))
+  Term { sign: term.sign, negative: term.negative, factors }
 }
 
 fn Rule.rewrite_term(self, term: Term, edit actions: List<Action>) -> List<Term>? {

@@ -14,6 +14,10 @@ pub table Move     | headline: Str                       | brings_new_numbers: B
   divide           | "Divide to leave the unknown alone" | false
   change_signs     | "Change the signs"                  | false
   swap_sides       | "Swap the sides"                    | false
+  substitute       | "Put the number in"                 | false
+  evaluate_inside  | "Work out the insides first"        | false
+  evaluate_terms   | "Work out each term"                | false
+  add_up           | "Add up each side"                  | false
 }
 
 // One thing that a step does. The ids are those of the line before the step.

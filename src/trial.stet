@@ -1,0 +1,86 @@
+// Tries a number in the original equation, and works out both sides. This uses none of the solver's
+// rules, so it's a real check of them.
+import ./equation { Equation, Group, Mark, Term, evaluate, sum_text }
+import ./fraction { Fraction }
+import ./product { number_term }
+import ./step { Action, Change, Move, Stage, Step }
+import ./symbols { ids_in, quantities_in }
+
+// `left` and `right` are what the two sides come to when the letter is `x`.
+pub data Trial { x: Fraction, steps: List<Step>, left: Fraction, right: Fraction }
+
+pub fn Trial.new(first: Stage, x: Fraction) -> Trial {
+  var steps = List<Step>(), stage = copy first
+  for phase in Phase.all {
+    step = Step.new(phase.apply(stage.equation, x) else continue)
+    if not step.accounts_for(stage) { panic("a step of the check lost track of a term") }
+    stage = step.after
+    steps.push(step)
+  }
+
+  Trial { x, steps, left: value_of(stage.equation.left), right: value_of(stage.equation.right) }
+}
+
+pub fn Trial.gap(self) -> Fraction { @left.minus(@right) }
+
+table Phase  | move: Move {
+  substitute | :substitute
+  inside     | :evaluate_inside
+  terms      | :evaluate_terms
+  sides      | :add_up
+}
+
+fn Phase.apply(self, equation: Equation, x: Fraction) -> Change? {
+  var actions = List<Action>()
+  left = @rewrite(equation.left, x, edit actions)
+  right = @rewrite(equation.right, x, edit actions)
+  if actions.is_empty() { return none }
+  Change { move: @move, actions, equation: Equation { left, right } }
+}
+
+fn Phase.rewrite(self, side: [Term], x: Fraction, edit actions: List<Action>) -> List<Term> {
+  match self {
+    :substitute => substitute(copy side, x, edit actions)
+    :inside => side.map(term => collapse_inside(term, edit actions))
+    :terms => side.map(term => collapse([term], edit actions))
+    :sides => [collapse(side, edit actions)]
+  }
+}
+
+// All the letters share one action.
+fn substitute(take terms: List<Term>, x: Fraction, edit actions: List<Action>) -> List<Term> {
+  for edit term in terms {
+    for edit factor in term.factors {
+      factor = factor.map_sums(sum => substitute(copy sum, x, edit actions))
+      :letter(letter) = copy factor else continue
+      if actions.is_empty() {
+        actions.push(Action { words: "write {x} in place of {letter.name}", symbols: [] })
+      }
+
+      actions[0].symbols.extend(letter.mark.ids)
+      number = number_term(x, letter.mark, letter.mark.ids)
+      factor = if number.negative { :group(Group { terms: [number] }) } else { number.factors[0] }
+    }
+  }
+
+  terms
+}
+
+fn collapse_inside(term: Term, edit actions: List<Action>) -> Term {
+  factors = term.factors.map(factor => factor.map_sums(sum => [collapse(sum, edit actions)]))
+  Term { ..term, factors }
+}
+
+// Replaces a sum with its value, unless it's that number already.
+fn collapse(terms: [Term], edit actions: List<Action>) -> Term {
+  sign = Mark { ids: terms.flat_map(term => term.sign.ids) }
+  number = number_term(value_of(terms), sign, quantities_in(terms))
+  if sum_text(terms) == number.text() { return terms[0] }
+
+  actions.push(Action { words: "{sum_text(terms)} makes {number.text()}", symbols: ids_in(terms) })
+  number
+}
+
+fn value_of(terms: [Term]) -> Fraction {
+  evaluate(terms) else panic("the letter has been replaced, and no denominator is zero")
+}
