@@ -38,6 +38,10 @@ pub fn as_sum(take factors: List<Factor>) -> List<Term> {
   if factors is [:group(group)] { group.terms } else { [Term { factors }] }
 }
 
+pub fn Term.map_factors(self, change: fn(Factor) -> Factor) -> Term {
+  Term { sign: @sign, negative: @negative, factors: @factors.map(change) }
+}
+
 // Returns this factor with each sum that's directly inside it changed.
 pub fn Factor.map_sums(self, change: fn([Term]) -> List<Term>) -> Factor {
   match self {
@@ -99,7 +103,14 @@ pub fn Number.text(self) -> Text {
   "{digits[..point]}.{digits[point..]}"
 }
 
-pub fn Equation.text(self) -> Text { "{sum_text(@left)} = {sum_text(@right)}" }
+pub fn Equation.text(self, relation: Str = "=") -> Text {
+  "{sum_text(@left)} {relation} {sum_text(@right)}"
+}
+
+// Returns the unknown, or none if the equation is only numbers.
+pub fn Equation.letter(self) -> Char? {
+  @text().char_list().first_where(c => c is 'a'..='z' | 'A'..='Z')
+}
 
 // Writes a sum on one line, in a form that can be typed back in.
 pub fn sum_text(terms: [Term]) -> Text {

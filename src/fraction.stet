@@ -54,10 +54,11 @@ pub fn Fraction.is_whole(self) -> Bool { @bottom.to_int() == 1 }
 
 pub fn Fraction.is_one(self) -> Bool { @is_whole() and @top.to_int() == 1 }
 
-pub fn Fraction.negated(self) -> Fraction {
-  claim result.equals(-@top.value(), @bottom.value())
+pub fn Fraction.negated(take self) -> Fraction {
+  claim result.equals(-(old @top).value(), (old @bottom).value())
 
-  Fraction { top: @top.neg(), bottom: @bottom }
+  @top = @top.neg()
+  self
 }
 
 pub fn Fraction.abs(self) -> Fraction { Fraction { top: @top.abs(), bottom: @bottom } }

@@ -17,18 +17,24 @@ const divide_signs: List<Text> = ["/", "÷"]
 type Parser { input: Scanner, letter: Char? = none }
 
 pub fn parse(typed: Str) -> Equation {
-  var one_line = ""
-  for c in typed.chars {
-    one_line.push_char(if is_space(c) { ' ' } else { c })
-  }
-
-  var parser = Parser { input: scan.new(one_line) }
+  line = on_one_line(typed)
+  var parser = Parser { input: scan.new(line) }
   left = parser.sum()
   if not parser.input.eat_token("=") { fail parser.unexpected("an equals sign") }
   right = parser.sum()
   if parser.input.skip_to_token() is not none { fail parser.unexpected("the end of the equation") }
 
   Equation { left, right }
+}
+
+// Makes every kind of space a plain one. A mistake's column is a position in this line.
+pub fn on_one_line(typed: Str) -> Text {
+  var line = ""
+  for c in typed.chars {
+    line.push_char(if is_space(c) { ' ' } else { c })
+  }
+
+  line
 }
 
 fn is_space(c: Char) -> Bool { c.is_space() or c is '\u{a0}' | '\u{2009}' | '\u{202f}' }

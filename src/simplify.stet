@@ -35,7 +35,7 @@ fn Rule.rewrite_sum(
   var rewritten = List<Term>()
   for term in terms {
     before_term = actions.size
-    inside = @rewrite_inside(term, edit actions)
+    inside = term.map_factors(factor => factor.map_sums(sum => @rewrite_sum(sum, edit actions)))
     if actions.size == before_term and @rewrite_term(term, edit actions) is some(replacement) {
       rewritten.extend(replacement)
     } else {
@@ -50,11 +50,6 @@ fn Rule.rewrite_sum(
     :combine_inside | :combine => like_terms.combine(terms, edit actions)
     :rewrite_decimals | :work_out | :distribute => rewritten
   }
-}
-
-fn Rule.rewrite_inside(self, term: Term, edit actions: List<Action>) -> Term {
-  factors = term.factors.map(factor => factor.map_sums(sum => @rewrite_sum(sum, edit actions)))
-  Term { sign: term.sign, negative: term.negative, factors }
 }
 
 fn Rule.rewrite_term(self, term: Term, edit actions: List<Action>) -> List<Term>? {

@@ -1,6 +1,6 @@
 // Tries a number in the original equation, and works out both sides. This uses none of the solver's
 // rules, so it's a real check of them.
-import ./equation { Equation, Group, Mark, Term, evaluate, sum_text }
+import ./equation { Equation, Factor, Group, Mark, Term, evaluate, sum_text }
 import ./fraction { Fraction }
 import ./product { number_term }
 import ./step { Action, Change, Move, Stage, Step }
@@ -40,35 +40,33 @@ fn Phase.apply(self, equation: Equation, x: Fraction) -> Change? {
 
 fn Phase.rewrite(self, side: [Term], x: Fraction, edit actions: List<Action>) -> List<Term> {
   match self {
-    :substitute => substitute(copy side, x, edit actions)
+    :substitute => substitute(side, x, edit actions)
     :inside => side.map(term => collapse_inside(term, edit actions))
     :terms => side.map(term => collapse([term], edit actions))
     :sides => [collapse(side, edit actions)]
   }
 }
 
-// All the letters share one action.
-fn substitute(take terms: List<Term>, x: Fraction, edit actions: List<Action>) -> List<Term> {
-  for edit term in terms {
-    for edit factor in term.factors {
-      factor = factor.map_sums(sum => substitute(copy sum, x, edit actions))
-      :letter(letter) = copy factor else continue
-      if actions.is_empty() {
-        actions.push(Action { words: "write {x} in place of {letter.name}", symbols: [] })
-      }
+fn substitute(terms: [Term], x: Fraction, edit actions: List<Action>) -> List<Term> {
+  terms.map(term => term.map_factors(factor => substitute_factor(factor, x, edit actions)))
+}
 
-      actions[0].symbols.extend(letter.mark.ids)
-      number = number_term(x, letter.mark, letter.mark.ids)
-      factor = if number.negative { :group(Group { terms: [number] }) } else { number.factors[0] }
-    }
+fn substitute_factor(factor: Factor, x: Fraction, edit actions: List<Action>) -> Factor {
+  :letter(letter) = factor else return factor.map_sums(sum => substitute(sum, x, edit actions))
+
+  // All the letters share one action.
+  if actions.is_empty() {
+    actions.push(Action { words: "write {x} in place of {letter.name}", symbols: [] })
   }
 
-  terms
+  actions[0].symbols.extend(letter.mark.ids)
+
+  number = number_term(x, letter.mark, letter.mark.ids)
+  if number.negative { :group(Group { terms: [number] }) } else { number.factors[0] }
 }
 
 fn collapse_inside(term: Term, edit actions: List<Action>) -> Term {
-  factors = term.factors.map(factor => factor.map_sums(sum => [collapse(sum, edit actions)]))
-  Term { ..term, factors }
+  term.map_factors(factor => factor.map_sums(sum => [collapse(sum, edit actions)]))
 }
 
 // Replaces a sum with its value, unless it's that number already.
