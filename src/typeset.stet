@@ -1,0 +1,168 @@
+// Lays out one line. Lengths are in hundredths of the type size, and y grows downward. The equals
+// sign is at the origin, so that lines can be stacked with their equals signs aligned.
+import ./equation { Equation, Factor, Mark, SymbolId, Term }
+
+pub data Point { x: Int, y: Int }
+
+pub fn Point.plus(self, other: Point) -> Point { Point { x: @x + other.x, y: @y + other.y } }
+
+pub type Shape =
+  | unwritten_plus  // takes no room, but is where a sign comes from or goes to
+  | plus
+  | minus
+  | dot
+  | digits(Text)
+  | letter(Char)
+  | open
+  | close
+  | bar
+
+pub data Look { shape: Shape, width: Int, height: Int }
+
+pub data Glyph {
+  look: Look,
+  center: Point,
+  id: SymbolId?,   // none for a dot, which is only punctuation
+  depth: Int = 0,  // how many parentheses and fractions it's inside
+}
+
+pub fn Glyph.is_visible(self) -> Bool { @look.shape is not :unwritten_plus }
+
+pub fn Glyph.is_sign(self) -> Bool { @look.shape is :unwritten_plus | :plus | :minus }
+
+pub data Bounds { left: Int, top: Int, right: Int, bottom: Int }
+
+pub fn Glyph.bounds(self) -> Bounds {
+  (left, top) = (@center.x - @look.width / 2, @center.y - @look.height / 2)
+  Bounds { left, top, right: left + @look.width, bottom: top + @look.height }
+}
+
+pub fn Bounds.union(self, other: Bounds) -> Bounds {
+  Bounds {
+    left: min(@left, other.left),
+    top: min(@top, other.top),
+    right: max(@right, other.right),
+    bottom: max(@bottom, other.bottom),
+  }
+}
+
+pub fn Bounds.width(self) -> Int { @right - @left }
+
+pub fn Bounds.height(self) -> Int { @bottom - @top }
+
+pub fn Bounds.center(self) -> Point { Point { x: (@left + @right) / 2, y: (@top + @bottom) / 2 } }
+
+// Its glyphs are in reading order.
+pub data Row { glyphs: List<Glyph>, bounds: Bounds }
+
+const text_height = 92
+const sign_width = 56
+const sign_space = 24
+const equals_reach = 64  // from the middle of the equals sign to each side
+const bar_space = 8
+const bar_overhang = 12
+
+// The equation has to be numbered.
+pub fn typeset(equation: Equation) -> Row {
+  left = set_sum(equation.left)
+  var line = Strip {}
+  line.place(left, Point { x: -equals_reach - left.width, y: 0 }, depth: 0)
+  right = set_sum(equation.right)
+  line.place(right, Point { x: equals_reach, y: 0 }, depth: 0)
+
+  bounds = Bounds {
+    left: -equals_reach - left.width,
+    top: -line.above,
+    right: equals_reach + right.width,
+    bottom: line.below,
+  }
+
+  Row { glyphs: take line.glyphs, bounds }
+}
+
+// Glyphs that run rightward from x = 0, and reach this far above and below y = 0.
+type Strip { glyphs: List<Glyph> = [], width: Int = 0, above: Int = 0, below: Int = 0 }
+
+fn Strip.place(edit self, other: Strip, at: Point, depth: Int = 1) {
+  for glyph in other.glyphs {
+    @glyphs.push(Glyph { ..glyph, center: glyph.center.plus(at), depth: glyph.depth + depth })
+  }
+
+  @above = max(@above, other.above - at.y)
+  @below = max(@below, other.below + at.y)
+}
+
+fn Strip.add(
+  edit self,
+  take shape: Shape,
+  id: SymbolId?,
+  width: Int,
+  height: Int = text_height,
+  y: Int = 0,
+) {
+  @glyphs.push(Glyph {
+    look: Look { shape, width, height },
+    center: Point { x: @width + width / 2, y },
+    id,
+  })
+
+  @width += width
+  @above = max(@above, height / 2 - y)
+  @below = max(@below, height / 2 + y)
+}
+
+fn id_of(mark: Mark) -> SymbolId {
+  [id] = mark.ids else panic("a numbered equation has one id in each mark")
+  id
+}
+
+fn set_sum(terms: [Term]) -> Strip {
+  var strip = Strip {}
+  for index, term in terms {
+    if index > 0 { strip.width += sign_space }
+    if index == 0 and not term.negative {
+      strip.add(:unwritten_plus, id_of(term.sign), 0)
+    } else {
+      strip.add(if term.negative { :minus } else { :plus }, id_of(term.sign), sign_width)
+      strip.width += if index > 0 { sign_space } else { 6 }
+    }
+
+    for position, factor in term.factors {
+      if position > 0 and factor.needs_dot() { strip.add(:dot, none, 48) }
+      strip.add_factor(factor)
+    }
+  }
+
+  strip
+}
+
+// The widths of digits and letters are those of Times, with a little room around a letter.
+fn Strip.add_factor(edit self, factor: Factor) {
+  match factor {
+    :number(number) => {
+      text = number.text()
+      width = 50 * text.size - 25 * text.count(".")
+      @add(:digits(text), id_of(number.mark), width)
+    }
+    :letter(letter) => {
+      width = if letter.name is 'm' | 'w' | 'A'..='Z' { 84 } else { 56 }
+      @add(:letter(letter.name), id_of(letter.mark), width)
+    }
+    :group(group) => {
+      inside = set_sum(group.terms)
+      (height, y) = (inside.above + inside.below + 12, (inside.below - inside.above) / 2)
+      @add(:open, id_of(group.open), 36, height, y)
+      @place(inside, Point { x: @width, y: 0 })
+      @width += inside.width
+      @add(:close, id_of(group.close), 36, height, y)
+    }
+    :quotient(quotient) => {
+      (top, bottom) = (set_sum(quotient.top), set_sum(quotient.bottom))
+      width = max(top.width, bottom.width) + 2 * bar_overhang
+      middle = @width + width / 2
+      @place(top, Point { x: middle - top.width / 2, y: -bar_space - top.below })
+      @add(:bar, id_of(quotient.bar), width, height: 4)
+      @place(bottom, Point { x: middle - bottom.width / 2, y: bar_space + bottom.above })
+    }
+  }
+}
