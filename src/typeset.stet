@@ -46,6 +46,15 @@ pub fn Bounds.union(self, other: Bounds) -> Bounds {
   }
 }
 
+pub fn Bounds.moved(self, shift: Point) -> Bounds {
+  Bounds {
+    left: @left + shift.x,
+    top: @top + shift.y,
+    right: @right + shift.x,
+    bottom: @bottom + shift.y,
+  }
+}
+
 pub fn Bounds.width(self) -> Int { @right - @left }
 
 pub fn Bounds.height(self) -> Int { @bottom - @top }

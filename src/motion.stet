@@ -1,0 +1,238 @@
+// Plans how one line turns into the next: which glyphs fly where, and what's highlighted.
+import ./equation { SymbolId }
+import ./step { Step }
+import ./typeset { Bounds, Glyph, Look, Point, Row }
+
+// How a glyph shows during its flight.
+pub type Showing =
+  | throughout
+  | first_half   // it turns into something else on the way
+  | second_half  // it's what something turns into
+  | until_met    // it merges with others, or cancels them, where they meet
+  | once_there   // it's what they merge into, or is new punctuation
+
+// Glyphs that the step isn't about just make way, and do that first.
+pub data Flight { look: Look, from: Point, to: Point, showing: Showing, is_active: Bool }
+
+// A highlight behind neighboring glyphs that take part in the same action.
+pub data Chip { bounds: Bounds, action: Size }
+
+pub data Trail { from: Chip, to: Chip, fades: Bool = false }
+
+// The old line is at the origin, and the new one is below it.
+pub data Motion {
+  flights: List<Flight> = [],
+  chips: List<Chip> = [],  // in the old line
+  trails: List<Trail> = [],
+  struck: List<Bounds> = [],  // what's crossed out in the old line
+  newcomer: Glyph? = none,    // a number that the step brings in, between the lines
+}
+
+// `pitch` is the distance between the two lines.
+pub fn Motion.plan(before: Row, step: Step, after: Row, pitch: Int) -> Motion {
+  var cast = Cast.new(before, step, after, pitch), motion = Motion { newcomer: cast.newcomer() }
+  for glyph in cast.new_line { motion.flights += cast.flights_to(glyph) }
+
+  old_runs = runs(cast.old_line, glyph => cast.role_in_old(glyph))
+  motion.chips = old_runs.map(run => run.chip)
+  var run_of = Map<SymbolId, Size>()
+  for index, run in old_runs {
+    for glyph in run.glyphs {
+      if glyph.id is some(id) { run_of[id] = index }
+    }
+  }
+
+  for run in runs(cast.new_line, glyph => cast.role_in_new(glyph)) {
+    sources = run.glyphs.flat_map(glyph => cast.sources_of(glyph))
+    for index in Set.of(sources.filter_map(id => run_of.get(id))) {
+      motion.trails.push(Trail { from: old_runs[index].chip, to: run.chip })
+    }
+  }
+
+  if step.move is :cancel {
+    motion.struck = motion.chips.map(chip => chip.bounds)
+    for _, group in old_runs.group_by(run => run.chip.action) {
+      motion.bring_together(group, pitch)
+    }
+  } else {
+    motion.struck = cast.old_line
+      .filter(glyph => glyph.id is some(id) and cast.canceled.has(id))
+      .map(glyph => glyph.bounds())
+  }
+
+  motion
+}
+
+// Opposites slide side by side between the lines, and fade there.
+fn Motion.bring_together(edit self, group: [Run], pitch: Int) {
+  middle = group.sum(run => run.chip.bounds.center().x) / group.size
+  var left = middle - group.sum(run => run.chip.bounds.width() + meeting_space) / 2
+  for run in group {
+    bounds = run.chip.bounds
+    shift = Point { x: left + meeting_space / 2 - bounds.left, y: pitch / 2 }
+    left += bounds.width() + meeting_space
+    @trails.push(Trail {
+      from: run.chip,
+      to: Chip { ..run.chip, bounds: bounds.moved(shift) },
+      fades: true,
+    })
+
+    for glyph in run.glyphs {
+      to = glyph.center.plus(shift)
+      @flights.push(Flight {
+        look: glyph.look,
+        from: glyph.center,
+        to,
+        showing: :until_met,
+        is_active: true,
+      })
+    }
+  }
+}
+
+const meeting_space = 20
+
+// The glyphs of both lines, and what the step says about them.
+type Cast {
+  old_line: List<Glyph>,  // in the order of their ids, with any newcomer last
+  new_line: List<Glyph>,
+  sources: List<List<SymbolId>>,  // by an id in the new line
+  action_of: Map<SymbolId, Size> = Map(),
+  canceled: Set<SymbolId>,
+  has_newcomer: Bool = false,
+}
+
+fn Cast.new(before: Row, step: Step, after: Row, pitch: Int) -> Cast {
+  canceled = Set.of(step.actions.flat_map(action => action.canceled))
+  down = Point { x: 0, y: pitch }
+  var cast = Cast {
+    old_line: before.glyphs.filter(glyph => glyph.id is not none),
+    new_line: after.glyphs.map(glyph => Glyph { ..glyph, center: glyph.center.plus(down) }),
+    sources: step.after.symbols.map(symbol => symbol.sources.filter(id => not canceled.has(id))),
+    canceled,
+  }
+
+  for index, action in step.actions {
+    for id in action.symbols { cast.action_of[id] = index }
+  }
+
+  // A new number is shown once, between the lines, and its copies spread out from there.
+  newcomer_id = cast.old_line.size
+  for glyph in after.glyphs {
+    id = glyph.id else continue
+    symbol = step.after.symbols[id]
+    if symbol.kind is not :number or not symbol.sources.is_empty() { continue }
+    cast.sources[id] = [newcomer_id]
+    if not cast.has_newcomer {
+      cast.old_line.push(Glyph {
+        look: glyph.look,
+        center: Point { x: 0, y: pitch / 2 },
+        id: newcomer_id,
+      })
+
+      cast.action_of[newcomer_id] = 0
+      cast.has_newcomer = true
+    }
+  }
+
+  cast
+}
+
+fn Cast.newcomer(self) -> Glyph? {
+  if @has_newcomer { @old_line.last() } else { none }
+}
+
+fn Cast.sources_of(self, glyph: Glyph) -> List<SymbolId> {
+  if glyph.id is some(id) { @sources[id] } else { [] }
+}
+
+fn Cast.flights_to(self, glyph: Glyph) -> List<Flight> {
+  sources = Set.of(@sources_of(glyph)).keys().map(id => @old_line[id])
+  is_active = @role_in_new(glyph) is not :bystander
+  to = glyph.center
+  arrival = Flight { look: glyph.look, from: to, to, showing: :once_there, is_active }
+  visible = sources.filter(source => source.is_visible())
+  main = visible.first_where(source => source.look == glyph.look)
+    else visible.first()
+    else sources.first()
+  origin = main else return if glyph.is_visible() { [arrival] } else { [] }
+
+  var flights = List<Flight>()
+  for source in visible {
+    showing: Showing = if source.id == origin.id and source.look == glyph.look {
+      :throughout
+    } else if visible.size > 1 {
+      :until_met
+    } else {
+      :first_half
+    }
+
+    flights.push(Flight { look: source.look, from: source.center, to, showing, is_active })
+  }
+
+  if glyph.is_visible() and origin.look != glyph.look {
+    flights.push(
+      if visible.size > 1 {
+        arrival
+      } else {
+        Flight { ..arrival, from: origin.center, showing: :second_half }
+      }
+    )
+  }
+
+  flights
+}
+
+// Punctuation comes from nowhere, and goes along with whatever is around it.
+type Role = actor(Size) | bystander | punctuation
+
+fn Cast.role_in_old(self, glyph: Glyph) -> Role {
+  if glyph.id is some(id) and @action_of.get(id) is some(action) {
+    :actor(action)
+  } else {
+    :bystander
+  }
+}
+
+fn Cast.role_in_new(self, glyph: Glyph) -> Role {
+  sources = @sources_of(glyph)
+  if sources.is_empty() { return :punctuation }
+  if sources.filter_map(id => @action_of.get(id)).first() is some(action) {
+    :actor(action)
+  } else {
+    :bystander
+  }
+}
+
+// The visible glyphs that share one chip.
+type Run { chip: Chip, glyphs: List<Glyph> }
+
+// Each term gets its own run, so that two like terms are seen to be two until they merge.
+fn runs(glyphs: [Glyph], role_of: fn(Glyph) -> Role) -> List<Run> {
+  var found = List<Run>(), members = List<Glyph>(), action: Size = 0
+  for glyph in glyphs {
+    role = role_of(glyph)
+    continues = members.first() is some(first)
+      and not starts_next_term(glyph, first.depth)
+      and (role is :punctuation or role == :actor(action))
+    if not continues { found.extend(run_from(replace(edit members, []), action)) }
+    if role is :actor(index) {
+      action = index
+      members.push(glyph)
+    }
+  }
+
+  found + run_from(members, action)
+}
+
+fn starts_next_term(glyph: Glyph, depth: Int) -> Bool {
+  glyph.is_sign() and (glyph.depth == 0 or (glyph.is_visible() and glyph.depth <= depth))
+}
+
+// Returns no run if there's nothing to see.
+fn run_from(members: [Glyph], action: Size) -> List<Run> {
+  glyphs = members.filter(glyph => glyph.is_visible())
+  var bounds = (glyphs.first() else return []).bounds()
+  for glyph in glyphs { bounds = bounds.union(glyph.bounds()) }
+  [Run { chip: Chip { bounds, action }, glyphs }]
+}

@@ -1,0 +1,79 @@
+import ./parser
+import ./samples { Expression }
+import ./lesson { Lesson }
+import ./typeset { Shape, typeset }
+
+const pitch = 400
+
+fn first_motion(typed: Str) -> Motion {
+  lesson = Lesson.new(parser.parse(typed))
+  step = lesson.chapters[0].steps[0]
+  Motion.plan(typeset(lesson.original.equation), step, typeset(step.after.equation), pitch)
+}
+
+fn Motion.of_shape(self, shape: Shape) -> List<Flight> {
+  @flights.filter(flight => flight.look.shape == shape)
+}
+
+test "a multiplier spreads from one place to each term" {
+  motion = first_motion("3(x - 2) = 1")
+  [first, second] = motion.of_shape(:digits("3")) else panic("expected two copies")
+  expect first.from == second.from and first.to != second.to and first.is_active
+  expect motion.chips.size == 1 and motion.trails.size == 2
+  expect not motion.of_shape(:letter('x'))[0].is_active
+}
+
+test "a term crosses the equals sign, and its sign turns on the way" {
+  motion = first_motion("x + 4 = 9")
+  expect motion.of_shape(:digits("4")) is [four] and four.from.x < 0 < four.to.x
+  expect motion.of_shape(:plus) is [Flight { showing: :first_half, .. }]
+  expect motion.of_shape(:minus) is [Flight { showing: :second_half, .. }]
+}
+
+test "like terms slide to one place" {
+  motion = first_motion("2x + 1 + 3x = 9")
+  total = motion.of_shape(:digits("5"))[0].to
+  expect motion.of_shape(:digits("2"))[0].to == total
+  expect motion.of_shape(:digits("3"))[0].to == total
+  expect motion.trails is [first, second] and first.to == second.to and first.from != second.from
+}
+
+test "opposites meet between the lines and fade" {
+  motion = first_motion("4 + x - 4 = 9")
+  fours = motion.of_shape(:digits("4"))
+  expect fours.size == 2 and motion.struck.size == 2
+  expect fours.all(four => four.showing is :until_met and four.to.y == pitch / 2)
+}
+
+test "a common denominator comes in once, and spreads to every term" {
+  motion = first_motion("x/2 + 1/3 = 1")
+  newcomer = motion.newcomer else panic("expected a newcomer")
+  expect motion.of_shape(:digits("6")).map(six => six.from) == List.filled(3, newcomer.center)
+}
+
+test "the flights end as exactly the new line, and leave no number or letter behind" (
+  left: Expression,
+  right: Expression,
+) {
+  lesson = Lesson.new(parser.parse("{left.typed()} = {right.typed()}"))
+  for chapter in lesson.chapters {
+    var before = typeset(lesson.original.equation)
+    for step in chapter.steps {
+      after = typeset(step.after.equation)
+      motion = Motion.plan(before, step, after, pitch)
+      landed = motion.flights.filter(flight => flight.showing is not :first_half | :until_met)
+      wanted = after.glyphs.filter(glyph => glyph.is_visible())
+      expect landed.map(flight => (flight.look, flight.to.x, flight.to.y - pitch))
+        == wanted.map(glyph => (glyph.look, glyph.center.x, glyph.center.y))
+
+      departures = Set.of(motion.flights.map(flight => flight.from))
+      for glyph in before.glyphs {
+        if glyph.look.shape is :digits(_) | :letter(_) {
+          expect departures.has(glyph.center) or motion.struck.has(glyph.bounds())
+        }
+      }
+
+      before = after
+    }
+  }
+}
