@@ -55,6 +55,15 @@ pub fn Bounds.moved(self, shift: Point) -> Bounds {
   }
 }
 
+pub fn Bounds.grown(self, margin: Int) -> Bounds {
+  Bounds {
+    left: @left - margin,
+    top: @top - margin,
+    right: @right + margin,
+    bottom: @bottom + margin,
+  }
+}
+
 pub fn Bounds.width(self) -> Int { @right - @left }
 
 pub fn Bounds.height(self) -> Int { @bottom - @top }

@@ -1,0 +1,107 @@
+// The still pictures that the animation is made of. Only digits and letters depend on a font, and
+// each is centered in its place, so a viewer that lacks Times still shows them in the right spots.
+import markup
+import ./lesson { Relation }
+import ./motion { Chip }
+import ./typeset { Bounds, Look, Point, Row }
+
+pub const ink = "#1f2937"
+pub const muted_ink = "#6b7280"
+pub const paper = "#fffdf8"
+
+// A strong color for lines and words, and a pale one to go behind glyphs.
+pub data Accent { strong: Text, pale: Text }
+
+pub const blue = Accent { strong: "#1d63d8", pale: "#d6e6ff" }
+pub const orange = Accent { strong: "#c2510c", pale: "#ffe2c4" }
+pub const green = Accent { strong: "#157f46", pale: "#d2f3dd" }
+const purple = Accent { strong: "#8a35cc", pale: "#eedcff" }
+const pink = Accent { strong: "#c81e67", pale: "#ffdbe9" }
+const accents: List<Accent> = [blue, orange, green, purple, pink]
+
+pub fn accent_of(action: Size) -> read Accent { accents[action % accents.size] }
+
+pub const style: Html = """
+  <style>
+  text \{ text-anchor: middle; font-family: "Helvetica Neue", Arial, "Liberation Sans", sans-serif }
+  .math text \{ font: 100px "Times New Roman", Times, "Liberation Serif", serif; fill: currentColor }
+  .math .letter \{ font-style: italic }
+  .math .stroke \{ fill: none; stroke: currentColor; stroke-width: 5; stroke-linecap: round }
+  </style>
+  """
+
+const baseline = 31
+
+pub fn glyph(look: Look, at: Point) -> Html {
+  (x, y) = (at.x, at.y)
+  match look.shape {
+    :unwritten_plus => ""
+    :plus => stroke("M{x - 25} {y}h50M{x} {y - 25}v50")
+    :minus => stroke("M{x - 25} {y}h50")
+    :bar => stroke("M{x - look.width / 2 + 6} {y}h{look.width - 12}")
+    :dot => "<circle cx='{x}' cy='{y}' r='6' fill='currentColor'/>"
+    :digits(digits) => "<text x='{x}' y='{y + baseline}'>{digits}</text>"
+    :letter(name) => "<text x='{x}' y='{y + baseline}' class='letter'>{name}</text>"
+    :open => parenthesis(at, look.height, bulge: -1)
+    :close => parenthesis(at, look.height, bulge: 1)
+  }
+}
+
+fn stroke(path: Str) -> Html { "<path class='stroke' d='{path}'/>" }
+
+// A crescent, which is thin at its tips like a printed parenthesis.
+fn parenthesis(at: Point, height: Int, bulge: Int) -> Html {
+  (half, tip) = (height / 2 - 4, at.x - 11 * bulge)
+  (outer, inner) = (32 * bulge, 22 * bulge)
+  down = "c{outer} {half / 2} {outer} {half * 3 / 2} 0 {2 * half}"
+  up = "c{inner} {-half / 2} {inner} {-half * 3 / 2} 0 {-2 * half}"
+  path = "M{tip} {at.y - half}{down}{up}z"
+  "<path d='{path}' fill='currentColor' stroke='currentColor' stroke-linejoin='round'/>"
+}
+
+pub fn relation(kind: Relation) -> Html {
+  bars = stroke("M-27 -11h54M-27 11h54")
+  match kind {
+    :equals => bars
+    :to_check => "{bars}<text transform='scale(0.55)' y='-42'>?</text>"
+    :differs => "{bars}{stroke("M-14 30L14 -30")}"
+  }
+}
+
+pub fn row(line: Row, kind: Relation) -> Html {
+  glyphs: List<Html> = line.glyphs.map(each => glyph(each.look, each.center))
+  "{glyphs}{relation(kind)}"
+}
+
+const chip_margin = 4
+
+// `changes` animates the chip.
+pub fn chip(shown: Chip, changes: Html = "") -> Html {
+  box = chip_box(shown)
+  accent = accent_of(shown.action)
+  "<rect x='{box.left}' y='{box.top}' width='{box.width()}' height='{box.height()}' rx='16' fill='{accent.pale}'>{changes}</rect>"
+}
+
+pub fn chip_box(shown: Chip) -> Bounds { shown.bounds.grown(chip_margin) }
+
+pub fn strike(bounds: Bounds) -> Html {
+  path = "M{bounds.left} {bounds.bottom - 12}L{bounds.right} {bounds.top + 12}"
+  "<path d='{path}' stroke='#dc2626' stroke-width='6' stroke-linecap='round'/>"
+}
+
+pub fn frame(bounds: Bounds, accent: Accent) -> Html {
+  box = bounds.grown(36)
+  "<rect x='{box.left}' y='{box.top}' width='{box.width()}' height='{box.height()}' rx='28' fill='{accent.pale}' stroke='{accent.strong}' stroke-width='4'/>"
+}
+
+// Draws `content`, whose extent is `bounds`, in the middle of `space`. It's shrunk to fit if it
+// would be too large at the scale `largest`.
+pub fn fitted(content: Html, bounds: Bounds, space: Bounds, largest: F64) -> Html {
+  scale = min(
+    largest,
+    min(F64(space.width()) / F64(bounds.width()), F64(space.height()) / F64(bounds.height())),
+  )
+  (middle, target) = (bounds.center(), space.center())
+  transform = "translate({target.x} {target.y}) scale({scale}) translate({-middle.x} {-middle.y})"
+  "<g class='math' transform='{transform}'>{content}</g>"
+}
