@@ -75,17 +75,19 @@ fn side_with_letter(equation: Equation) -> Side? {
 fn cross(move: Move, take equation: Equation, from: Side, index: Size) -> Change {
   if from is :right { swap(edit equation.left, edit equation.right) }
   term = equation.left.remove(index)
-  if equation.left.is_empty() { equation.left.push(zero_in_place_of([term])) }
+  leaves_zero = equation.left.is_empty()
+  if leaves_zero { equation.left.push(zero_in_place_of([term])) }
   equation.right.push(Term { ..term, negative: not term.negative })
   if from is :right { swap(edit equation.left, edit equation.right) }
 
   size = Term { ..term, negative: false }.text()
-  words = if term.negative {
+  var words = if term.negative {
     "add {size} to both sides, so −{size} crosses over as +{size}"
   } else {
     "subtract {size} from both sides, so it crosses over as −{size}"
   }
 
+  if leaves_zero { words += ", leaving 0" }
   Change { move, actions: [Action { words, symbols: ids_in([term]) }], equation }
 }
 

@@ -24,6 +24,9 @@ pub fn accent_of(action: Size) -> read Accent { accents[action % accents.size] }
 pub const style: Html = """
   <style>
   text \{ text-anchor: middle; font-family: "Helvetica Neue", Arial, "Liberation Sans", sans-serif }
+  .start \{ text-anchor: start }
+  .end \{ text-anchor: end }
+  .math \{ color: #1f2937 }
   .math text \{ font: 100px "Times New Roman", Times, "Liberation Serif", serif; fill: currentColor }
   .math .letter \{ font-style: italic }
   .math .stroke \{ fill: none; stroke: currentColor; stroke-width: 5; stroke-linecap: round }

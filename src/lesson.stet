@@ -24,6 +24,7 @@ pub data Chapter {
   along_the_way: Relation,
   at_the_end: Relation,
   closing: Caption,
+  holds: Bool,  // false if it ends with two sides that can't be equal
 }
 
 // The relation in the line that the step at `index` leads to.
@@ -31,7 +32,10 @@ pub fn Chapter.relation_after(self, index: Size) -> Relation {
   if index == @steps.size - 1 { @at_the_end } else { @along_the_way }
 }
 
-pub data Lesson { original: Stage, chapters: List<Chapter>, last: Stage, verdict: Text }
+// The line that gives the one solution, or a few words if there isn't just one.
+pub type Answer = line(Stage) | words(Text)
+
+pub data Lesson { original: Stage, chapters: List<Chapter>, answer: Answer, verdict: Text }
 
 pub fn Lesson.new(take equation: Equation) -> Lesson {
   working = solver.solve(equation)
@@ -39,13 +43,13 @@ pub fn Lesson.new(take equation: Equation) -> Lesson {
   var chapters: List<Chapter> = [solving(working, letter else 'x')]
   if letter is some(name) { chapters += checks(working, name) }
 
-  verdict: Text = match working.solutions {
-    :only(answer) => "The only solution is {letter else 'x'} = {answer}"
-    :no_number => "There is no solution"
-    :every_number => "Every number is a solution"
+  (answer, verdict): (Answer, Text) = match working.solutions {
+    :only(value) => (:line(working.last()), "The only solution is {letter else 'x'} = {value}")
+    :no_number => (:words("No solution"), "There is no solution")
+    :every_number => (:words("Every number"), "Every number is a solution")
   }
 
-  Lesson { original: working.first, chapters, last: working.last(), verdict }
+  Lesson { original: working.first, chapters, answer, verdict }
 }
 
 fn solving(working: Working, letter: Char) -> Chapter {
@@ -59,6 +63,7 @@ fn solving(working: Working, letter: Char) -> Chapter {
     steps: working.steps,
     along_the_way: :equals,
     at_the_end: :equals,
+    holds: working.solutions is not :no_number,
     closing: match working.solutions {
       :only(answer) => Caption { headline: "Solved", detail: "{letter} has to be {answer}" }
       :no_number => Caption {
@@ -115,6 +120,7 @@ fn checks(working: Working, letter: Char) -> List<Chapter> {
       along_the_way: :to_check,
       at_the_end: if is_equal { :equals } else { :differs },
       closing,
+      holds: is_equal,
     })
   }
 

@@ -1,15 +1,20 @@
-// algebra EQUATION [--out FILE]
+// algebra EQUATION [--out FILE] [--seconds N] [--text]
 import cli
 import io
 import scan
+import ./film { film }
 import ./lesson { Lesson }
 import ./parser
 
-// Solves a linear equation step by step, such as "3(x - 2) = x/2 + 4".
+// Solves a linear equation such as "3(x - 2) = x/2 + 4", and prints the steps as an animated SVG.
 data Options {
   equation: cli.AnyText,
-  out: cli.File?,  // save to this file, and don't print
+  out: cli.File?,        // save to this file, and don't print
+  seconds: Seconds = 5,  // how long each step takes
+  text: Bool,            // write the steps as plain text instead
 }
+
+type Seconds = Int where 1 <= it <= 3600
 
 Options is cli.Cli { equation as "EQUATION", out as "-o --out FILE" }
 
@@ -21,7 +26,13 @@ fn main() -> u8 {
     return 1
   }
 
-  output = Lesson.new(equation).text()
+  lesson = Lesson.new(equation)
+  output = if options.text {
+    lesson.text()
+  } else {
+    film(lesson, Duration.from_seconds(options.seconds))
+  }
+
   io.save_or_print(options.out?.path(), add => add(output)) catch e {
     return io.report(3, "algebra: {e}")
   }

@@ -5,7 +5,7 @@ fn with_tool(scene: fn()) { scenarios.run(main, autostart: false, scene) }
 
 test "an equation is solved and checked" with scenarios {
   with_tool(() => {
-    expect run_command("-2x+1=7").stdout == """
+    expect run_command("--text -2x+1=7").stdout == """
       Solve for x
             −2x + 1 = 7
         Move the number to the other side: subtract 1 from both sides, so it crosses over as −1.
@@ -36,15 +36,15 @@ test "an equation is solved and checked" with scenarios {
 
 test "no solution and every number are recognized, and checked twice" with scenarios {
   with_tool(() => {
-    impossible = run_command("n+3=n").stdout
+    impossible = run_command("--text n+3=n").stdout
     expect impossible.contains("4 ≠ 1") and impossible.contains("5 ≠ 2")
     expect impossible.ends_with("There is no solution.\n")
 
-    identity = run_command("2(x+1)=2x+2").stdout
+    identity = run_command("--text 2(x+1)=2x+2").stdout
     expect identity.contains("4 = 4") and identity.contains("6 = 6")
     expect identity.ends_with("Every number is a solution.\n")
 
-    expect run_command("1/2=1/3").stdout.ends_with("There is no solution.\n")
+    expect run_command("--text 1/2=1/3").stdout.ends_with("There is no solution.\n")
   })
 }
 
@@ -62,5 +62,14 @@ test "the output can be saved" with scenarios {
     expect read_file("out") == run_command("2x=2").stdout
     expect run_command("2x=2 -o missing/out").exit_code == 3
     expect run_command("").exit_code == 2
+  })
+}
+
+test "the animation is the default, and its pace can be set" with scenarios {
+  with_tool(() => {
+    expect run_command("2x=2").stdout.starts_with("<svg xmlns=")
+    expect run_command("2x=2").stdout.contains("dur='5000ms'")
+    expect run_command("2x=2 --seconds 8").stdout.contains("dur='8000ms'")
+    expect run_command("2x=2 --seconds 0").exit_code == 2
   })
 }

@@ -6,10 +6,11 @@ import ./typeset { Bounds, Glyph, Look, Point, Row }
 // How a glyph shows during its flight.
 pub type Showing =
   | throughout
-  | first_half   // it turns into something else on the way
-  | second_half  // it's what something turns into
-  | until_met    // it merges with others, or cancels them, where they meet
-  | once_there   // it's what they merge into, or is new punctuation
+  | first_half      // it turns into something else on the way
+  | second_half     // it's what something turns into
+  | until_met       // it merges with others where they meet
+  | until_canceled  // it meets its opposite, and they fade
+  | once_there      // it's what they merge into, or is new punctuation
 
 // Glyphs that the step isn't about just make way, and do that first.
 pub data Flight { look: Look, from: Point, to: Point, showing: Showing, is_active: Bool }
@@ -83,7 +84,7 @@ fn Motion.bring_together(edit self, group: [Run], pitch: Int) {
         look: glyph.look,
         from: glyph.center,
         to,
-        showing: :until_met,
+        showing: :until_canceled,
         is_active: true,
       })
     }

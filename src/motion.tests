@@ -42,7 +42,7 @@ test "opposites meet between the lines and fade" {
   motion = first_motion("4 + x - 4 = 9")
   fours = motion.of_shape(:digits("4"))
   expect fours.size == 2 and motion.struck.size == 2
-  expect fours.all(four => four.showing is :until_met and four.to.y == pitch / 2)
+  expect fours.all(four => four.showing is :until_canceled and four.to.y == pitch / 2)
 }
 
 test "a common denominator comes in once, and spreads to every term" {
@@ -61,7 +61,8 @@ test "the flights end as exactly the new line, and leave no number or letter beh
     for step in chapter.steps {
       after = typeset(step.after.equation)
       motion = Motion.plan(before, step, after, pitch)
-      landed = motion.flights.filter(flight => flight.showing is not :first_half | :until_met)
+      landed =
+        motion.flights.filter(flight => flight.showing is :throughout | :second_half | :once_there)
       wanted = after.glyphs.filter(glyph => glyph.is_visible())
       expect landed.map(flight => (flight.look, flight.to.x, flight.to.y - pitch))
         == wanted.map(glyph => (glyph.look, glyph.center.x, glyph.center.y))

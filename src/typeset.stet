@@ -4,7 +4,11 @@ import ./equation { Equation, Factor, Mark, SymbolId, Term }
 
 pub data Point { x: Int, y: Int }
 
+pub const origin = Point { x: 0, y: 0 }
+
 pub fn Point.plus(self, other: Point) -> Point { Point { x: @x + other.x, y: @y + other.y } }
+
+pub fn Point.minus(self, other: Point) -> Point { Point { x: @x - other.x, y: @y - other.y } }
 
 pub type Shape =
   | unwritten_plus  // takes no room, but is where a sign comes from or goes to

@@ -2,7 +2,7 @@
 # Tests the output and exit codes of the built program, $PROGRAM. It runs in an empty folder.
 set -eu
 
-"$PROGRAM" '3(x - 2) = x/2 + 4' > out
+"$PROGRAM" --text '3(x - 2) = x/2 + 4' > out
 grep -qF 'The only solution is x = 4.' out
 
 code=0

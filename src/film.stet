@@ -1,0 +1,175 @@
+// Puts a lesson's scenes in order, and writes them as one looping SVG of 1280 by 720.
+import markup
+import ./caption { Phrase, caption }
+import ./drawing
+import ./lesson { Caption, Chapter, Lesson }
+import ./motion { Motion }
+import ./timeline { Scene, Span }
+import ./transition { Line, transition }
+import ./typeset { Bounds, Point, Row, origin, typeset }
+
+pub fn film(lesson: Lesson, step_time: Duration) -> Text {
+  original = typeset(lesson.original.equation)
+  var reel = Reel { step_ms: step_time.ms() }
+  for chapter in lesson.chapters { reel.add_chapter(chapter, original) }
+
+  ending = reel.next_scene(100)
+  progress = Scene { start: 0, length: ending.end() }.fill("width", 1280)
+  reminder = drawing.fitted(drawing.row(original, :equals), original.bounds, reminder_space, 0.32)
+  svg: Html = """
+    <svg xmlns="http://www.w3.org/2000/svg" viewBox="0 0 1280 720" role="img">
+    <title>{lesson.original.equation.text()}</title>
+    <desc>{lesson.text()}</desc>
+    {drawing.style}
+    <rect width="1280" height="720" fill="{drawing.paper}">{timeline.clock(ending.end())}</rect>
+    <rect y="564" width="1280" height="156" fill="#f5f2ea"/>
+    <rect y="714" width="1280" height="6" fill="{drawing.blue.strong}">{progress}</rect>
+    <g opacity="0.6">{reminder}</g>
+    {reel.scenes}{ending.show_last(verdict(ending, lesson))}</svg>
+
+    """
+  svg.xml()
+}
+
+const reminder_space = Bounds { left: 340, top: 14, right: 940, bottom: 86 }
+const entering = Span { from: 0, to: 6 }
+
+type Reel { step_ms: Int, elapsed_ms: Int = 0, scenes: List<Html> = [] }
+
+// `share` is the scene's length, as a percentage of a step's.
+fn Reel.next_scene(edit self, share: Int) -> Scene {
+  scene = Scene { start: @elapsed_ms, length: @step_ms * share / 100 }
+  @elapsed_ms = scene.end()
+  scene
+}
+
+// Each scene ends with its last line just where the next scene first shows it.
+fn Reel.add_chapter(edit self, chapter: Chapter, original: Row) {
+  var lines: List<Line> = [Line { row: original, relation: :equals }]
+  for index, step in chapter.steps {
+    lines.push(Line { row: typeset(step.after.equation), relation: chapter.relation_after(index) })
+  }
+
+  board = Board.holding(lines.map(line => line.row.bounds))
+  @add_opening(chapter, board, lines[0])
+  for index, step in chapter.steps {
+    (before, after) = (lines[index], lines[index + 1])
+    scene = @next_scene(100)
+    motion = Motion.plan(before.row, step, after.row, board.pitch)
+    is_last = index == chapter.steps.size - 1
+    resting_place = if is_last { board.center_stage(after.row) } else { origin }
+    scroll = resting_place.minus(Point { x: 0, y: board.pitch })
+    picture = scene.move(
+      transition.scrolling,
+      scroll,
+      transition(scene, before, after, motion, board.pitch),
+    )
+
+    var phrases = List<Phrase>()
+    for position, action in step.actions {
+      phrases.push(Phrase { words: action.words, color: drawing.accent_of(position).strong })
+    }
+
+    words = scene.fade_in(
+      entering,
+      scene.fade_out(transition.clearing, caption(step.move.headline, phrases)),
+    )
+    heading = header(chapter.title, "Step {index + 1} of {chapter.steps.size}")
+    @scenes.push(scene.show("{heading}{board.show(picture)}{words}"))
+  }
+
+  @add_closing(chapter, board, lines[chapter.steps.size])
+}
+
+fn Reel.add_opening(edit self, chapter: Chapter, board: Board, line: Line) {
+  scene = @next_scene(50)
+  center = board.center_stage(line.row)
+  shift = if chapter.steps.is_empty() { origin } else { origin.minus(center) }
+
+  picture = scene.move(
+    Span { from: 75, to: 100 },
+    shift,
+    moved(drawing.row(line.row, line.relation), center),
+  )
+  words = scene.fade_out(Span { from: 88, to: 100 }, plain_caption(chapter.opening))
+  content = scene.fade_in(Span { from: 0, to: 14 }, "{board.show(picture)}{words}")
+  @scenes.push(scene.show("{header(chapter.title, "")}{content}"))
+}
+
+fn Reel.add_closing(edit self, chapter: Chapter, board: Board, line: Line) {
+  scene = @next_scene(70)
+  accent = if chapter.holds { drawing.green } else { drawing.orange }
+  framing = Span { from: 0, to: 12 }
+  frame = scene.fade_in(framing, drawing.frame(line.row.bounds, accent))
+  picture = moved("{frame}{drawing.row(line.row, line.relation)}", board.center_stage(line.row))
+  words = scene.fade_in(framing, plain_caption(chapter.closing))
+  content = scene.fade_out(Span { from: 90, to: 100 }, "{board.show(picture)}{words}")
+  @scenes.push(scene.show("{header(chapter.title, "")}{content}"))
+}
+
+fn verdict(scene: Scene, lesson: Lesson) -> Html {
+  original = typeset(lesson.original.equation)
+  question_space = Bounds { left: 60, top: 110, right: 1220, bottom: 300 }
+  question =
+    drawing.fitted(drawing.row(original, :equals), original.bounds, question_space, largest_scale)
+
+  answer: Html = match lesson.answer {
+    :line(stage) => {
+      row = typeset(stage.equation)
+      framed: Html = "{drawing.frame(row.bounds, drawing.green)}{drawing.row(row, :equals)}"
+      space = Bounds { left: 60, top: 320, right: 1220, bottom: 540 }
+      drawing.fitted(framed, row.bounds.grown(40), space, 0.9)
+    }
+    :words(words) => "<text x='640' y='440' font-size='64' font-weight='bold' fill='{drawing.blue.strong}'>{words}</text>"
+  }
+
+  words = plain_caption(Caption {
+    headline: lesson.verdict,
+    detail: "every step kept the solutions the same",
+  })
+
+  scene.fade_in(entering, "{header("Answer", "")}{question}{answer}{words}")
+}
+
+fn header(title: Str, count: Str) -> Html {
+  size = min(24.0, 480.0 / F64(title.char_count()))
+  "<g fill='{drawing.muted_ink}'><text class='start' x='40' y='58' font-size='{size.to_fixed(3)}' font-weight='bold'>{title}</text><text class='end' x='1240' y='58' font-size='24'>{count}</text></g>"
+}
+
+fn plain_caption(shown: Caption) -> Html {
+  caption(shown.headline, [Phrase { words: shown.detail, color: drawing.muted_ink }])
+}
+
+fn moved(content: Html, shift: Point) -> Html {
+  "<g transform='translate({shift.x} {shift.y})'>{content}</g>"
+}
+
+// Where a chapter's lines go. They share one scale, and their equals signs line up. The upper
+// line's equals sign is the origin, and `middle` and `pitch` are in the typesetter's units.
+type Board { scale: F64, middle: Int, pitch: Int }
+
+const largest_scale = 0.76
+const board_width = 1160.0
+const upper_line_y = 205.0
+const line_distance = 250.0
+const line_reach = 98.0  // how far a line may extend above or below its equals sign
+
+fn Board.holding(lines: [Bounds]) -> Board {
+  var extent = lines[0]
+  for bounds in lines { extent = extent.union(bounds) }
+
+  reach = max(-extent.top, extent.bottom)
+  scale = min(largest_scale, min(board_width / F64(extent.width()), line_reach / F64(reach)))
+  pitch = (line_distance / scale).to_int() else panic("the scale is positive")
+  Board { scale, middle: extent.center().x, pitch }
+}
+
+// Returns the shift that takes a row from the upper line to the middle of the board.
+fn Board.center_stage(self, row: Row) -> Point {
+  Point { x: @middle, y: @pitch / 2 }.minus(row.bounds.center())
+}
+
+fn Board.show(self, content: Html) -> Html {
+  transform = "translate(640 {upper_line_y}) scale({@scale}) translate({-@middle} 0)"
+  "<g class='math' transform='{transform}'>{content}</g>"
+}

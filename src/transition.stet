@@ -1,0 +1,125 @@
+// Animates one step. Its terms are highlighted in the old line, the rest of the line drops into
+// place below, and then the highlighted terms fly down to join it, leaving trails.
+import markup
+import ./drawing
+import ./lesson { Relation }
+import ./motion { Flight, Motion, Showing, Trail }
+import ./timeline { Route, Scene, Span }
+import ./typeset { Point, Row }
+
+const highlighting = Span { from: 3, to: 11 }
+const making_way = Span { from: 14, to: 31 }
+const striking = Span { from: 28, to: 34 }
+const flying = Span { from: 35, to: 63 }
+const fading_away = Span { from: 66, to: 78 }
+pub const clearing = Span { from: 89, to: 94 }
+pub const scrolling = Span { from: 90, to: 100 }
+
+pub data Line { row: Row, relation: Relation }
+
+// Draws the step with its old line at the origin, and the new one `pitch` below. At the end, all
+// but the new line is cleared away.
+pub fn transition(scene: Scene, before: Line, after: Line, motion: Motion, pitch: Int) -> Html {
+  route: Route = if motion.newcomer is none { :from_a_line } else { :from_between_lines }
+  chips: List<Html> = motion.chips.map(chip => drawing.chip(chip))
+  trails: List<Html> = motion.trails.map(each => trail(scene, each, route))
+  flying_chips: List<Html> = motion.trails.map(each => flying_chip(scene, each, route))
+  strikes: List<Html> = motion.struck.map(drawing.strike)
+  old_line = drawing.row(before.row, before.relation)
+  highlights: Html = "{trails}{chips}{flying_chips}"
+
+  backdrop = if motion.newcomer is some(newcomer) {
+    arriving = Span { from: 27, to: 33 }
+    Html.join([
+      scene.fade_in(arriving, "{highlights}{drawing.glyph(newcomer.look, newcomer.center)}"),
+      old_line,
+    ])
+  } else {
+    Html.join([scene.fade_in(highlighting, highlights), old_line])
+  }
+
+  Html.join([
+    scene.fade_out(clearing, "{backdrop}{scene.fade_in(striking, Html.join(strikes))}"),
+    relation(scene, before.relation, after.relation, pitch),
+    flights(scene, motion.flights.filter(flight => not flight.is_active), making_way, :from_a_line),
+    flights(scene, motion.flights.filter(flight => flight.is_active), flying, route),
+  ])
+}
+
+fn relation(scene: Scene, before: Relation, after: Relation, pitch: Int) -> Html {
+  settling = Span { from: flying.to, to: flying.to + 8 }
+  sign = match (before, after) {
+    (_, _) if before == after => drawing.relation(after)
+    else => {
+      // A check is a question from its first step until both sides are known.
+      span = if after is :to_check { making_way } else { settling }
+      Html.join([
+        scene.fade_out(span, drawing.relation(before)),
+        scene.fade_in(span, drawing.relation(after)),
+      ])
+    }
+  }
+
+  scene.move(making_way, Point { x: 0, y: pitch }, sign)
+}
+
+// The glyphs that show in the same way share one fade.
+fn flights(scene: Scene, all: [Flight], span: Span, route: Route) -> Html {
+  length = span.to - span.from
+  setting_off = Span { from: span.from, to: span.from + 1 }
+  midway = Span { from: span.from + length * 2 / 5, to: span.from + length * 3 / 5 }
+  meeting = Span { from: span.from + length / 2, to: span.to - length / 4 }
+  appearing = Span { from: meeting.to, to: span.to }
+
+  var layers = List<Html>()
+  for showing, group in all.group_by(flight => flight.showing) {
+    glyphs = Html.join(
+      group.map(
+        flight => scene.move(
+          span,
+          flight.to.minus(flight.from),
+          drawing.glyph(flight.look, flight.from),
+          route,
+        )
+      )
+    )
+    layers.push(match showing {
+      :throughout => glyphs
+      :first_half => scene.fade_out(midway, glyphs)
+      :second_half => scene.fade_in(midway, glyphs)
+      :until_met => scene.fade_out(meeting, glyphs)
+      :until_canceled => scene.fade_out(fading_away, glyphs)
+      :once_there => scene.fade_in(appearing, glyphs)
+    })
+  }
+
+  scene.fade_in(setting_off, Html.join(layers))
+}
+
+fn trail(scene: Scene, shown: Trail, route: Route) -> Html {
+  path = route.path(shown.from.bounds.center(), shown.to.bounds.center())
+  color = drawing.accent_of(shown.from.action).strong
+  growing = scene.change("stroke-dashoffset", 100, 0, flying)
+  line: Html = "<path d='{path}' pathLength='100' stroke-dasharray='100 200' fill='none' stroke='{color}' stroke-width='4' stroke-opacity='0.6'>{growing}</path>"
+  if shown.fades { scene.fade_out(fading_away, line) } else { line }
+}
+
+// The chip changes size about its center as it moves.
+fn flying_chip(scene: Scene, shown: Trail, route: Route) -> Html {
+  shift = shown.to.bounds.center().minus(shown.from.bounds.center())
+  from = drawing.chip_box(shown.from)
+  to = drawing.chip_box(shown.to).moved(Point { x: -shift.x, y: -shift.y })
+  resizing: Html = if from == to {
+    ""
+  } else {
+    Html.join([
+      scene.change("x", from.left, to.left, flying),
+      scene.change("y", from.top, to.top, flying),
+      scene.change("width", from.width(), to.width(), flying),
+      scene.change("height", from.height(), to.height(), flying),
+    ])
+  }
+
+  chip = scene.move(flying, shift, drawing.chip(shown.from, resizing), route)
+  if shown.fades { scene.fade_out(fading_away, chip) } else { chip }
+}
