@@ -37,7 +37,7 @@ pub type Answer = line(Stage) | words(Text)
 
 pub data Lesson { original: Stage, chapters: List<Chapter>, answer: Answer, verdict: Text }
 
-pub fn Lesson.new(take equation: Equation) -> Lesson {
+pub fn Lesson.new(equation: Equation) -> Lesson {
   working = solver.solve(equation)
   letter = working.first.equation.letter()
   var chapters: List<Chapter> = [solving(working, letter else 'x')]

@@ -1,14 +1,26 @@
 // Chooses the steps, in the order that they're usually taught.
 import ./balance
 import ./equation { Equation }
+import ./fraction { Fraction }
 import ./simplify { Rule }
+import ./solutions { truth }
 import ./step { Change }
 import ./working { Working }
 
 // Works until the equation is the letter and its value, or is two plain numbers.
-pub fn solve(take equation: Equation) -> Working {
-  claim result.solutions.solve(result.first.equation)
+pub fn solve(equation: Equation) -> Working {
+  claim result.solutions.solve(equation)
   claim every step in result.steps { result.solutions.solve(step.after.equation) }
+
+  // A student who puts the answer back in is never let down.
+  claim if result.solutions is :only(answer) { truth(equation, answer) == some(true) }
+
+  // No line gains or loses a solution, or divides by zero.
+  claim every step in result.steps {
+    every x: Fraction {
+      truth(step.after.equation, x) == some(truth(equation, x) == some(true))
+    }
+  }
 
   var working = Working.new(equation)
   while next_change(working.last().equation) is some(change) { working.apply(change) }

@@ -13,10 +13,12 @@ pub type Working {
   claim every step in @steps { @solutions.solve(step.after.equation) }
 
 // The equation has to be one that the parser accepts.
-pub fn Working.new(take equation: Equation) -> Working {
+pub fn Working.new(equation: Equation) -> Working {
+  claim result.solutions.solve(equation)
+
+  solutions = solutions_of(equation) else panic("the equation is linear, with no zero divisor")
   first = Stage.new(equation)
-  solutions =
-    solutions_of(first.equation) else panic("the equation is linear, with no zero divisor")
+  if solutions_of(first.equation) != solutions { panic("numbering changed the solutions") }
   Working { first, steps: [], solutions }
 }
 
@@ -25,6 +27,8 @@ pub fn Working.last(self) -> read Stage {
 }
 
 pub fn Working.apply(edit self, take change: Change) {
+  claim @solutions == old @solutions
+
   step = Step.new(change)
   if solutions_of(step.after.equation) != @solutions { panic("a step changed the solutions") }
   if not step.accounts_for(@last()) { panic("a step lost track of a term") }
