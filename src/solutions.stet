@@ -132,6 +132,7 @@ fn line_of_sum(terms: [Term]) -> Line? {
 
   var total = Line.from_ints(0, 0)
   for done, term in terms {
+    // The line so far has the value of the terms so far, whatever x is.
     invariant every x: Fraction { total.gives(x, sum_value(terms, done, x)) }
 
     line = try line_of_term(term)
@@ -159,6 +160,7 @@ fn line_of_term(term: Term) -> Line? {
 
   var product = Line.from_ints(0, if term.negative { -1 } else { 1 })
   for done, factor in term.factors {
+    // The line so far has the value of the factors so far, whatever x is.
     invariant every x: Fraction { product.gives(x, product_value(term, done, x)) }
 
     line = try line_of_factor(factor)

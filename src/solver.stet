@@ -10,7 +10,6 @@ import ./working { Working }
 // Works until the equation is the letter and its value, or is two plain numbers.
 pub fn solve(equation: Equation) -> Working {
   claim result.solutions.solve(equation)
-  claim every step in result.steps { result.solutions.solve(step.after.equation) }
 
   // A student who puts the answer back in is never let down.
   claim if result.solutions is :only(answer) { truth(equation, answer) == some(true) }

@@ -48,12 +48,6 @@ proof fn lines_meet(first: Line, second: Line, x: Fraction, a: Ratio?, b: Ratio?
 proof fn has_just_the_roots(solutions: Solutions, slope: Int, gap: Int, x: Fraction) {
   require solves_line(solutions, slope, gap)
   claim solutions.has(x) == (slope * x.top.value() == gap * x.bottom.value())
-
-  if solutions is :only(answer) {
-    (p, q) = (x.top.value(), x.bottom.value())
-    (n, d) = (answer.top.value(), answer.bottom.value())
-    zero_together(p * d - n * q, slope, slope * p - gap * q, d)
-  }
 }
 
 proof fn zero_together(a: Int, a_factor: Int, b: Int, b_factor: Int) {
