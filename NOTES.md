@@ -11,3 +11,15 @@
 4. The answer is right: one number, no solution, or every number. It's checked in the equation that I typed.
 5. No term appears or vanishes without a captioned step, and I can see where each one went.
 6. Every linear equation gets solved to the end.
+
+## Other rules
+- Steps come in this order: decimals become fractions, products are worked out, opposites cancel, sums inside parentheses are combined, fractions are cleared, parentheses are multiplied out from the inside, like terms are combined, the unknown and then the number cross over, and both sides are divided. A step acts everywhere that it fits, with a color for each place.
+- Fractions are cleared by the least common denominator. Parentheses that hide a fraction are multiplied out first, and nothing is cleared if only arithmetic is left, as in `x = 1/2 + 1/3`.
+- If both sides have the unknown, it's collected on the side where it stays positive. The sides are swapped at the end if that's the right.
+- Answers are fractions in lowest terms, never decimals or mixed numbers.
+- "No solution" and "every number" are checked by trying 1 and 2. An equation with no letter gets one of those verdicts, and no check.
+- A fraction bar covers only the factor after it, so `6/2(1 + 2)` is 9.
+- Whether an equation is linear goes by how it's written, so `x(x - x) = 0` and `x/x = 1` are refused.
+- A number can't follow another factor without a sign, so `1 1/2` and `x2` are refused and not guessed at.
+- An equation that begins with `-o` has to come after `--`.
+- There's no limit on size. A long equation or caption is shrunk to fit the picture. The file grows with the square of how deeply parentheses nest, and the time with its cube.
