@@ -1,11 +1,47 @@
 // Exact fractions of any size.
 import big { Integer }
+import ./gcd { Weights, gcd, has_weights, is_combination }
+
+part proofs/fraction
 
 // A fraction in lowest terms, so `==` compares values.
 pub type Fraction { pub readonly top: Integer, pub readonly bottom: Integer }
   where not bottom.negative and not bottom.is_zero()
+  claim is_combination(1, @top.value(), @bottom.value())
 
 pub Fraction is Equal
+
+// No number above 1 divides both the top and the bottom.
+pub proof fn is_in_lowest_terms(fraction: Fraction, factor: Int, top: Int, bottom: Int) {
+  require factor > 0,
+    fraction.top.value() == factor * top,
+    fraction.bottom.value() == factor * bottom
+  claim factor == 1
+
+  divides_one(factor, top, bottom)
+}
+
+// Two fractions are `==` exactly when they're the same number.
+pub proof fn equal_by_value(first: Fraction, second: Fraction) {
+  claim (first == second) == first.equals(second.top.value(), second.bottom.value())
+
+  first.top.equals_by_value(second.top)
+  first.bottom.equals_by_value(second.bottom)
+  if first.equals(second.top.value(), second.bottom.value()) {
+    bottom_is_least(
+      first.top.value(),
+      first.bottom.value(),
+      second.top.value(),
+      second.bottom.value(),
+    )
+    bottom_is_least(
+      second.top.value(),
+      second.bottom.value(),
+      first.top.value(),
+      first.bottom.value(),
+    )
+  }
+}
 
 pub Fraction is Shown {
   fn text(self) -> Text {
@@ -22,6 +58,7 @@ pub spec fn Fraction.equals(self, top: Int, bottom: Int) -> Bool {
 pub fn Fraction.whole(number: Integer) -> Fraction {
   claim result.equals(number.value(), 1)
 
+  proof has_weights(1, number.value(), 1, 0, 1)
   Fraction { top: number, bottom: Integer.from_int(1) }
 }
 
@@ -34,8 +71,18 @@ pub fn Fraction.reduced(top: Integer, bottom: Integer) -> Fraction? {
 
   if bottom.is_zero() { return none }
 
-  common = Integer.from_sign_and_magnitude(bottom.negative, top.magnitude.gcd(bottom.magnitude))
-  Fraction { top: divide_exactly(top, common), bottom: divide_exactly(bottom, common) }
+  common = Integer.from_sign_and_magnitude(bottom.negative, gcd(top.magnitude, bottom.magnitude))
+  (low_top, low_bottom) = (divide_exactly(top, common), divide_exactly(bottom, common))
+  proof any_signs(
+    common.magnitude.value(),
+    top.magnitude.value(),
+    bottom.magnitude.value(),
+    common.value(),
+    top.value(),
+    bottom.value(),
+  )
+  proof divided_through(common.value(), low_top.value(), low_bottom.value())
+  Fraction { top: low_top, bottom: low_bottom }
 }
 
 fn divide_exactly(number: Integer, factor: Integer) -> Integer {
@@ -55,13 +102,18 @@ pub fn Fraction.is_whole(self) -> Bool { @bottom.to_int() == 1 }
 pub fn Fraction.is_one(self) -> Bool { @is_whole() and @top.to_int() == 1 }
 
 pub fn Fraction.negated(take self) -> Fraction {
-  claim result.equals(-(old @top).value(), (old @bottom).value())
+  claim result.top.value() == -(old @top).value() and result.bottom == old @bottom
 
+  proof any_signs(1, @top.value(), @bottom.value(), 1, -@top.value(), @bottom.value())
   @top = @top.neg()
   self
 }
 
-pub fn Fraction.abs(self) -> Fraction { Fraction { top: @top.abs(), bottom: @bottom } }
+pub fn Fraction.abs(self) -> Fraction {
+  claim result.equals(max(@top.value(), -@top.value()), @bottom.value())
+
+  if @is_negative() { @negated() } else { self }
+}
 
 pub fn Fraction.plus(self, other: Fraction) -> Fraction {
   claim result.equals(
@@ -73,7 +125,14 @@ pub fn Fraction.plus(self, other: Fraction) -> Fraction {
   Fraction.reduced(top, @bottom.mul(other.bottom)) else panic("denominators are positive")
 }
 
-pub fn Fraction.minus(self, other: Fraction) -> Fraction { @plus(other.negated()) }
+pub fn Fraction.minus(self, other: Fraction) -> Fraction {
+  claim result.equals(
+    @top.value() * other.bottom.value() - other.top.value() * @bottom.value(),
+    @bottom.value() * other.bottom.value(),
+  )
+
+  @plus(other.negated())
+}
 
 pub fn Fraction.times(self, other: Fraction) -> Fraction {
   claim result.equals(@top.value() * other.top.value(), @bottom.value() * other.bottom.value())

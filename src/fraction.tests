@@ -25,3 +25,12 @@ test "the least common denominator is the least" {
   expect "{least_common_denominator([ratio(1, 4), ratio(-5, 6), ratio(3, 1)])}" == "12"
   expect "{least_common_denominator([])}" == "1"
 }
+
+type SmallBottom = Int where 1 <= it <= 12
+
+test "no smaller number makes them all whole" (parts: [(i8, SmallBottom); 4]) {
+  var least = 1
+  while not parts.all(((top, bottom)) => (top * least) % bottom == 0) { least += 1 }
+  fractions = parts.map(((top, bottom)) => ratio(top, bottom))
+  expect least_common_denominator(fractions).to_int() == least
+}
