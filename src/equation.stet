@@ -69,27 +69,6 @@ pub fn Factor.has_letter(self) -> Bool {
   }
 }
 
-// Works out a sum. Returns none if it has a letter or divides by zero.
-pub fn evaluate(terms: [Term]) -> Fraction? {
-  var total = Fraction.from_int(0)
-  for term in terms {
-    var product = Fraction.from_int(if term.negative { -1 } else { 1 })
-    for factor in term.factors { product = product.times(try factor.evaluate()) }
-    total = total.plus(product)
-  }
-
-  total
-}
-
-fn Factor.evaluate(self) -> Fraction? {
-  match self {
-    :number(number) => number.value
-    :letter(_) => none
-    :group(group) => evaluate(group.terms)
-    :quotient(quotient) => (try evaluate(quotient.top)).over(try evaluate(quotient.bottom))
-  }
-}
-
 // True if this factor needs a dot to part it from the one before, as in 2 · 3 but not in 2x.
 pub fn Factor.needs_dot(self) -> Bool { self is :number(_) | :quotient(_) }
 

@@ -2,10 +2,9 @@
 import big { Integer }
 import scan { Scanner }
 import system
-import ./equation {
-  Equation, Factor, Group, Letter, Number, Quotient, Term, as_sum, evaluate, has_letter,
-}
+import ./equation { Equation, Factor, Group, Letter, Number, Quotient, Term, as_sum, has_letter }
 import ./fraction { Fraction }
+import ./value { value_at }
 
 const digits = ascii_set("0123456789")
 
@@ -111,8 +110,9 @@ fn Parser.denominator(edit self) -> List<Term> {
     fail @input.error_at(start, "this divides by the unknown, so it isn't linear")
   }
 
-  value = evaluate(bottom) else panic("the denominators inside this one were checked first")
-  if value.is_zero() { fail @input.error_at(start, "this divides by zero") }
+  divisor = value_at(bottom, Fraction.from_int(0))
+    else panic("the denominators inside this one were checked first")
+  if divisor.is_zero() { fail @input.error_at(start, "this divides by zero") }
   bottom
 }
 

@@ -1,24 +1,45 @@
 // Tries a number in the original equation, and works out both sides. This uses none of the solver's
 // rules, so it's a real check of them.
-import ./equation { Equation, Factor, Group, Mark, Term, evaluate, sum_text }
+import ./equation { Equation, Factor, Group, Mark, Term, has_letter, sum_text }
 import ./fraction { Fraction }
 import ./product { number_term }
+import ./solutions { sum_value }
 import ./step { Action, Change, Move, Stage, Step }
 import ./symbols { ids_in, quantities_in }
+import ./value { agrees, value_at }
 
 // `left` and `right` are what the two sides come to when the letter is `x`.
 pub data Trial { x: Fraction, steps: List<Step>, left: Fraction, right: Fraction }
 
+// True if this line's sides come to `left` and `right` when the letter is x.
+pub spec fn has_sides(line: Equation, x: Fraction, left: Fraction, right: Fraction) -> Bool {
+  agrees(left, sum_value(line.left, line.left.size, x))
+    and agrees(right, sum_value(line.right, line.right.size, x))
+}
+
 pub fn Trial.new(first: Stage, x: Fraction) -> Trial {
+  claim result.x == x and has_sides(first.equation, x, result.left, result.right)
+
+  // Neither side changes its value from one line to the next.
+  claim every step in result.steps { has_sides(step.after.equation, x, result.left, result.right) }
+
+  sides = sides_at(first.equation, x)
   var steps = List<Step>(), stage = copy first
   for phase in Phase.all {
     step = Step.new(phase.apply(stage.equation, x) else continue)
+    if sides_at(step.after.equation, x) != sides { panic("the check changed a side") }
     if not step.accounts_for(stage) { panic("a step of the check lost track of a term") }
     stage = step.after
     steps.push(step)
   }
 
-  Trial { x, steps, left: value_of(stage.equation.left), right: value_of(stage.equation.right) }
+  Trial { x, steps, left: sides.0, right: sides.1 }
+}
+
+fn sides_at(line: Equation, x: Fraction) -> (Fraction, Fraction) {
+  (some(left), some(right)) =
+    (value_at(line.left, x), value_at(line.right, x)) else panic("no denominator is zero")
+  (left, right)
 }
 
 pub fn Trial.gap(self) -> Fraction { @left.minus(@right) }
@@ -80,5 +101,6 @@ fn collapse(terms: [Term], edit actions: List<Action>) -> Term {
 }
 
 fn value_of(terms: [Term]) -> Fraction {
-  evaluate(terms) else panic("the letter has been replaced, and no denominator is zero")
+  if has_letter(terms) { panic("the letter has been replaced") }
+  value_at(terms, Fraction.from_int(0)) else panic("no denominator is zero")
 }
