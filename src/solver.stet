@@ -1,10 +1,11 @@
 // Chooses the steps, in the order that they're usually taught.
 import ./balance
-import ./equation { Equation }
+import ./equation { Equation, Term }
 import ./fraction { Fraction }
 import ./simplify { Rule }
-import ./solutions { truth }
+import ./solutions { Solutions, truth }
 import ./step { Change }
+import ./symbols { mean_the_same }
 import ./working { Working }
 
 // Works until the equation is the letter and its value, or is two plain numbers.
@@ -21,9 +22,39 @@ pub fn solve(equation: Equation) -> Working {
     }
   }
 
+  claim mean_the_same(result.first.equation.left, equation.left)
+  claim mean_the_same(result.first.equation.right, equation.right)
+  claim is_finished(result.last().equation, result.solutions)
+
   var working = Working.new(equation)
   while next_change(working.last().equation) is some(change) { working.apply(change) }
+  if not is_finished(working.last().equation, working.solutions) {
+    panic("the steps stopped short")
+  }
+
   working
+}
+
+// True if the solutions can be read straight from this line.
+pub fn is_finished(line: Equation, solutions: Solutions) -> Bool {
+  is_plain_number(line.right) and match solutions {
+    :only(_) => line.left is [Term { negative: false, factors: [:letter(_)], .. }]
+    :no_number | :every_number => is_plain_number(line.left)
+  }
+}
+
+// True of 5, −5 and −2/3.
+fn is_plain_number(side: [Term]) -> Bool {
+  match side {
+    [Term { factors: [:number(_)], .. }] => true
+    [Term { factors: [:quotient(quotient)], .. }] =>
+      is_digits(quotient.top) and is_digits(quotient.bottom)
+    else => false
+  }
+}
+
+fn is_digits(terms: [Term]) -> Bool {
+  terms is [Term { negative: false, factors: [:number(_)], .. }]
 }
 
 // Each rule relies on those before it having nothing left to do.

@@ -1,6 +1,6 @@
 // One captioned step from a line to the next, with a record of where each symbol went.
 import ./equation { Equation, SymbolId }
-import ./symbols { Symbol, number_symbols }
+import ./symbols { Symbol, mean_the_same, number_symbols }
 
 pub table Move     | headline: Str                       | brings_new_numbers: Bool {
   rewrite_decimals | "Write the decimals as fractions"   | false
@@ -34,6 +34,9 @@ pub data Change { move: Move, actions: List<Action>, equation: Equation }
 pub data Stage { equation: Equation, symbols: List<Symbol> }
 
 pub fn Stage.new(take equation: Equation) -> Stage {
+  claim mean_the_same(result.equation.left, (old equation).left)
+  claim mean_the_same(result.equation.right, (old equation).right)
+
   symbols = number_symbols(edit equation)
   Stage { equation, symbols }
 }

@@ -1,5 +1,9 @@
 // Numbers an equation's symbols, and reads back where each one came from.
-import ./equation { Equation, Mark, SymbolId, Term }
+import ./equation { Equation, Factor, Mark, SymbolId, Term }
+import ./fraction { Fraction }
+import ./solutions { factor_value, product_value, sum_value }
+
+part proofs/symbols
 
 pub type Kind = sign | number | letter | parenthesis | bar
 
@@ -9,9 +13,19 @@ pub fn Kind.is_quantity(self) -> Bool { self is :number | :letter }
 // `sources` are the symbols in the line before that gave rise to this one.
 pub data Symbol { kind: Kind, sources: List<SymbolId> }
 
+// True if the two sums come to the same, whatever the letter is.
+pub spec fn mean_the_same(first: [Term], second: [Term]) -> Bool {
+  every x: Fraction {
+    sum_value(first, first.size, x) == sum_value(second, second.size, x)
+  }
+}
+
 // Makes this the current line, by giving each symbol its own id. Returns the symbols in the order
 // of those ids, each with the mark that it had before.
 pub fn number_symbols(edit equation: Equation) -> List<Symbol> {
+  claim mean_the_same(equation.left, old equation.left)
+  claim mean_the_same(equation.right, old equation.right)
+
   var symbols = List<Symbol>()
   number_sum(edit equation.left, edit symbols)
   number_sum(edit equation.right, edit symbols)
@@ -33,23 +47,57 @@ pub fn symbols_in(terms: [Term]) -> List<Symbol> {
 }
 
 fn number_sum(edit terms: [Term], edit symbols: List<Symbol>) {
-  for edit term in terms {
-    number(edit term.sign, :sign, edit symbols)
-    for edit factor in term.factors {
-      match edit factor {
-        :number(digits) => number(edit digits.mark, :number, edit symbols)
-        :letter(letter) => number(edit letter.mark, :letter, edit symbols)
-        :group(group) => {
-          number(edit group.open, :parenthesis, edit symbols)
-          number_sum(edit group.terms, edit symbols)
-          number(edit group.close, :parenthesis, edit symbols)
-        }
-        :quotient(quotient) => {
-          number_sum(edit quotient.top, edit symbols)
-          number(edit quotient.bar, :bar, edit symbols)
-          number_sum(edit quotient.bottom, edit symbols)
-        }
-      }
+  claim mean_the_same(terms, old terms)
+
+  for index in 0..terms.size {
+    invariant terms.size == (old terms).size
+    invariant every i in 0..terms.size { same_term(terms[i], (old terms)[i]) }
+
+    number_term(edit terms[index], edit symbols)
+  }
+
+  prove every x: Fraction {
+    sum_value(terms, terms.size, x) == sum_value(old terms, terms.size, x)
+  } by {
+    same_sums(terms, old terms, terms.size, x)
+  }
+}
+
+fn number_term(edit term: Term, edit symbols: List<Symbol>) {
+  claim same_term(term, old term)
+
+  number(edit term.sign, :sign, edit symbols)
+  for index in 0..term.factors.size {
+    invariant term.factors.size == (old term).factors.size and term.negative == (old term).negative
+    invariant every i in 0..term.factors.size {
+      same_factor(term.factors[i], (old term).factors[i])
+    }
+
+    number_factor(edit term.factors[index], edit symbols)
+  }
+
+  prove every x: Fraction {
+    product_value(term, term.factors.size, x) == product_value(old term, term.factors.size, x)
+  } by {
+    same_products(term, old term, term.factors.size, x)
+  }
+}
+
+fn number_factor(edit factor: Factor, edit symbols: List<Symbol>) {
+  claim same_factor(factor, old factor)
+
+  match edit factor {
+    :number(digits) => number(edit digits.mark, :number, edit symbols)
+    :letter(letter) => number(edit letter.mark, :letter, edit symbols)
+    :group(group) => {
+      number(edit group.open, :parenthesis, edit symbols)
+      number_sum(edit group.terms, edit symbols)
+      number(edit group.close, :parenthesis, edit symbols)
+    }
+    :quotient(quotient) => {
+      number_sum(edit quotient.top, edit symbols)
+      number(edit quotient.bar, :bar, edit symbols)
+      number_sum(edit quotient.bottom, edit symbols)
     }
   }
 }

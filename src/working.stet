@@ -3,6 +3,7 @@
 import ./equation { Equation }
 import ./solutions { Solutions, solutions_of }
 import ./step { Change, Stage, Step }
+import ./symbols { mean_the_same }
 
 pub type Working {
   pub readonly first: Stage,
@@ -15,11 +16,11 @@ pub type Working {
 // The equation has to be one that the parser accepts.
 pub fn Working.new(equation: Equation) -> Working {
   claim result.solutions.solve(equation)
+  claim mean_the_same(result.first.equation.left, equation.left)
+  claim mean_the_same(result.first.equation.right, equation.right)
 
   solutions = solutions_of(equation) else panic("the equation is linear, with no zero divisor")
-  first = Stage.new(equation)
-  if solutions_of(first.equation) != solutions { panic("numbering changed the solutions") }
-  Working { first, steps: [], solutions }
+  Working { first: Stage.new(equation), steps: [], solutions }
 }
 
 pub fn Working.last(self) -> read Stage {
@@ -27,7 +28,7 @@ pub fn Working.last(self) -> read Stage {
 }
 
 pub fn Working.apply(edit self, take change: Change) {
-  claim @solutions == old @solutions
+  claim @solutions == old @solutions and @first == old @first
 
   step = Step.new(change)
   if solutions_of(step.after.equation) != @solutions { panic("a step changed the solutions") }
