@@ -1,11 +1,15 @@
 // Everything that a student is shown, in order: the solving, the checks and the verdict.
 import ./equation { Equation }
 import ./fraction { Fraction }
-import ./solutions { Solutions }
+import ./solutions { Solutions, sum_value, truth }
+import ./teaching { are_checks, has_same_sides, is_solving, presents, teaches, tries }
 import ./solver
 import ./step { Stage, Step }
-import ./trial { Trial }
+import ./trial { Trial, has_sides }
+import ./value { compare_alike }
 import ./working { Working }
+
+part proofs/lesson
 
 // What stands between a line's two sides.
 pub table Relation | sign: Str {
@@ -38,21 +42,46 @@ pub type Answer = line(Stage) | words(Text)
 pub data Lesson { original: Stage, chapters: List<Chapter>, answer: Answer, verdict: Text }
 
 pub fn Lesson.new(equation: Equation) -> Lesson {
+  claim teaches(result, equation)
+
+  // Whatever has a letter is checked.
+  claim if result.original.equation.letter() is not none { result.chapters.size > 1 }
+
+  // Nobody is told that there's no solution when there's one, or that a number works when it
+  // doesn't.
+  claim if result.answer is :words(words) {
+    every x: Fraction {
+      if truth(equation, x) == some(true) {
+        words != "No solution"
+      } else {
+        words != "Every number"
+      }
+    }
+  }
+
   working = solver.solve(equation)
   letter = working.first.equation.letter()
-  var chapters: List<Chapter> = [solving(working, letter else 'x')]
-  if letter is some(name) { chapters += checks(working, name) }
+  chapters: List<Chapter> = [solving(working, letter else 'x')] + checks(working, letter)
 
   (answer, verdict): (Answer, Text) = match working.solutions {
-    :only(value) => (:line(working.last()), "The only solution is {letter else 'x'} = {value}")
+    :only(value) => (:line(working.last()), only_solution(letter else 'x', value))
     :no_number => (:words("No solution"), "There is no solution")
     :every_number => (:words("Every number"), "Every number is a solution")
   }
 
-  Lesson { original: working.first, chapters, answer, verdict }
+  spec solutions = working.solutions
+  lesson = Lesson { original: working.first, chapters, answer, verdict }
+  prove presents(lesson, equation, solutions)
+  lesson
+}
+
+pub fn only_solution(letter: Char, value: Fraction) -> Text {
+  "The only solution is {letter} = {value}"
 }
 
 fn solving(working: Working, letter: Char) -> Chapter {
+  claim is_solving(result, working.solutions)
+
   last = working.last().equation.text()
   Chapter {
     title: "Solve for {letter}",
@@ -80,56 +109,71 @@ fn solving(working: Working, letter: Char) -> Chapter {
 
 // An answer is checked by trying it. The other verdicts take two trials: the gap between the sides
 // of a linear equation changes at a steady rate, so if it's the same twice, it's always the same.
-fn checks(working: Working, letter: Char) -> List<Chapter> {
-  values: List<Fraction> = if working.solutions is :only(answer) {
-    [answer]
-  } else {
-    [Fraction.from_int(1), Fraction.from_int(2)]
+fn checks(working: Working, letter: Char?) -> List<Chapter> {
+  claim are_checks(result, working.first.equation, working.solutions)
+  claim if letter is not none { result.size > 0 }
+
+  values: List<Fraction> = match working.solutions {
+    :only(answer) => [answer]
+    _ if letter is none => return []
+    else => [Fraction.from_int(1), Fraction.from_int(2)]
   }
 
-  trials = values.map(x => Trial.new(working.first, x))
-  if not bears_out(trials, working.solutions) { panic("the check disagrees with the solution") }
+  var chapters = List<Chapter>(), gaps = List<Fraction>()
+  for done, x in values {
+    // Each chapter so far tries its own value.
+    invariant chapters.size == done
+    invariant every i in 0..done { tries(chapters[i], working.first.equation, values[i]) }
 
-  var chapters = List<Chapter>()
-  for index, trial in trials {
-    is_equal = trial.gap().is_zero()
-    outcome = if is_equal {
-      "both sides come to {trial.left}"
-    } else {
-      "the sides differ by {trial.gap().abs()}"
-    }
-
-    closing = if working.solutions is :only(_) {
-      Caption { headline: "It checks out", detail: outcome }
-    } else if index == 0 {
-      Caption {
-        headline: "{trial.x} {if is_equal { "works" } else { "doesn't work" }}",
-        detail: outcome,
-      }
-    } else {
-      Caption {
-        headline: "{trial.x} {if is_equal { "works too" } else { "doesn't work either" }}",
-        detail: "{outcome}, and in a linear equation, a gap that's the same twice never changes",
-      }
-    }
-
-    chapters.push(Chapter {
-      title: "Check {letter} = {trial.x}",
-      opening: Caption { headline: "Check", detail: "try {trial.x} in the original equation" },
-      steps: trial.steps,
-      along_the_way: :to_check,
-      at_the_end: if is_equal { :equals } else { :differs },
-      closing,
-      holds: is_equal,
-    })
+    trial = Trial.new(working.first, x)
+    chapter = check(trial, letter else 'x', closing(trial, done, working.solutions))
+    proof shows_trial(chapter, trial, working.first.equation)
+    chapters.push(chapter)
+    gaps.push(trial.gap())
   }
 
+  if not bears_out(gaps, working.solutions) { panic("the check disagrees with the solution") }
   chapters
 }
 
-fn bears_out(trials: [Trial], solutions: Solutions) -> Bool {
-  gap = trials[0].gap()
-  trials.all(trial => trial.gap() == gap) and gap.is_zero() == (solutions is not :no_number)
+fn check(trial: Trial, letter: Char, take closing: Caption) -> Chapter {
+  is_equal = trial.left == trial.right
+  Chapter {
+    title: "Check {letter} = {trial.x}",
+    opening: Caption { headline: "Check", detail: "try {trial.x} in the original equation" },
+    steps: trial.steps,
+    along_the_way: :to_check,
+    at_the_end: if is_equal { :equals } else { :differs },
+    closing,
+    holds: is_equal,
+  }
+}
+
+fn closing(trial: Trial, index: Size, solutions: Solutions) -> Caption {
+  is_equal = trial.gap().is_zero()
+  outcome = if is_equal {
+    "both sides come to {trial.left}"
+  } else {
+    "the sides differ by {trial.gap().abs()}"
+  }
+
+  if solutions is :only(_) {
+    Caption { headline: "It checks out", detail: outcome }
+  } else if index == 0 {
+    Caption {
+      headline: "{trial.x} {if is_equal { "works" } else { "doesn't work" }}",
+      detail: outcome,
+    }
+  } else {
+    Caption {
+      headline: "{trial.x} {if is_equal { "works too" } else { "doesn't work either" }}",
+      detail: "{outcome}, and in a linear equation, a gap that's the same twice never changes",
+    }
+  }
+}
+
+fn bears_out(gaps: [Fraction], solutions: Solutions) -> Bool {
+  gaps.all(gap => gap == gaps[0]) and gaps[0].is_zero() == (solutions is not :no_number)
 }
 
 pub fn Lesson.text(self) -> Text {

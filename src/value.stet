@@ -1,8 +1,9 @@
 // Works out one side of an equation for a given x, and is proved against its plain meaning.
 import ./equation { Factor, Term }
-import ./fraction { Fraction }
+import ./fraction { Fraction, equal_by_value }
 import ./solutions {
-  Ratio, factor_value, product_of, product_value, quotient_of, ratio_of, sum_of, sum_value,
+  Ratio, are_equal, factor_value, product_of, product_value, quotient_of, ratio_of, sum_of,
+  sum_value,
 }
 
 part proofs/value

@@ -61,3 +61,24 @@ proof fn agrees_again(found: Fraction?, a: Ratio?, b: Ratio?) {
   agrees_if_same(found, b)
   if agrees(found, a) { same_again(as_ratio(found), a, b) }
 }
+
+// Comparing two fractions is the same as comparing any other forms of them.
+pub proof fn compare_alike(first: Fraction, second: Fraction, a: Ratio?, b: Ratio?) {
+  require agrees(first, a), agrees(second, b)
+  claim are_equal(a, b) == some(first == second)
+
+  (p, q) = (as_ratio(first), as_ratio(second))
+  equal_by_value(first, second)
+  agrees_if_same(first, a)
+  agrees_if_same(second, b)
+  prove are_same(a, p) and are_same(b, q)
+  if are_same(p, q) {
+    same_again(a, p, q)
+    same_again(a, q, b)
+  }
+
+  if are_same(a, b) {
+    same_again(p, a, b)
+    same_again(p, b, q)
+  }
+}

@@ -1,0 +1,24 @@
+// Why a chapter that's made from a trial is a true check.
+part of lesson
+
+proof fn shows_trial(chapter: Chapter, trial: Trial, original: Equation) {
+  require has_sides(original, trial.x, trial.left, trial.right)
+  require every step in trial.steps {
+    has_sides(step.after.equation, trial.x, trial.left, trial.right)
+  }
+
+  require chapter.steps == trial.steps, chapter.holds == (trial.left == trial.right)
+  require chapter.along_the_way is :to_check
+  require chapter.at_the_end == (if chapter.holds { :equals } else { :differs })
+  claim tries(chapter, original, trial.x)
+
+  x = trial.x
+  left = sum_value(original.left, original.left.size, x)
+  right = sum_value(original.right, original.right.size, x)
+  compare_alike(trial.left, trial.right, left, right)
+  prove every step in trial.steps { has_same_sides(step.after.equation, original, x) } by {
+    line = step.after.equation
+    compare_alike(trial.left, trial.left, sum_value(line.left, line.left.size, x), left)
+    compare_alike(trial.right, trial.right, sum_value(line.right, line.right.size, x), right)
+  }
+}

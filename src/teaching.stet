@@ -1,0 +1,84 @@
+// What it means for a lesson to be right. Only claims use this.
+import ./equation { Equation }
+import ./fraction { Fraction }
+import ./lesson { Chapter, Lesson, only_solution }
+import ./solutions { Solutions, are_equal, sum_value, truth }
+import ./solver { is_finished }
+import ./symbols { mean_the_same }
+
+pub spec fn teaches(lesson: Lesson, equation: Equation) -> Bool {
+  any solutions: Solutions { presents(lesson, equation, solutions) }
+}
+
+// True if the equation has these solutions, and every part of the lesson agrees with them.
+pub spec fn presents(lesson: Lesson, equation: Equation, solutions: Solutions) -> Bool {
+  original = lesson.original.equation
+  solutions.solve(equation)
+    and mean_the_same(original.left, equation.left)
+    and mean_the_same(original.right, equation.right)
+    and lesson.chapters.size > 0
+    and is_solving(lesson.chapters[0], solutions)
+    and are_checks(lesson.chapters[1..], original, solutions)
+    and gives_answer(lesson, solutions)
+}
+
+// Every line is an equation with just these solutions, and the closing words say which they are.
+pub spec fn is_solving(chapter: Chapter, solutions: Solutions) -> Bool {
+  chapter.along_the_way is :equals
+    and chapter.at_the_end is :equals
+    and (every step in chapter.steps { solutions.solve(step.after.equation) })
+    and match solutions {
+      :only(_) => chapter.holds and chapter.closing.headline == "Solved"
+      :no_number => not chapter.holds and chapter.closing.headline == "No solution"
+      :every_number => chapter.holds and chapter.closing.headline == "Every number works"
+    }
+}
+
+// An answer is always checked, and it's the answer that's tried.
+pub spec fn are_checks(chapters: [Chapter], original: Equation, solutions: Solutions) -> Bool {
+  if solutions is :only(answer) {
+    chapters.size == 1 and tries(chapters[0], original, answer)
+  } else {
+    every chapter in chapters {
+      any x: Fraction { tries(chapter, original, x) }
+    }
+  }
+}
+
+// Every line has the values that the original's two sides have at x. It's a question until the
+// end, where it has an equals sign just if x is a solution.
+pub spec fn tries(chapter: Chapter, original: Equation, x: Fraction) -> Bool {
+  truth(original, x) == some(chapter.holds)
+    and chapter.along_the_way is :to_check
+    and chapter.at_the_end == (if chapter.holds { :equals } else { :differs })
+    and every step in chapter.steps { has_same_sides(step.after.equation, original, x) }
+}
+
+pub spec fn has_same_sides(line: Equation, original: Equation, x: Fraction) -> Bool {
+  are_equal(
+    sum_value(line.left, line.left.size, x),
+    sum_value(original.left, original.left.size, x),
+  ) == some(true)
+    and are_equal(
+      sum_value(line.right, line.right.size, x),
+      sum_value(original.right, original.right.size, x),
+    ) == some(true)
+}
+
+// The solving ends at a line that the solutions can be read from, and the last scene gives them.
+spec fn gives_answer(lesson: Lesson, solutions: Solutions) -> Bool {
+  last = if lesson.chapters.first() is some(solving) and solving.steps.last() is some(step) {
+    step.after
+  } else {
+    lesson.original
+  }
+
+  is_finished(last.equation, solutions) and match solutions {
+    :only(value) => lesson.answer == :line(last)
+      and any letter: Char { lesson.verdict == only_solution(letter, value) }
+    :no_number =>
+      lesson.answer == :words("No solution") and lesson.verdict == "There is no solution"
+    :every_number =>
+      lesson.answer == :words("Every number") and lesson.verdict == "Every number is a solution"
+  }
+}
