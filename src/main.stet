@@ -5,6 +5,7 @@ import scan
 import ./film { film }
 import ./lesson { Lesson }
 import ./parser
+import ./teaching { teaches }
 
 // Solves a linear equation such as "3(x - 2) = x/2 + 4", and prints the steps as an animated SVG.
 data Options {
@@ -19,6 +20,27 @@ type Seconds = Int where 1 <= it <= 3600
 Options is cli.Cli { equation as "EQUATION", out as "-o --out FILE" }
 
 fn main() -> u8 {
+  // What's written is the text or the film of a right lesson, for the equation on the command line.
+  claim before write(_, output) {
+    any cli.read<Options>(_, _, _, _, _) returned options {
+      any parser.parse(typed) returned equation {
+        typed == options.equation.text()
+          and if options.text {
+            any Lesson.text(lesson) returned text { output == text and teaches(lesson, equation) }
+          } else {
+            any film(lesson, _) returned svg { output == svg and teaches(lesson, equation) }
+          }
+      }
+    }
+  }
+
+  // Nothing else is saved, and success means that it was written.
+  claim never uses files except [write]
+  claim write.calls.size <= 1
+  claim if result == 0 {
+    after Lesson.new(_) returned _ { write returned _ }
+  }
+
   options = cli.read<Options>("algebra") catch e { return cli.report(e) }
   typed = options.equation.text()
   equation = parser.parse(typed) catch mistake {
@@ -33,12 +55,12 @@ fn main() -> u8 {
     film(lesson, Duration.from_seconds(options.seconds))
   }
 
-  io.save_or_print(options.out?.path(), add => add(output)) catch e {
-    return io.report(3, "algebra: {e}")
-  }
+  write(options.out, output) catch e { return io.report(3, "algebra: {e}") }
 
   0
 }
+
+fn write(out: cli.File?, output: Str) { io.save_or_print(out?.path(), add => add(output)) }
 
 fn pointing_at(mistake: scan.ParseError, typed: Str) -> Text {
   "algebra: {mistake.message}\n  {parser.on_one_line(typed)}\n  {"^".pad_start(mistake.column)}"
