@@ -48,29 +48,3 @@ pub fn Step.new(take change: Change) -> Step {
 }
 
 pub fn Step.caption(self) -> Text { @actions.map(action => action.words).join("; ") }
-
-// True if this step has a caption, and no number or letter appears or vanishes unexplained. One may
-// vanish only by being canceled, and appear only in a move that says it brings new numbers.
-pub fn Step.accounts_for(self, before: Stage) -> Bool {
-  var reached = Set<SymbolId>()
-  for symbol in @after.symbols {
-    if symbol.kind.is_quantity() { reached.extend(symbol.sources) }
-  }
-
-  for action in @actions { reached.extend(action.canceled) }
-
-  is_captioned = not @actions.is_empty() and @actions.all(action => not action.words.is_empty())
-  is_captioned
-    and @after.symbols.all(symbol => @explains(symbol, before))
-    and every id in 0..before.symbols.size {
-      reached.has(id) or not before.symbols[id].kind.is_quantity()
-    }
-}
-
-fn Step.explains(self, symbol: Symbol, before: Stage) -> Bool {
-  if symbol.sources.is_empty() {
-    not symbol.kind.is_quantity() or (symbol.kind is :number and @move.brings_new_numbers)
-  } else {
-    symbol.sources.all(id => id < before.symbols.size)
-  }
-}

@@ -1,5 +1,6 @@
 // Tries a number in the original equation, and works out both sides. This uses none of the solver's
 // rules, so it's a real check of them.
+import ./accounts { objection }
 import ./equation { Equation, Factor, Group, Mark, Term, has_letter, sum_text }
 import ./fraction { Fraction }
 import ./product { number_term }
@@ -28,7 +29,10 @@ pub fn Trial.new(first: Stage, x: Fraction) -> Trial {
   for phase in Phase.all {
     step = Step.new(phase.apply(stage.equation, x) else continue)
     if sides_at(step.after.equation, x) != sides { panic("the check changed a side") }
-    if not step.accounts_for(stage) { panic("a step of the check lost track of a term") }
+    if objection(stage, step) is some(reason) {
+      panic("a step of the check was refused: {reason.message}")
+    }
+
     stage = step.after
     steps.push(step)
   }

@@ -1,5 +1,6 @@
 // The lines of a solution. A step gets in only if it keeps the solutions and accounts for every
 // term, so a mistake in a rule stops the program before a student can see it.
+import ./accounts { objection }
 import ./equation { Equation }
 import ./solutions { Solutions, solutions_of }
 import ./step { Change, Stage, Step }
@@ -32,6 +33,6 @@ pub fn Working.apply(edit self, take change: Change) {
 
   step = Step.new(change)
   if solutions_of(step.after.equation) != @solutions { panic("a step changed the solutions") }
-  if not step.accounts_for(@last()) { panic("a step lost track of a term") }
+  if objection(@last(), step) is some(reason) { panic("a step was refused: {reason.message}") }
   @steps.push(step)
 }

@@ -4,14 +4,10 @@ import ./equation { Term, whole_number, Mark }
 import ./parser
 import ./step { Action, Move }
 
-fn change_to(
-  take left: List<Term>,
-  take right: List<Term>,
-  take canceled: List<Size> = [],
-) -> Change {
+fn change_to(take left: List<Term>, take right: List<Term>) -> Change {
   Change {
     move: :cancel,
-    actions: [Action { words: "Drop it", symbols: canceled, canceled }],
+    actions: [Action { words: "Drop it", symbols: [] }],
     equation: Equation { left, right },
   }
 }
@@ -33,7 +29,8 @@ fn sample() -> Working { Working.new(parser.parse("x + 0 = 3")) }
 test "a step remembers which symbols gave rise to which" {
   var working = sample()
   Equation { left, right } = copy working.first.equation
-  working.apply(change_to(right, [left[0]], canceled: [3]))
+  action = Action { words: "Drop it", symbols: [0, 1, 2, 3, 4, 5], canceled: [2, 3] }
+  working.apply(Change { ..change_to(right, [left[0]]), actions: [action] })
   expect working.last().equation.text() == "3 = x"
   expect working.last().symbols.map(symbol => symbol.sources) == [[4], [5], [0], [1]]
   expect working.steps[0].caption() == "Drop it"
@@ -53,4 +50,10 @@ test "a step that drops a term, invents one or has no caption is refused" {
   expect is_refused(sample(), change_to([left[0]], right))
   expect is_refused(sample(), change_to(left, right + invented))
   expect is_refused(sample(), Change { ..change_to(left, right), actions: [] })
+}
+
+test "a step that keeps the solutions, but does what its caption doesn't cover, is refused" {
+  sim.allow_panics(1)
+  Equation { left, right } = sample().first.equation
+  expect is_refused(sample(), change_to(right, left))
 }
