@@ -1,5 +1,6 @@
 // Checks that a step's captions cover all that it does. It compares the two lines themselves, and
 // uses none of the rules that made them.
+import ./canceling { really_cancels }
 import ./equation { Equation, Factor, SymbolId, Term }
 import ./fraction { Fraction }
 import ./step { Stage, Step }
@@ -10,6 +11,7 @@ pub table Objection | message: Str {
   bad_ids           | "it names a symbol that isn't there, or that isn't its own"
   appeared          | "a symbol appeared from nowhere"
   vanished          | "a symbol vanished without a caption"
+  does_not_cancel   | "what's struck out doesn't cancel"
   changed           | "a symbol changed or moved without a caption"
 }
 
@@ -23,6 +25,10 @@ pub fn objection(before: Stage, step: Step) -> Objection? {
   if not ledger.explains_arrivals(step) { return :appeared }
   if not ledger.explains_departures(before, step) { return :vanished }
   if not ledger.explains_changes(step) { return :changed }
+  if not really_cancels(before.equation, step.actions) or ledger.revives_struck() {
+    return :does_not_cancel
+  }
+
   none
 }
 
@@ -118,6 +124,11 @@ fn Ledger.is_made_by_action(self, symbol: Symbol) -> Bool {
     or symbol.sources.all(id => @entries[id].is_struck)
 }
 
+// What's struck out is gone, though it may leave a zero behind.
+fn Ledger.revives_struck(self) -> Bool {
+  @entries.any(entry => entry.is_struck and entry.heirs.any(heir => not @new_line[heir].is_zero()))
+}
+
 type Face = plus | minus | number(Fraction, places: Size) | letter(Char) | parenthesis | bar
 
 // A place divides if it's under an odd number of fraction bars.
@@ -125,6 +136,8 @@ data Place { is_on_left: Bool, divides: Bool = false }
 
 // What a student sees of one symbol.
 data Sight { face: Face, place: Place }
+
+fn Sight.is_zero(self) -> Bool { @face is :number(value, _) and value.is_zero() }
 
 // Returns them in reading order, which is the order of their ids.
 fn sights(line: Equation) -> List<Sight> {

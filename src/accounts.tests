@@ -80,3 +80,10 @@ test "a bystander isn't copied, reordered, or taken across the equals sign or a 
   expect judged("x+0=2", "x=0+2", "0 1 2 3 4 5", [about("5")]) == :changed
   expect judged("x*1=2", "x/1=2", "0 new 1 new new 2 3 4", [about("4")]) == :changed
 }
+
+test "what's struck out has to cancel, and can leave only a zero behind" {
+  both = about("0,1,2,3", struck: "0,1,2,3")
+  expect judged("x-x=0", "0=0", "new 1,3 4 5", [both], :cancel) is none
+  expect judged("x+x=0", "0=0", "new 1,3 4 5", [both], :cancel) == :does_not_cancel
+  expect judged("x-x=0", "x-x=0", "0 1 2 3 4 5", [both], :cancel) == :does_not_cancel
+}
