@@ -15,6 +15,13 @@ pub table Objection | message: Str {
   changed           | "a symbol changed or moved without a caption"
 }
 
+// True if each step passes `objection`, from the line that the one before it led to.
+pub spec fn all_accounted_for(first: Stage, steps: [Step]) -> Bool {
+  every i in 0..steps.size {
+    objection(if i == 0 { first } else { steps[i - 1].after }, steps[i]) is none
+  }
+}
+
 // Returns none if a student could follow every symbol from the line before through this step.
 pub fn objection(before: Stage, step: Step) -> Objection? {
   if step.actions.is_empty() or step.actions.any(action => action.words.is_blank()) {

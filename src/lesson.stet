@@ -1,4 +1,5 @@
 // Everything that a student is shown, in order: the solving, the checks and the verdict.
+import ./accounts { all_accounted_for }
 import ./equation { Equation }
 import ./fraction { Fraction }
 import ./solutions { Solutions, sum_value, truth }
@@ -112,6 +113,7 @@ fn solving(working: Working, letter: Char) -> Chapter {
 fn checks(working: Working, letter: Char?) -> List<Chapter> {
   claim are_checks(result, working.first.equation, working.solutions)
   claim if letter is not none { result.size > 0 }
+  claim every chapter in result { all_accounted_for(working.first, chapter.steps) }
 
   values: List<Fraction> = match working.solutions {
     :only(answer) => [answer]

@@ -1,4 +1,5 @@
 // What it means for a lesson to be right. Only claims use this.
+import ./accounts { all_accounted_for }
 import ./equation { Equation }
 import ./fraction { Fraction }
 import ./lesson { Chapter, Lesson, only_solution }
@@ -20,6 +21,7 @@ pub spec fn presents(lesson: Lesson, equation: Equation, solutions: Solutions) -
     and is_solving(lesson.chapters[0], solutions)
     and are_checks(lesson.chapters[1..], original, solutions)
     and gives_answer(lesson, solutions)
+    and every chapter in lesson.chapters { all_accounted_for(lesson.original, chapter.steps) }
 }
 
 // Every line is an equation with just these solutions, and the closing words say which they are.

@@ -1,6 +1,6 @@
 // Tries a number in the original equation, and works out both sides. This uses none of the solver's
 // rules, so it's a real check of them.
-import ./accounts { objection }
+import ./accounts { all_accounted_for, objection }
 import ./equation { Equation, Factor, Group, Mark, Term, has_letter, sum_text }
 import ./fraction { Fraction }
 import ./product { number_term }
@@ -23,10 +23,14 @@ pub fn Trial.new(first: Stage, x: Fraction) -> Trial {
 
   // Neither side changes its value from one line to the next.
   claim every step in result.steps { has_sides(step.after.equation, x, result.left, result.right) }
+  claim all_accounted_for(first, result.steps)
 
   sides = sides_at(first.equation, x)
   var steps = List<Step>(), stage = copy first
   for phase in Phase.all {
+    invariant all_accounted_for(first, steps)
+    invariant stage == if steps.last() is some(last) { last.after } else { first }
+
     step = Step.new(phase.apply(stage.equation, x) else continue)
     if sides_at(step.after.equation, x) != sides { panic("the check changed a side") }
     if objection(stage, step) is some(reason) {

@@ -1,6 +1,6 @@
 // The lines of a solution. A step gets in only if it keeps the solutions and accounts for every
 // term, so a mistake in a rule stops the program before a student can see it.
-import ./accounts { objection }
+import ./accounts { all_accounted_for, objection }
 import ./equation { Equation }
 import ./solutions { Solutions, solutions_of }
 import ./step { Change, Stage, Step }
@@ -13,6 +13,7 @@ pub type Working {
 }
   claim @solutions.solve(@first.equation)
   claim every step in @steps { @solutions.solve(step.after.equation) }
+  claim all_accounted_for(@first, @steps)
 
 // The equation has to be one that the parser accepts.
 pub fn Working.new(equation: Equation) -> Working {
