@@ -1,6 +1,32 @@
 import ./parser
+import ./reader { Reading, ink_between, read_line }
+import ./samples { Expression }
 import ./step { Stage }
 import ./typeset { typeset }
+import ./viewer { Movie }
+
+fn read_back(line: Stage, kind: Relation) -> Reading {
+  set = typeset(line.equation)
+  space = Bounds { left: 0, top: 0, right: 1000, bottom: 500 }
+  svg: Html = "<svg>{style}{fitted(row(set, kind), set.bounds, space, 1.0)}</svg>"
+  read_line(ink_between(Movie.new(svg.xml()).still(), 0.0, 500.0))
+}
+
+test "each symbol is drawn as itself" {
+  line = Stage.new(
+    parser.parse(
+      each("-2(W - 0.5) + 3 * 4 = -(1/3)(-W)", "(m/2 - 1)/(-3/(4 - 1/5)) = 2 * 1/2 - 10/100")
+    )
+  )
+  kind = each(Relation.all)
+  seen = read_back(line, kind)
+  expect seen.equation == line.equation and seen.relation == kind
+}
+
+test "a drawn line reads back as the same equation" (left: Expression, right: Expression) {
+  line = Stage.new(parser.parse("{left.typed()} = {right.typed()}"))
+  expect read_back(line, :equals).equation == line.equation
+}
 
 test "a row draws each symbol that's written, and its relation" {
   line = typeset(Stage.new(parser.parse("2(x - 1) = 1/3")).equation)

@@ -23,7 +23,7 @@ fn box_around(spots: [Spot]) -> Box {
   Box { left: xs[0], top: ys[0], right: xs[xs.size - 1], bottom: ys[ys.size - 1] }
 }
 
-// A path's points include those that only steer its curves.
+// A curve is given as a few points along it.
 pub type Figure =
   | words(Text, size: F64)
   | strokes(List<List<Spot>>)
@@ -352,8 +352,9 @@ fn subpaths(path: Str) -> List<List<Spot>> {
     given = numbers(command[1..])
     pairs = given.chunks(2).filter_map(pair => Spot { x: pair[0], y: try pair.get(1) })
     spots: List<Spot> = match (command[..1], given.size) {
-      ("M" | "L", 2) | ("C", 6) | ("z", 0) => pairs
-      ("c", 6) => pairs.map(step => Spot { x: pen.x + step.x, y: pen.y + step.y })
+      ("M" | "L", 2) | ("z", 0) => pairs
+      ("C", 6) => flattened(pen, pairs)
+      ("c", 6) => flattened(pen, pairs.map(step => Spot { x: pen.x + step.x, y: pen.y + step.y }))
       ("h", 1) => [Spot { ..pen, x: pen.x + given[0] }]
       ("v", 1) => [Spot { ..pen, y: pen.y + given[0] }]
       else => panic("the viewer doesn't know {command}")
@@ -367,16 +368,26 @@ fn subpaths(path: Str) -> List<List<Spot>> {
   paths
 }
 
-// Returns the point that's this share of the way along a curve.
-fn along(curve: [Spot], share: F64) -> Spot {
-  if curve is [only] { return only }
-  along(
-    List.filled_by(curve.size - 1, i => Spot {
-      x: curve[i].x + share * (curve[i + 1].x - curve[i].x),
-      y: curve[i].y + share * (curve[i + 1].y - curve[i].y),
-    }),
-    share,
-  )
+fn flattened(start: Spot, controls: [Spot]) -> List<Spot> {
+  [0.25, 0.5, 0.75, 1.0].map(share => {
+    var spots: List<Spot> = [start] + controls
+    while spots.size > 1 {
+      spots = List.filled_by(spots.size - 1, i => spots[i].toward(spots[i + 1], share))
+    }
+
+    spots[0]
+  })
+}
+
+// Returns the point that's this share of the way through the path's points.
+fn along(path: [Spot], share: F64) -> Spot {
+  position = share * F64(path.size - 1)
+  piece = position.floor().to_int_clamped(0, path.size - 2)
+  path[piece].toward(path[piece + 1], position - F64(piece))
+}
+
+fn Spot.toward(self, other: Spot, share: F64) -> Spot {
+  Spot { x: @x + share * (other.x - @x), y: @y + share * (other.y - @y) }
 }
 
 const sample = `
