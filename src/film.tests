@@ -1,6 +1,12 @@
+import ./equation { Equation }
+import ./lesson { Relation }
 import ./parser
+import ./reader { Reading, ink_between, looks_like, read_line }
+import ./samples { Expression }
+import ./screen { Band, arrived }
+import ./viewer { Movie, Painted }
 
-const samples: List<Text> = [
+const examples: List<Text> = [
   "x = 1",
   "1/2 = 1/3",
   "2(x + 1)/3 - x/4 = 0.5 - (x - 2)",
@@ -18,7 +24,7 @@ fn scene_times(svg: Str) -> List<(Int, Int)> {
 }
 
 test "scenes follow each other with no gap, and then the verdict fills out the loop" {
-  lesson = Lesson.new(parser.parse(each(samples)))
+  lesson = Lesson.new(parser.parse(each(examples)))
   svg = film(lesson, 2s)
   times = scene_times(svg)
   expect times.size == lesson.chapters.sum(chapter => chapter.steps.size + 2)
@@ -34,7 +40,7 @@ test "scenes follow each other with no gap, and then the verdict fills out the l
 }
 
 test "each step's scene has its caption" {
-  lesson = Lesson.new(parser.parse(each(samples)))
+  lesson = Lesson.new(parser.parse(each(examples)))
   svg = film(lesson, 2s)
   scenes = svg.lines().filter(line => line.contains(">Step "))
   steps = lesson.chapters.flat_map(chapter => chapter.steps)
@@ -53,4 +59,100 @@ test "a wide or tall line is shrunk to fit the board" {
   expect wide.scale * 10_000.0 <= board_width and wide.middle == -4000
   tall = Board.holding([Bounds { left: -100, top: -46, right: 100, bottom: 980 }])
   expect tall.scale == 0.1 and tall.pitch == 2500
+}
+
+fn is_line(seen: Reading, equation: Equation, relation: Relation) -> Bool {
+  seen.equation == equation and seen.relation == relation
+}
+
+// Nothing on the board jumps, comes or goes as this scene takes over from the one before.
+fn expect_no_jump(movie: Movie, scene: Size) {
+  last = Band.board.ink(movie.frame(scene - 1, 100.0))
+  first = Band.board.ink(movie.frame(scene, 0.0))
+  expect last.size == first.size
+  expect last.all(shape => first.any(other => looks_like(shape, other)))
+}
+
+// Returns the scene after the chapter's last.
+fn watch_chapter(movie: Movie, first_scene: Size, chapter: Chapter, original: Equation) -> Size {
+  opening = movie.frame(first_scene, 50.0)
+  expect is_line(Band.board.line(opening), original, :equals)
+  expect Band.caption.text(opening) == "{chapter.opening.headline} {chapter.opening.detail}"
+
+  var line = copy original, relation = Relation.equals, scene = first_scene + 1
+  for index, step in chapter.steps {
+    expect_no_jump(movie, scene)
+    frame = movie.frame(scene, arrived)
+    expect is_line(Band.header.line(frame), original, :equals)
+    expect Band.header.text(frame)
+      .ends_with("{chapter.title} Step {index + 1} of {chapter.steps.size}")
+    expect Band.caption.text(frame) == "{step.move.headline} {step.caption()}"
+    expect is_line(Band.upper_line.line(frame), line, relation)
+
+    line = step.after.equation
+    relation = if index + 1 < chapter.steps.size {
+      chapter.along_the_way
+    } else {
+      chapter.at_the_end
+    }
+
+    expect is_line(Band.lower_line.line(frame), line, relation)
+    expect is_line(Band.board.line(movie.frame(scene, 100.0)), line, relation)
+    scene += 1
+  }
+
+  expect_no_jump(movie, scene)
+  closing = movie.frame(scene, 50.0)
+  expect is_line(Band.board.line(closing), line, relation)
+  expect Band.caption.text(closing) == "{chapter.closing.headline} {chapter.closing.detail}"
+  expect closing.any(shape => shape.color == drawing.green.pale) == chapter.holds
+  scene + 1
+}
+
+// The answer is all that's below the question.
+fn answer_in(frame: [Painted]) -> Text {
+  shapes = ink_between(frame, Band.upper_line.bottom, Band.board.bottom)
+  if shapes.is_empty() { return Band.lower_line.text(frame) }
+  seen = read_line(shapes)
+  seen.equation.text(seen.relation.sign)
+}
+
+fn watch(typed: Str, step_time: Duration) {
+  lesson = Lesson.new(parser.parse(typed))
+  movie = Movie.new(film(lesson, step_time))
+  var scene: Size = 0
+  for chapter in lesson.chapters {
+    scene = watch_chapter(movie, scene, chapter, lesson.original.equation)
+  }
+
+  expect movie.cuts.size == scene + 2
+  for frame in [movie.frame(scene, 50.0), movie.frame(scene, 100.0), movie.still()] {
+    expect is_line(Band.upper_line.line(frame), lesson.original.equation, :equals)
+    expect Band.caption.text(frame).starts_with("{lesson.verdict} ")
+    expect answer_in(frame) == match lesson.answer {
+      :line(stage) => stage.equation.text()
+      :words(words) => words
+    }
+  }
+}
+
+test "each scene shows the lesson's own lines and words" { watch(each(examples), each(1s, 3600s)) }
+
+test "so does each scene for a generated equation" (left: Expression, right: Expression) {
+  set_time_limit(120s)
+  watch("{left.typed()} = {right.typed()}", 5s)
+}
+
+fn last_scene(typed: Str) -> Text {
+  frame = Movie.new(film(Lesson.new(parser.parse(typed)), 5s)).still()
+  "{answer_in(frame)} | {Band.caption.text(frame).cut_text(" every step").0}"
+}
+
+test last_scene {
+  "4 = -6n"    => "n = −2/3 | The only solution is n = −2/3"
+  "x = 0"      => "x = 0 | The only solution is x = 0"
+  "x + 1 = x"  => "No solution | There is no solution"
+  "1 = 2"      => "No solution | There is no solution"
+  "2x = x + x" => "Every number | Every number is a solution"
+  "1/2 = 0.5"  => "Every number | Every number is a solution"
 }

@@ -17,6 +17,10 @@ pub fn Box.center(self) -> Spot {
 
 pub fn Box.has(self, spot: Spot) -> Bool { @left <= spot.x <= @right and @top <= spot.y <= @bottom }
 
+pub fn Box.holds(self, other: Box) -> Bool {
+  @left <= other.left and other.right <= @right and @top <= other.top and other.bottom <= @bottom
+}
+
 fn box_around(spots: [Spot]) -> Box {
   (xs, ys) =
     (spots.map(spot => spot.x).sorted_by(x => x), spots.map(spot => spot.y).sorted_by(y => y))
