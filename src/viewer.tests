@@ -63,13 +63,18 @@ pub fn Movie.frame(self, scene: Size, percent: F64) -> List<Painted> {
 
 pub fn visible(shapes: [Painted]) -> List<Painted> {
   panels = shapes.filter(shape => shape.figure is :panel and shape.opacity > 0.5)
-  shapes.filter(
-    shape => shape.opacity > 0.01
-      and (shape.figure is :panel
-        or not panels.any(
-          panel => panel.element > shape.element and panel.box.has(shape.box.center())
-        ))
-  )
+  shapes.filter(shape => shape.opacity > 0.01 and not shape.is_behind(panels))
+}
+
+// A symbol is hidden if its center is, but a curve can pass behind a panel and still be seen.
+fn Painted.is_behind(self, panels: [Painted]) -> Bool {
+  spots: List<Spot> = match @figure {
+    :panel => return false
+    :strokes([curve]) if curve.size > 2 => curve
+    else => [@box.center()]
+  }
+
+  spots.all(spot => panels.any(panel => panel.element > @element and panel.box.has(spot)))
 }
 
 fn Movie.painted(self, time: F64) -> List<Painted> {

@@ -1,0 +1,204 @@
+// These tests follow each number and letter through a step, frame by frame, in the finished SVG.
+import ./equation { SymbolId }
+import ./film { film }
+import ./lesson { Lesson }
+import ./parser
+import ./reader { Reading, looks_like }
+import ./samples { Expression }
+import ./screen { Band, arrived }
+import ./step { Move, Stage, Step }
+import ./viewer { Movie, Painted, Spot, visible }
+
+// One shape in each frame of a step, with an opacity of 0 where it's covered.
+type Track = List<Painted>
+
+// A step as it's seen, up to the moment when both lines are at rest.
+type Footage {
+  frames: List<List<Painted>>,
+  tracks: List<Track>,               // of the numbers and letters
+  old_line: Map<SymbolId, Painted>,  // the same
+  new_line: Map<SymbolId, Painted>,
+}
+
+const frame_count = 50
+
+fn Footage.new(movie: Movie, scene: Size, before: Stage, step: Step) -> Footage {
+  var frames = List<List<Painted>>(), tracks = Map<Size, Track>()
+  for index in 0..=frame_count {
+    shapes = movie.shapes(scene, arrived * F64(index) / F64(frame_count))
+    frame = visible(shapes)
+    seen = Set.of(frame.map(shape => shape.element))
+    for shape in shapes {
+      if shape.figure is not :words(_, _) or shape.color != drawing.ink { continue }
+      opacity = if seen.has(shape.element) { shape.opacity } else { 0.0 }
+      tracks.get_or_insert(shape.element, []).push(Painted { ..shape, opacity })
+    }
+
+    frames.push(frame)
+  }
+
+  old_line = by_id(before, Band.upper_line.line(frames[frame_count]))
+  new_line = by_id(step.after, Band.lower_line.line(frames[frame_count]))
+  Footage { frames, tracks: tracks.values(), old_line, new_line }
+}
+
+fn by_id(stage: Stage, seen: Reading) -> Map<SymbolId, Painted> {
+  expect seen.equation == stage.equation
+  var shapes = Map<SymbolId, Painted>()
+  for id, symbol in stage.symbols {
+    if symbol.kind.is_quantity() { shapes[id] = seen.quantities[shapes.size] }
+  }
+
+  shapes
+}
+
+fn is_at(shape: Painted, spot: Spot) -> Bool { shape.box.center().distance(spot) < 0.01 }
+
+// Returns the frames in which it has set off and not yet arrived.
+fn under_way(track: Track) -> List<Int> {
+  (from, to) = (track[0].box.center(), track[frame_count].box.center())
+  List
+    .filled_by(track.size, i => i)
+    .filter(i => not is_at(track[i], from) and not is_at(track[i], to))
+}
+
+// It's at full strength soon after it sets off, and can still be seen halfway. After that it may
+// fade into what it becomes, unless it stays itself.
+fn can_be_followed(track: Track, stays_itself: Bool) -> Bool {
+  opacities = under_way(track).map(i => track[i].opacity)
+  count = opacities.size
+  count >= 6
+    and opacities[1..if stays_itself { count } else { count / 3 }].all(opacity => opacity > 0.99)
+    and opacities[count / 2 - 1] > 0.4
+}
+
+fn Footage.flies(self, from: Painted, to: Painted, stays_itself: Bool) -> Bool {
+  @tracks.any(
+    track => looks_like(track[0], from)
+      and is_at(track[frame_count], to.box.center())
+      and can_be_followed(track, stays_itself)
+  )
+}
+
+fn Footage.last(self) -> read List<Painted> { @frames[frame_count] }
+
+// Returns the highlights of one action that are behind this shape.
+fn Footage.chips_behind(self, shape: Painted, action: Size) -> List<Painted> {
+  @last().filter(
+    chip => chip.figure is :panel
+      and chip.color == drawing.accent_of(action).pale
+      and chip.box.has(shape.box.center())
+  )
+}
+
+fn Footage.has_trail(self, from: Painted, to: Painted, action: Size) -> Bool {
+  (starts, ends) = (@chips_behind(from, action), @chips_behind(to, action))
+  @last().any(
+    trail => trail.figure is :strokes([spots])
+      and trail.color == drawing.accent_of(action).strong
+      and trail.opacity > 0.5
+      and starts.any(chip => chip.box.has(spots[0]))
+      and ends.any(chip => chip.box.has(spots[spots.size - 1]))
+  )
+}
+
+fn Footage.is_struck(self, shape: Painted) -> Bool {
+  @last().any(
+    stroke => stroke.figure is :strokes([[_, _]])
+      and stroke.color != drawing.ink
+      and stroke.opacity > 0.99
+      and stroke.box.has(shape.box.center())
+  )
+}
+
+fn expect_captioned(footage: Footage, step: Step) {
+  moving = Set.of(footage.tracks.flat_map(under_way))
+  for index in moving {
+    expect Band.caption.text(footage.frames[index]) == "{step.move.headline} {step.caption()}"
+  }
+
+  // Each action's words have the color of its highlights.
+  var colors: List<Text> = step.move.headline.words().map(_ => copy drawing.ink)
+  for index, action in step.actions {
+    colors += action.words.words().map(_ => copy drawing.accent_of(index).strong)
+    for shape in action.symbols.filter_map(id => footage.old_line.get(id)) {
+      expect not footage.chips_behind(shape, index).is_empty()
+    }
+  }
+
+  expect Band.caption.words(footage.last()).map(word => word.1) == colors
+}
+
+fn expect_followed(footage: Footage, step: Step) {
+  struck = Set.of(step.actions.flat_map(action => action.canceled))
+  for id, shape in footage.old_line {
+    expect footage.is_struck(shape) == struck.has(id)
+    if struck.has(id) and step.move is :cancel {
+      expect footage.tracks.any(
+        track => looks_like(track[0], shape)
+          and can_be_followed(track, stays_itself: true)
+          and track[frame_count].opacity == 0.0
+      )
+    }
+  }
+
+  // Nothing is left between the lines but a number that the step brings in.
+  newcomers = Band.between_lines.ink(footage.last())
+  expect newcomers.size == if step.move is :clear_fractions { 1 } else { 0 }
+
+  for id, shape in footage.new_line {
+    sources = step.after.symbols[id].sources
+    if sources.is_empty() {
+      expect newcomers[0].figure == shape.figure
+      expect footage.flies(newcomers[0], shape, stays_itself: true)
+      expect footage.has_trail(newcomers[0], shape, 0)
+    }
+
+    for source in sources.filter(each => not struck.has(each)) {
+      from = footage.old_line.get(source) else panic("it comes from a number or a letter")
+      action = step.actions.find_where(each => each.symbols.has(source))
+      expect footage.flies(from, shape, stays_itself: action is none)
+      if action is some(index) { expect footage.has_trail(from, shape, index) }
+    }
+  }
+}
+
+fn follow(typed: Str) {
+  lesson = Lesson.new(parser.parse(typed))
+  movie = Movie.new(film(lesson, 5s))
+  var opening: Size = 0
+  for chapter in lesson.chapters {
+    var before = copy lesson.original
+    for index, step in chapter.steps {
+      footage = Footage.new(movie, opening + 1 + index, before, step)
+      expect_captioned(footage, step)
+      expect_followed(footage, step)
+      before = step.after
+    }
+
+    opening += chapter.steps.size + 2
+  }
+}
+
+const examples: List<Text> = [
+  "2(x + 1)/3 - x/4 = 0.5 - (x - 2)",
+  "4 + x - 4 = 3(2x + 0)",
+  "1 = -x",
+  "x = x",
+  "0.1/(1/2 - 0) = x",  // a trail passes behind another action's highlight
+]
+
+test "the examples have every kind of step" {
+  lessons = examples.map(typed => Lesson.new(parser.parse(typed)))
+  steps = lessons.flat_map(lesson => lesson.chapters.flat_map(chapter => chapter.steps))
+  expect Set.of(steps.map(step => step.move)) == Set.of(Move.all)
+}
+
+test "each number and letter can be followed to where it goes, under its caption" {
+  follow(each(examples))
+}
+
+test "so can those of a generated equation" (left: Expression, right: Expression) {
+  set_time_limit(120s)
+  follow("{left.typed()} = {right.typed()}")
+}
