@@ -12,6 +12,10 @@ test "an equation is kept as it was typed" {
   expect reads_as("2 × x\u{a0}– 1 = 6 ÷ 2") == "2x − 1 = 6/2"
 }
 
+test "every times sign multiplies" {
+  expect reads_as("2 {each("*", "×", "·", "⋅")} 3 = x") == "2 · 3 = x"
+}
+
 test "a second sign goes in parentheses" {
   expect reads_as("x - -3 = 2 * -x") == "x − (−3) = 2(−x)"
   expect reads_as("x/-2 = 1") == "x/(−2) = 1"

@@ -9,6 +9,8 @@ from xml.etree import ElementTree
 
 SVG = "{http://www.w3.org/2000/svg}"
 rng = random.Random(1)
+spelling = random.Random(2)
+headlines = set()
 
 
 def run(*arguments):
@@ -31,6 +33,14 @@ def random_term(depth, has_letter):
     )
 
 
+def respelled(typed):
+    """Returns the same equation with another letter, and the signs that a word processor uses."""
+    others = {"x": "Q", "-": "-−–", "/": "/÷", "(": "[", ")": "]"}
+    spaces = ["", "", " ", "\t", "\u00a0", "\u2009", "\u202f"]
+    tokens = re.findall(r"[\d.]+|.", typed)
+    return "".join(spelling.choice(others.get(t, [t])) + spelling.choice(spaces) for t in tokens)
+
+
 def value(side, x):
     code = side.replace("−", "-").replace("·", "*").replace(" ", "")
     code = re.sub(r"(?<=[\dx)])(?=[x(])", "*", code)
@@ -49,13 +59,98 @@ def solutions(line):
     return "every" if at_zero == 0 else "none"
 
 
+def mentions(line, *terms):
+    return all(term.lstrip("−").replace(" ", "") in line.replace(" ", "") for term in terms)
+
+
+def phrase_holds(headline, phrase, before, after, x):
+    """True if these words are true of the step between two lines, when the letter is x."""
+    old, new = sides(before, x), sides(after, x)
+
+    def says(pattern, *headlines):
+        return headline in headlines and re.fullmatch(pattern, phrase)
+
+    def adds_up(terms, total):
+        is_there = mentions(before, *terms) and new == old
+        return is_there and sum(value(term, x) for term in terms) == value(total, x)
+
+    working_out = ["Work out the insides first", "Work out each term", "Add up each side"]
+    if m := (
+        says("(.*) is (.*)", "Write the decimals as fractions")
+        or says("(.*) makes (.*)", "Multiply and divide", *working_out)
+    ):
+        return adds_up([m[1]], m[2]) and mentions(after, m[2])
+    if m := says("(.*) make (.*)", "Combine like terms"):
+        return adds_up(re.split(", | and ", m[1]), m[2]) and mentions(after, m[2])
+    if m := says("(.*) and (.*) are opposites", "Cancel what adds up to zero"):
+        return adds_up([m[1], m[2]], "0")
+    if says("adding 0 changes nothing", "Cancel what adds up to zero"):
+        return adds_up(["0"], "0")
+
+    distributing = "Multiply out the parentheses"
+    if m := says("(.*) multiplies each term of (.*)", distributing):
+        return new == old and f"{m[1]}({m[2]})".replace(" ", "") in before.replace(" ", "")
+    if m := says("the minus sign changes each sign in (.*)", distributing):
+        return new == old and f"−({m[1]})".replace(" ", "") in before.replace(" ", "")
+    if m := says("(.*) doesn't need its parentheses", distributing):
+        return new == old and f"({m[1]})" in before
+
+    scaling = r"multiply (?:every term on )?both sides by (.*?)(, the least common denominator)?"
+    if m := says(scaling, "Clear the fractions", "Change the signs"):
+        return new == [side * value(m[1], x) for side in old]
+    if m := says("divide both sides by (.*)", "Divide to leave the unknown alone"):
+        return new == [side / value(m[1], x) for side in old]
+
+    crossing = "Collect the unknown on one side", "Move the number to the other side"
+    adding = r"add (.*) to both sides, so −\1 crosses over as (\+\1)(, leaving 0)?"
+    subtracting = r"subtract (.*) from both sides, so it crosses over as (−\1)(, leaving 0)?"
+    if m := says(adding, *crossing) or says(subtracting, *crossing):
+        is_right_kind = ("x" in m[1]) == (headline == crossing[0])
+        return is_right_kind and new == [side + value(m[2], x) for side in old]
+    if says("an equation means the same when it's read backward", "Swap the sides"):
+        return new == old[::-1]
+    if m := says("write (.*) in place of x", "Put the number in"):
+        return "x" not in after and new == sides(before, value(m[1], 0))
+    return False
+
+
+def check_captions(chapter):
+    _, *rows, closing = chapter.split("\n")
+    for before, caption, after in zip(rows[::2], rows[1::2], rows[2::2]):
+        headline, phrases = caption.strip().removesuffix(".").split(": ")
+        headlines.add(headline)
+        for phrase in phrases.split("; "):
+            assert all(phrase_holds(headline, phrase, before, after, x) for x in (0, 1)), phrase
+
+    return rows[-1].strip(), closing.strip()
+
+
+def written(number):
+    return str(number).replace("-", "−")
+
+
+def closing_of_check(x, left, right, expected):
+    outcome = f"both sides come to {written(left)}"
+    if left != right:
+        outcome = f"the sides differ by {abs(left - right)}"
+    if type(expected) is not str:
+        return f"It checks out: {outcome}."
+    if x == 1:
+        return ("1 works" if left == right else "1 doesn't work") + f": {outcome}."
+    reason = "and in a linear equation, a gap that's the same twice never changes"
+    return ("2 works too" if left == right else "2 doesn't work either") + f": {outcome}, {reason}."
+
+
 def check_text(typed, text, expected):
     solving, *checks, verdict = text.split("\n\n")
     for line in re.findall(r"^      (.*)", solving, re.M):
         assert solutions(line) == expected, line
 
-    for before, after in re.findall(r"(?:: |; )([^;:\n]*) makes ([^;\n]*?)(?=;|\.$)", text, re.M):
-        assert all(value(before, x) == value(after, x) for x in (0, 1)), (before, after)
+    last, closing = check_captions(solving)
+    assert closing == {
+        "none": f"No solution: {last} is false, whatever x is.",
+        "every": f"Every number works: {last} is true, whatever x is.",
+    }.get(expected, f"Solved: x has to be {written(expected)}."), closing
 
     tried = [value(chapter.split("\n")[0].split("=")[1], 0) for chapter in checks]
     assert tried == ([] if "x" not in typed else [1, 2] if type(expected) is str else [expected])
@@ -63,6 +158,8 @@ def check_text(typed, text, expected):
         lines = re.findall(r"^      (.*)", chapter, re.M)
         assert all(sides(line, x) == sides(typed, x) for line in lines), chapter
         assert (" ≠ " if expected == "none" else " = ") in lines[-1], chapter
+        _, closing = check_captions(chapter)
+        assert closing == closing_of_check(x, *sides(typed, x), expected), closing
 
     assert verdict.replace("−", "-") == {
         "none": "There is no solution.\n",
@@ -82,6 +179,7 @@ def check(typed):
     assert printed.returncode == 0, printed.stderr
     text = run("--text", typed).stdout
     check_text(typed, text, expected)
+    assert run("--text", "--", respelled(typed)).stdout.replace("Q", "x") == text
     assert ElementTree.fromstring(printed.stdout).find(SVG + "desc").text == text
     return expected if type(expected) is str else "one"
 
@@ -96,3 +194,4 @@ for _ in range(int(os.environ.get("EQUATIONS", 400))):
         raise SystemExit(f"wrong output for {equation}: {error}")
 
 assert kinds == {"one", "none", "every", "refused"}, kinds
+assert len(headlines) == 15, f"some kind of step was never taken: {headlines}"
