@@ -18,3 +18,8 @@ expect_answer "$(repeat '2(x - 1)/3 + ' 1000)0 = 2000" 4
 
 # Parentheses a hundred deep. The left side is 2^100 (x + 2) - 2.
 expect_answer "$(repeat '2(' 100)x$(repeat ' + 1)' 100) = 1267650600228229401496703205374" −1
+
+# A fraction of two long numbers with no pattern, which takes the most work to put in lowest terms.
+digits() { awk -v n="$1" 'BEGIN { for (i = 0; i < 6000; i++) printf "%d", n = n * 75 % 65537 }'; }
+fraction="$(digits 1)/$(digits 2)"
+expect_answer "x + $fraction = $fraction + 4" 4
