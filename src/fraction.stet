@@ -27,20 +27,6 @@ pub proof fn equal_by_value(first: Fraction, second: Fraction) {
 
   first.top.equals_by_value(second.top)
   first.bottom.equals_by_value(second.bottom)
-  if first.equals(second.top.value(), second.bottom.value()) {
-    bottom_is_least(
-      first.top.value(),
-      first.bottom.value(),
-      second.top.value(),
-      second.bottom.value(),
-    )
-    bottom_is_least(
-      second.top.value(),
-      second.bottom.value(),
-      first.top.value(),
-      first.bottom.value(),
-    )
-  }
 }
 
 pub Fraction is Shown {

@@ -23,13 +23,13 @@ pub fn gcd(a: Nat, b: Nat) -> Nat {
   proof combines_itself(a.value(), b.value())
   var x = copy a, y = copy b
   while not y.is_zero() {
+    // Each new number is a combination of the last two, and so of the first two.
     invariant is_combination(x.value(), a.value(), b.value())
-    invariant is_combination(y.value(), a.value(), b.value())
+      and is_combination(y.value(), a.value(), b.value())
 
     if shortcut(x, y) is some((for_x, for_y)) {
       (next_x, next_y) = (for_x.of(x, y), for_y.of(x, y))
       proof combines_again(next_x.value(), x.value(), y.value(), a.value(), b.value())
-      proof combines_again(next_y.value(), x.value(), y.value(), a.value(), b.value())
       x = next_x
       y = next_y
     } else {
@@ -48,8 +48,6 @@ fn small_gcd(a: u64, b: u64) -> u64 {
   proof combines_itself(a, b)
   var x = a, y = b
   while y != 0 {
-    invariant is_combination(x, a, b) and is_combination(y, a, b)
-
     proof combines_to_remainder(x, y, a, b)
     x = replace(edit y, x % y)
   }

@@ -3,9 +3,9 @@ import ./accounts { all_accounted_for }
 import ./equation { Equation }
 import ./fraction { Fraction }
 import ./solutions { Solutions, sum_value, truth }
-import ./teaching { are_checks, has_same_sides, is_solving, presents, teaches, tries }
 import ./solver
 import ./step { Stage, Step }
+import ./teaching { are_checks, has_same_sides, is_solving, presents, teaches, tries }
 import ./trial { Trial, has_sides }
 import ./value { compare_alike }
 import ./working { Working }

@@ -49,38 +49,14 @@ pub fn symbols_in(terms: [Term]) -> List<Symbol> {
 fn number_sum(edit terms: [Term], edit symbols: List<Symbol>) {
   claim mean_the_same(terms, old terms)
 
-  for index in 0..terms.size {
-    invariant terms.size == (old terms).size
-    invariant every i in 0..terms.size { same_term(terms[i], (old terms)[i]) }
-
-    number_term(edit terms[index], edit symbols)
-  }
-
-  prove every x: Fraction {
-    sum_value(terms, terms.size, x) == sum_value(old terms, terms.size, x)
-  } by {
-    same_sums(terms, old terms, terms.size, x)
-  }
+  for edit term in terms { number_term(edit term, edit symbols) }
 }
 
 fn number_term(edit term: Term, edit symbols: List<Symbol>) {
   claim same_term(term, old term)
 
   number(edit term.sign, :sign, edit symbols)
-  for index in 0..term.factors.size {
-    invariant term.factors.size == (old term).factors.size and term.negative == (old term).negative
-    invariant every i in 0..term.factors.size {
-      same_factor(term.factors[i], (old term).factors[i])
-    }
-
-    number_factor(edit term.factors[index], edit symbols)
-  }
-
-  prove every x: Fraction {
-    product_value(term, term.factors.size, x) == product_value(old term, term.factors.size, x)
-  } by {
-    same_products(term, old term, term.factors.size, x)
-  }
+  for edit factor in term.factors { number_factor(edit factor, edit symbols) }
 }
 
 fn number_factor(edit factor: Factor, edit symbols: List<Symbol>) {

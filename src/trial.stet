@@ -28,7 +28,6 @@ pub fn Trial.new(first: Stage, x: Fraction) -> Trial {
   sides = sides_at(first.equation, x)
   var steps = List<Step>(), stage = copy first
   for phase in Phase.all {
-    invariant all_accounted_for(first, steps)
     invariant stage == if steps.last() is some(last) { last.after } else { first }
 
     step = Step.new(phase.apply(stage.equation, x) else continue)

@@ -16,9 +16,5 @@ proof fn shows_trial(chapter: Chapter, trial: Trial, original: Equation) {
   left = sum_value(original.left, original.left.size, x)
   right = sum_value(original.right, original.right.size, x)
   compare_alike(trial.left, trial.right, left, right)
-  prove every step in trial.steps { has_same_sides(step.after.equation, original, x) } by {
-    line = step.after.equation
-    compare_alike(trial.left, trial.left, sum_value(line.left, line.left.size, x), left)
-    compare_alike(trial.right, trial.right, sum_value(line.right, line.right.size, x), right)
-  }
+  prove every step in trial.steps { has_same_sides(step.after.equation, original, x) }
 }

@@ -12,17 +12,9 @@ spec fn are_same(a: Ratio?, b: Ratio?) -> Bool {
 
 spec fn as_ratio(found: Fraction?) -> Ratio? { ratio_of(try found) }
 
-proof fn agrees_if_same(found: Fraction?, meant: Ratio?) {
-  claim agrees(found, meant) == are_same(as_ratio(found), meant)
-}
-
 proof fn same_again(a: Ratio?, b: Ratio?, c: Ratio?) {
   require are_same(a, b), are_same(b, c)
   claim are_same(a, c)
-
-  if a is some(p) and b is some(q) and c is some(r) {
-    prove (p.top * r.bottom - r.top * p.bottom) * q.bottom == 0
-  }
 }
 
 proof fn same_arithmetic(a: Ratio?, b: Ratio?, c: Ratio?, d: Ratio?) {
@@ -45,21 +37,7 @@ proof fn carries_over(found: Fraction?, first: Fraction?, second: Fraction?, a: 
   }
 
   (p, q) = (as_ratio(first), as_ratio(second))
-  agrees_if_same(first, a)
-  agrees_if_same(second, b)
   same_arithmetic(p, q, a, b)
-  agrees_again(found, sum_of(p, q), sum_of(a, b))
-  agrees_again(found, product_of(p, q), product_of(a, b))
-  agrees_again(found, quotient_of(p, q), quotient_of(a, b))
-}
-
-proof fn agrees_again(found: Fraction?, a: Ratio?, b: Ratio?) {
-  require are_same(a, b)
-  claim if agrees(found, a) { agrees(found, b) }
-
-  agrees_if_same(found, a)
-  agrees_if_same(found, b)
-  if agrees(found, a) { same_again(as_ratio(found), a, b) }
 }
 
 // Comparing two fractions is the same as comparing any other forms of them.
@@ -69,16 +47,7 @@ pub proof fn compare_alike(first: Fraction, second: Fraction, a: Ratio?, b: Rati
 
   (p, q) = (as_ratio(first), as_ratio(second))
   equal_by_value(first, second)
-  agrees_if_same(first, a)
-  agrees_if_same(second, b)
-  prove are_same(a, p) and are_same(b, q)
-  if are_same(p, q) {
-    same_again(a, p, q)
-    same_again(a, q, b)
-  }
+  if are_same(p, q) { same_again(a, p, q) }
 
-  if are_same(a, b) {
-    same_again(p, a, b)
-    same_again(p, b, q)
-  }
+  if are_same(a, b) { same_again(p, b, q) }
 }
