@@ -9,7 +9,7 @@
 2. The arithmetic is exact. Nothing is rounded, however large the numbers get.
 3. Nothing is ever divided by zero, and an equation that does so is refused.
 4. The answer is right: one number, no solution, or every number. It's checked in the equation that I typed.
-5. No term appears or vanishes without a captioned step, and I can see where each one went.
+5. No term appears or vanishes without a captioned step, and I can see where each one went. Nothing changes that the caption isn't about, and what's struck out really cancels.
 6. Every linear equation gets solved to the end.
 
 ## Other rules

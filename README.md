@@ -16,15 +16,28 @@ Put the equation in quotes. It can have one letter as its unknown, whole numbers
 
 ## How far to trust it
 
-**Proved**
-- Adding, multiplying and dividing fractions is exact at any size, and dividing by zero gives no result.
-- The solutions that the program finds (one number, none, or every number) are exactly the fractions that make the equation true, as it was read. They're found directly, apart from the steps.
+The proofs start from the equation as it was read, and end at the lesson: its lines, checks and verdict. Reading what you typed, and turning the lesson into text or a picture, are only tested. The proofs cover runs that finish, so that every linear equation gets a lesson is only tested too. src/teaching.stet says what makes a lesson right.
 
-**Checked on every run.** If a check failed, the program would stop before writing anything.
-- Every line of the solving has those same solutions, and none divides by zero. This check is proved to be right, and no line can skip it. The rules that propose the lines are only tested.
-- Every step has a caption. Each number and letter comes from the line before and goes on to the next, unless it's struck out, or is the multiplier that clears the fractions.
+**Proved**
+- Adding, subtracting, multiplying and dividing fractions is exact at any size, and dividing by zero gives no result. Fractions are always in lowest terms, so two are equal just when they're the same number. (That their common factor leaves no remainder is checked on every call.)
+- The solutions that the program finds (one number, none, or every number) are exactly the fractions that make the equation true. They're found directly, apart from the steps. An equation that divides by zero never gets a lesson.
+- The lesson's first line has the same two values as the equation, whatever the letter is.
+- The verdict is right. The lesson says "No solution" only if there's none, and "Every number" only if they all work. Otherwise its verdict is made from the one solution, though writing that number in digits is only tested.
+- A single solution is always tried in the original equation. A check works out that equation's own two sides, and is given `=` at the end if they're equal and `≠` if they aren't.
+- What the command saves or prints as its result is the text or the film of such a lesson, for the equation on its command line.
+
+**Checked on every run.** If a check failed, the program would stop before writing anything. It's proved that no lesson skips the first four. The rules that propose the lines are only tested.
+- Every line of the solving has the equation's solutions, and none divides by zero. This check is proved to be right.
+- Every line of a check has the values of the original's two sides. This check is proved to be right too.
+- The solving ends at the letter and a plain number, or at two plain numbers. This check is only tested.
+- Every step accounts for its symbols. This check is only tested.
+  - Each part of the step has a caption. A symbol that no part is about keeps its look, its side and its order, and isn't copied. The exception is multiplying out, which may flip such a sign, and drop parentheses and plus signs.
+  - Each number and letter comes from the line before and goes on to the next, unless it's struck out, or is the multiplier that clears the fractions. Only parentheses, fraction bars and plus signs can otherwise come from nowhere.
+  - What's struck out really cancels. It's whole terms of one sum that add up to zero, or numbers of one product that multiply to one.
 - Trying numbers in the original equation agrees with the solutions.
 
 **Only tested**
-- Reading the equation, and that the steps are sensible and always reach the answer. Generated equations are compared with a model, and with Python's fractions.
-- The captions' words, the lines of the check, the typesetting and the animation.
+- Reading the equation, that the steps are sensible and always reach the answer, and that a check is worked down to two numbers. Generated equations are compared with a model, and with Python's fractions.
+- The text. Python checks each printed line, and that each caption is true of the lines before and after it.
+- The picture. A small SVG viewer plays the film for examples and generated equations. Each line is read back from its shapes and compared with the lesson, as are the captions and the answer. Each number and letter is followed frame by frame to where it goes, with its highlight, trail or strike.
+- That viewer leaves out easing, and guesses the widths of text. So two films are also played in Chromium, if it's installed, where the symbols of each new line are compared with the text. No other browser is tested, and nor is whether the film looks good.
