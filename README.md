@@ -24,7 +24,7 @@ The proofs start from the equation as it was read, and end at the lesson: its li
 - The lesson's first line has the same two values as the equation, whatever the letter is.
 - The verdict is right. The lesson says "No solution" only if there's none, and "Every number" only if they all work. Otherwise its verdict is made from the one solution, though writing that number in digits is only tested.
 - A single solution is always tried in the original equation. A check works out that equation's own two sides, and is given `=` at the end if they're equal and `≠` if they aren't.
-- What the command saves or prints as its result is the text or the film of such a lesson, for the equation on its command line.
+- What the command hands over to be saved or printed is the text or the film of such a lesson, for the equation on its command line.
 
 **Checked on every run.** If a check failed, the program would stop before writing anything. It's proved that no lesson skips the first four. The rules that propose the lines are only tested.
 - Every line of the solving has the equation's solutions, and none divides by zero. This check is proved to be right.

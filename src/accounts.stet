@@ -3,7 +3,7 @@
 import ./canceling { really_cancels }
 import ./equation { Equation, Factor, SymbolId, Term }
 import ./fraction { Fraction }
-import ./step { Stage, Step }
+import ./step { Move, Stage, Step }
 import ./symbols { Symbol }
 
 pub table Objection | message: Str {
@@ -115,15 +115,16 @@ fn Ledger.explains_changes(self, step: Step) -> Bool {
     and every id, symbol in step.after.symbols {
       symbol.sources.is_empty()
         or (symbol.sources is [source] and @old_line[source] == @new_line[id])
-        or @is_made_by_action(symbol)
+        or @is_made_by_action(symbol, step.move)
     }
 }
 
-// An action may flip a bystander's sign, as the minus in −(x − 2) does. But a number or a letter
-// comes wholly from one action, unless it's the zero that's left when all its sources cancel.
-fn Ledger.is_made_by_action(self, symbol: Symbol) -> Bool {
-  if not symbol.kind.is_quantity() {
+// Multiplying out may flip a bystander's sign, as in −(x − 2). Anything else comes wholly from one
+// action, unless it's the zero that's left when all its sources cancel.
+fn Ledger.is_made_by_action(self, symbol: Symbol, move: Move) -> Bool {
+  if symbol.kind is :sign and move is :distribute {
     return symbol.sources.any(id => @entries[id].action is not none)
+      and symbol.sources.all(id => @old_line[id].face is :plus | :minus)
   }
 
   action = @entries[symbol.sources[0]].action else return false

@@ -1,5 +1,5 @@
 import ./parser
-import ./step { Action, Move }
+import ./step { Action }
 
 // Judges a step between two typed lines. `sources` lists those of each symbol in the second, by
 // their positions in the first. A leading plus counts as a symbol, and the equals sign doesn't.
@@ -66,6 +66,7 @@ test "a number or a sign changes only as part of an action" {
   expect judged("x=2.0", "x=2", "0 1 2 3", [about("1")]) == :changed
   expect judged("x=1", "-x=-1", "0 1 2 3", [about("0,1,3")]) == :changed
   expect judged("-(x)=1", "-x=1", "0,2 3 5 6", [about("0")], :distribute) is none
+  expect judged("x+1=2", "x-1=2", "0 1 2,4 3 4 5", [about("4")]) == :changed
 }
 
 test "what merges belongs to one action" {
