@@ -26,6 +26,14 @@ test "a fraction bar covers only the factor after it" {
   expect reads_as("1/2 * 3x/4 = x/2/3") == "1/2 · 3x/4 = (x/2)/3"
 }
 
+test "÷ divides by the whole fraction after it" {
+  expect reads_as("3/4 ÷ 1/2 = x") == "(3/4)/(1/2) = x"
+  expect reads_as("x ÷ -2/3 = 6 ÷ 2 ÷ 3") == "x/((−2)/3) = (6/2)/3"
+  expect refusal("x ÷ 0/3 = 1") == "5: this divides by zero"
+  expect refusal("x ÷ 3/0 = 1") == "7: this divides by zero"
+  expect refusal("1 ÷ 3/x = 1") == "7: this divides by the unknown, so it isn't linear"
+}
+
 test "division by zero is refused, however it's hidden" {
   expect refusal("x/0 = 1") == "3: this divides by zero"
   expect refusal("x = 0(1/(1/2 - 0.5))") == "9: this divides by zero"
