@@ -11,9 +11,10 @@ pub type Expression =
   | sum(Expression, Expression)
   | difference(Expression, Expression)
   | times(Small, Expression)
-  | times_after(Expression, Small, Small)  // e * (a - b)
-  | over(Expression, Small)                // e / (n + 1)
-  | over_sum(Expression, Small)            // e / (1/2 - n)
+  | times_after(Expression, Small, Small)    // e * (a - b)
+  | over(Expression, Small)                  // e / (n + 1)
+  | over_sum(Expression, Small)              // e / (1/2 - n)
+  | over_fraction(Expression, Small, Small)  // e ÷ (a + 1)/(b + 1)
 
 pub fn Expression.typed(self) -> Text {
   match self {
@@ -27,6 +28,7 @@ pub fn Expression.typed(self) -> Text {
     :times_after(e, a, b) => "{e.enclosed()}({a} - {b})"
     :over(e, n) => "{e.enclosed()}/{n + 1}"
     :over_sum(e, n) => "{e.enclosed()}/(1/2 - {n})"
+    :over_fraction(e, a, b) => "{e.enclosed()} ÷ {a + 1}/{b + 1}"
   }
 }
 
@@ -61,6 +63,7 @@ pub fn Expression.at(self, x: Int) -> Int {
     :times_after(e, a, b) => e.at(x) * (a - b)
     :over(e, n) => quotient(e.at(x), n + 1)
     :over_sum(e, n) => quotient(2 * e.at(x), 1 - 2 * n)
+    :over_fraction(e, a, b) => quotient(e.at(x) * (b + 1), a + 1)
   }
 
   value.floor_mod(prime)

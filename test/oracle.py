@@ -25,6 +25,7 @@ def random_sum(depth, has_letter):
 def random_term(depth, has_letter):
     number = rng.choice(["0", "1", "1", "2", "2", "3", "4", "6", "0.5", "2/3", "4/6"])
     simple = [number, "x", number + "x", "x/" + number] if has_letter else [number]
+    simple.append(f"{rng.choice(simple)}÷{rng.choice(['2', '0.5', '1/2', '3/4'])}")
     if depth == 0 or rng.random() < 0.6:
         return rng.choice(simple)
     inner, plain = random_sum(depth - 1, has_letter), random_sum(depth - 1, False)
@@ -35,7 +36,9 @@ def random_term(depth, has_letter):
 
 def respelled(typed):
     """Returns the same equation with another letter, and the signs that a word processor uses."""
-    others = {"x": "Q", "-": "-−–", "/": "/÷", "(": "[", ")": "]"}
+    # The two division signs differ only where they're mixed.
+    slash = "/" if "÷" in typed else spelling.choice("/÷")
+    others = {"x": "Q", "-": "-−–", "/": slash, "(": "[", ")": "]"}
     spaces = ["", "", " ", "\t", "\u00a0", "\u2009", "\u202f"]
     tokens = re.findall(r"[\d.]+|.", typed)
     return "".join(spelling.choice(others.get(t, [t])) + spelling.choice(spaces) for t in tokens)
@@ -43,6 +46,7 @@ def respelled(typed):
 
 def value(side, x):
     code = side.replace("−", "-").replace("·", "*").replace(" ", "")
+    code = re.sub(r"÷([\d./]+)", r"/(\1)", code)
     code = re.sub(r"(?<=[\dx)])(?=[x(])", "*", code)
     code = re.sub(r"[\d.]+", lambda number: f"Fraction('{number[0]}')", code)
     return eval(code, {"Fraction": Fraction, "x": Fraction(x)})
