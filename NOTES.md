@@ -18,7 +18,7 @@
 - If both sides have the unknown, it's collected on the side where it stays positive. The sides are swapped at the end if that's the right.
 - Answers are fractions in lowest terms, never decimals or mixed numbers.
 - "No solution" and "every number" are checked by trying 1 and 2. An equation with no letter gets one of those verdicts, and no check.
-- A fraction bar covers only the factor after it, so `6/2(1 + 2)` is 9.
+- A fraction bar covers only the factor after it, so `6/2(1 + 2)` is 9 and `x/2/3` is a sixth of x. So does `÷`, but it takes a fraction whole: `3/4 ÷ 1/2` is 3/2.
 - Whether an equation is linear goes by how it's written, so `x(x - x) = 0` and `x/x = 1` are refused.
 - A number can't follow another factor without a sign, so `1 1/2` and `x2` are refused and not guessed at.
 - An equation that begins with `-o` has to come after `--`.

@@ -11,7 +11,6 @@ const digits = ascii_set("0123456789")
 // Word processors turn hyphens into dashes, so pasted equations have these too.
 const minus_signs: List<Text> = ["-", "−", "–"]
 const times_signs: List<Text> = ["*", "×", "·", "⋅"]
-const divide_signs: List<Text> = ["/", "÷"]
 
 type Parser { input: Scanner, letter: Char? = none }
 
@@ -77,9 +76,9 @@ fn Parser.product(edit self) -> List<Factor> {
   var factors = List<Factor>(), numerator_start: Size = 0
   @multiply_by_next(edit factors)
   loop {
-    if @eat_any(divide_signs) {
+    if @divisor() is some(bottom) {
       top = as_sum(factors.split_off(numerator_start))
-      factors.push(:quotient(Quotient { top, bottom: @denominator() }))
+      factors.push(:quotient(Quotient { top, bottom }))
     } else if @eat_any(times_signs) {
       numerator_start = factors.size
       @multiply_by_next(edit factors)
@@ -101,6 +100,19 @@ fn Parser.multiply_by_next(edit self, edit factors: List<Factor>) {
   }
 
   factors.push(factor)
+}
+
+// Reads a division sign and what it divides by, if one comes next. In x ÷ 2/3, that's all of 2/3.
+fn Parser.divisor(edit self) -> List<Term>? {
+  if @input.eat_token("/") { return @denominator() }
+  if not @input.eat_token("÷") { return none }
+
+  var divisor = @denominator()
+  while @input.eat_token("/") {
+    divisor = as_sum([:quotient(Quotient { top: divisor, bottom: @denominator() })])
+  }
+
+  divisor
 }
 
 fn Parser.denominator(edit self) -> List<Term> {
