@@ -202,3 +202,12 @@ test "so can those of a generated equation" (left: Expression, right: Expression
   set_time_limit(120s)
   follow("{left.typed()} = {right.typed()}")
 }
+
+test "two numbers don't vanish before their total appears" {
+  movie = Movie.new(film(Lesson.new(parser.parse("1 + 2 = x")), 5s))
+  shapes = Band.board.ink(movie.frame(1, F64(each(40..=70))))
+  numbers = shapes.filter(shape => shape.figure is :words("1" | "2" | "3", _))
+
+  // Two of them are in the old line.
+  expect numbers.count(number => number.opacity > 0.4) > 2
+}
