@@ -80,6 +80,13 @@ fn Footage.flies(self, from: Painted, to: Painted, stays_itself: Bool) -> Bool {
   )
 }
 
+// From the time that they set off, whatever is bound for this place makes up for what fades.
+fn Footage.stays_in_sight(self, to: Painted) -> Bool {
+  bound_here = @tracks.filter(track => is_at(track[frame_count], to.box.center()))
+  start = bound_here.flat_map(under_way).min() else return false
+  every i in start + 1..=frame_count { bound_here.sum(track => track[i].opacity) > 0.99 }
+}
+
 fn Footage.last(self) -> read List<Painted> { @frames[frame_count] }
 
 // Returns the highlights of one action that are behind this shape.
@@ -148,6 +155,12 @@ fn expect_followed(footage: Footage, step: Step) {
 
   for id, shape in footage.new_line {
     sources = step.after.symbols[id].sources
+
+    // Only the zero that's left when everything cancels has nothing flying to it.
+    if sources.is_empty() or not sources.all(each => struck.has(each)) {
+      expect footage.stays_in_sight(shape)
+    }
+
     if sources.is_empty() {
       expect newcomers[0].figure == shape.figure
       expect footage.flies(newcomers[0], shape, stays_itself: true)
