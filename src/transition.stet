@@ -63,13 +63,13 @@ fn relation(scene: Scene, before: Relation, after: Relation, pitch: Int) -> Html
   scene.move(making_way, Point { x: 0, y: pitch }, sign)
 }
 
-// The glyphs that show in the same way share one fade.
+// The glyphs that show in the same way share one fade. What they turn into fades in as they fade
+// out, so that there's always something to follow.
 fn flights(scene: Scene, all: [Flight], span: Span, route: Route) -> Html {
   length = span.to - span.from
   setting_off = Span { from: span.from, to: span.from + 1 }
   midway = Span { from: span.from + length * 2 / 5, to: span.from + length * 3 / 5 }
-  meeting = Span { from: span.from + length / 2, to: span.to - length / 4 }
-  appearing = Span { from: meeting.to, to: span.to }
+  meeting = Span { from: span.from + length * 2 / 3, to: span.to - length / 10 }
 
   var layers = List<Html>()
   for showing, group in all.group_by(flight => flight.showing) {
@@ -89,7 +89,7 @@ fn flights(scene: Scene, all: [Flight], span: Span, route: Route) -> Html {
       :second_half => scene.fade_in(midway, glyphs)
       :until_met => scene.fade_out(meeting, glyphs)
       :until_canceled => scene.fade_out(fading_away, glyphs)
-      :once_there => scene.fade_in(appearing, glyphs)
+      :once_there => scene.fade_in(meeting, glyphs)
     })
   }
 
