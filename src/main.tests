@@ -73,3 +73,10 @@ test "the animation is the default, and its pace can be set" with scenarios {
     expect run_command("2x=2 --seconds 0").exit_code == 2
   })
 }
+
+test "no step prints the line before it again" with scenarios {
+  with_tool(() => {
+    expect run_command("--text x/2=-2").stdout.count("(−4)/2 ≟ −2") == 1
+    expect run_command("--text ((-x))/2=1").stdout.count("  (−x)/2 = 1") == 1
+  })
+}
