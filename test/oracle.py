@@ -123,6 +123,7 @@ def check_captions(chapter):
     for before, caption, after in zip(rows[::2], rows[1::2], rows[2::2]):
         headline, phrases = caption.strip().removesuffix(".").split(": ")
         headlines.add(headline)
+        assert re.split("[=≟≠]", before) != re.split("[=≟≠]", after), f"{after} is repeated"
         for phrase in phrases.split("; "):
             assert all(phrase_holds(headline, phrase, before, after, x) for x in (0, 1)), phrase
 
