@@ -129,6 +129,7 @@ fn product_text(factors: [Factor]) -> Text {
 fn Quotient.text(self) -> Text {
   top_is_bare = @top is [term]
     and not term.negative
+    and term.factors is not [:group(_)]
     and term.factors.first() is not some(:quotient(_))
     and term.factors.last_items(term.factors.size - 1).all(factor => not factor.needs_dot())
   bottom_is_bare = @bottom is [Term { negative: false, factors: [:number(_)], .. }]

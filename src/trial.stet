@@ -1,7 +1,7 @@
 // Tries a number in the original equation, and works out both sides. This uses none of the solver's
 // rules, so it's a real check of them.
 import ./accounts { all_accounted_for, objection }
-import ./equation { Equation, Factor, Group, Mark, Term, has_letter, sum_text }
+import ./equation { Equation, Factor, Group, Letter, Mark, SymbolId, Term, has_letter, sum_text }
 import ./fraction { Fraction }
 import ./product { number_term }
 import ./solutions { sum_value }
@@ -76,21 +76,30 @@ fn Phase.rewrite(self, side: [Term], x: Fraction, edit actions: List<Action>) ->
 }
 
 fn substitute(terms: [Term], x: Fraction, edit actions: List<Action>) -> List<Term> {
+  // A negative number needs no parentheses where it stands alone, as on top of a fraction.
+  if x.is_negative() and terms is [Term { negative: false, factors: [:letter(letter)], .. }] {
+    note_substitution(letter, x, ids_in(terms), edit actions)
+    return [number_term(x, Mark { ids: ids_in(terms) }, letter.mark.ids)]
+  }
+
   terms.map(term => term.map_factors(factor => substitute_factor(factor, x, edit actions)))
 }
 
 fn substitute_factor(factor: Factor, x: Fraction, edit actions: List<Action>) -> Factor {
   :letter(letter) = factor else return factor.map_sums(sum => substitute(sum, x, edit actions))
 
-  // All the letters share one action.
+  note_substitution(letter, x, letter.mark.ids, edit actions)
+  number = number_term(x, letter.mark, letter.mark.ids)
+  if number.negative { :group(Group { terms: [number] }) } else { number.factors[0] }
+}
+
+// All the letters share one action.
+fn note_substitution(letter: Letter, x: Fraction, symbols: [SymbolId], edit actions: List<Action>) {
   if actions.is_empty() {
     actions.push(Action { words: "write {x} in place of {letter.name}", symbols: [] })
   }
 
-  actions[0].symbols.extend(letter.mark.ids)
-
-  number = number_term(x, letter.mark, letter.mark.ids)
-  if number.negative { :group(Group { terms: [number] }) } else { number.factors[0] }
+  actions[0].symbols.extend(symbols)
 }
 
 fn collapse_inside(term: Term, edit actions: List<Action>) -> Term {

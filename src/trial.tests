@@ -17,6 +17,10 @@ test "a negative number goes in parentheses" {
   expect tried("1 - 3x = -x", -2, 3).lines() == ["1 − 3(−2/3) = −(−2/3)", "1 + 2 = 2/3", "3 = 2/3"]
 }
 
+test "a negative number that stands alone needs no parentheses" {
+  expect tried("x/2 + 3(x) = x", -4).lines() == ["(−4)/2 + 3(−4) = −4", "−2 − 12 = −4", "−14 = −4"]
+}
+
 test "each side comes to the model's value" (
   left: Expression,
   right: Expression,
