@@ -23,13 +23,13 @@ The proofs start from the equation as it was read, and end at the lesson: its li
 - The solutions that the program finds (one number, none, or every number) are exactly the fractions that make the equation true. They're found directly, apart from the steps. An equation that divides by zero never gets a lesson.
 - The lesson's first line has the same two values as the equation, whatever the letter is.
 - The verdict is right. The lesson says "No solution" only if there's none, and "Every number" only if they all work. Otherwise its verdict is made from the one solution, though writing that number in digits is only tested.
-- A single solution is always tried in the original equation. A check works out that equation's own two sides, and is given `=` at the end if they're equal and `≠` if they aren't.
+- A single solution always gets a check. Its lines have the values that the original equation's two sides have there, and it's given `=` at the end if they're equal and `≠` if they aren't.
 - What the command hands over to be saved or printed is the text or the film of such a lesson, for the equation on its command line.
 
 **Checked on every run.** If a check failed, the program would stop before writing anything. It's proved that no lesson skips the first four. The rules that propose the lines are only tested.
 - Every line of the solving has the equation's solutions, and none divides by zero. This check is proved to be right.
 - Every line of a check has the values of the original's two sides. This check is proved to be right too.
-- The solving ends at the letter and a plain number, or at two plain numbers. This check is only tested.
+- The solving ends at the letter and a plain number, or at two plain numbers. A check ends at two plain numbers. This check is only tested.
 - Every step accounts for its symbols. This check is only tested.
   - Each part of the step has a caption. A symbol that no part is about keeps its look, its side and its order, and isn't copied. The exception is multiplying out, which may flip such a sign, and drop parentheses and plus signs.
   - Each number and letter comes from the line before and goes on to the next, unless it's struck out, or is the multiplier that clears the fractions. Only parentheses, fraction bars and plus signs can otherwise come from nowhere.
@@ -37,7 +37,7 @@ The proofs start from the equation as it was read, and end at the lesson: its li
 - Trying numbers in the original equation agrees with the solutions.
 
 **Only tested**
-- Reading the equation, that the steps are sensible and always reach the answer, and that a check is worked down to two numbers. Generated equations are compared with a model, and with Python's fractions.
+- Reading the equation, and that the steps are sensible, always change the line and always reach the end. Generated equations are compared with a model, and with Python's fractions.
 - The text. Python checks each printed line, and that each caption is true of the lines before and after it.
 - The picture. A small SVG viewer plays the film for examples and generated equations. Each line is read back from its shapes and compared with the lesson, as are the captions and the answer. Each number and letter is followed frame by frame to where it goes, with its highlight, trail or strike.
 - That viewer leaves out easing, and guesses the widths of text. So two films are also played in Chromium, if it's installed, where the symbols of each new line are compared with the text. No other browser is tested, and nor is whether the film looks good.

@@ -69,6 +69,22 @@ pub fn Factor.has_letter(self) -> Bool {
   }
 }
 
+pub fn Equation.is_two_numbers(self) -> Bool { is_plain_number(@left) and is_plain_number(@right) }
+
+// True of 5, −5 and −2/3.
+pub fn is_plain_number(side: [Term]) -> Bool {
+  match side {
+    [Term { factors: [:number(_)], .. }] => true
+    [Term { factors: [:quotient(quotient)], .. }] =>
+      is_digits(quotient.top) and is_digits(quotient.bottom)
+    else => false
+  }
+}
+
+fn is_digits(terms: [Term]) -> Bool {
+  terms is [Term { negative: false, factors: [:number(_)], .. }]
+}
+
 // True if this factor needs a dot to part it from the one before, as in 2 · 3 but not in 2x.
 pub fn Factor.needs_dot(self) -> Bool { self is :number(_) | :quotient(_) }
 

@@ -6,7 +6,7 @@ import ./solutions { Solutions, sum_value, truth }
 import ./solver
 import ./step { Stage, Step }
 import ./teaching { are_checks, has_same_sides, is_solving, presents, teaches, tries }
-import ./trial { Trial, has_sides }
+import ./trial { Trial, ends_at_numbers, has_sides }
 import ./value { compare_alike }
 import ./working { Working }
 

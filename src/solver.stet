@@ -1,6 +1,6 @@
 // Chooses the steps, in the order that they're usually taught.
 import ./balance
-import ./equation { Equation, Term }
+import ./equation { Equation, Term, is_plain_number }
 import ./fraction { Fraction }
 import ./simplify { Rule }
 import ./solutions { Solutions, truth }
@@ -37,24 +37,11 @@ pub fn solve(equation: Equation) -> Working {
 
 // True if the solutions can be read straight from this line.
 pub fn is_finished(line: Equation, solutions: Solutions) -> Bool {
-  is_plain_number(line.right) and match solutions {
+  match solutions {
     :only(_) => line.left is [Term { negative: false, factors: [:letter(_)], .. }]
-    :no_number | :every_number => is_plain_number(line.left)
+      and is_plain_number(line.right)
+    :no_number | :every_number => line.is_two_numbers()
   }
-}
-
-// True of 5, −5 and −2/3.
-fn is_plain_number(side: [Term]) -> Bool {
-  match side {
-    [Term { factors: [:number(_)], .. }] => true
-    [Term { factors: [:quotient(quotient)], .. }] =>
-      is_digits(quotient.top) and is_digits(quotient.bottom)
-    else => false
-  }
-}
-
-fn is_digits(terms: [Term]) -> Bool {
-  terms is [Term { negative: false, factors: [:number(_)], .. }]
 }
 
 // Each rule relies on those before it having nothing left to do.

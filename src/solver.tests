@@ -56,6 +56,7 @@ test "a line is finished only if there's nothing left to do" {
   expect ends_there(each("x = 5", "x = -2/3", "0 = 0", "-1/2 = 3"))
   expect not ends_there(each("-x = 5", "2x = 4", "5 = x", "x = 1 + 1", "x = 2 * 3", "x = (5)"))
   expect not ends_there(each("x = 1/-2", "x = (1 + 1)/3", "x = x", "0x = 1", "1 + 1 = 2"))
+  expect not ends_there(each("2 = 1 + 1", "2 = (2)"))
 }
 
 test "every equation is solved to the end, and agrees with a model" (

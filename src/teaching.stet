@@ -6,6 +6,7 @@ import ./lesson { Chapter, Lesson, only_solution }
 import ./solutions { Solutions, are_equal, sum_value, truth }
 import ./solver { is_finished }
 import ./symbols { mean_the_same }
+import ./trial { ends_at_numbers }
 
 pub spec fn teaches(lesson: Lesson, equation: Equation) -> Bool {
   any solutions: Solutions { presents(lesson, equation, solutions) }
@@ -48,11 +49,12 @@ pub spec fn are_checks(chapters: [Chapter], original: Equation, solutions: Solut
 }
 
 // Every line has the values that the original's two sides have at x. It's a question until the
-// end, where it has an equals sign just if x is a solution.
+// end, where it's two plain numbers, with an equals sign just if x is a solution.
 pub spec fn tries(chapter: Chapter, original: Equation, x: Fraction) -> Bool {
   truth(original, x) == some(chapter.holds)
     and chapter.along_the_way is :to_check
     and chapter.at_the_end == (if chapter.holds { :equals } else { :differs })
+    and ends_at_numbers(original, chapter.steps)
     and every step in chapter.steps { has_same_sides(step.after.equation, original, x) }
 }
 

@@ -18,12 +18,22 @@ pub spec fn has_sides(line: Equation, x: Fraction, left: Fraction, right: Fracti
     and agrees(right, sum_value(line.right, line.right.size, x))
 }
 
+// True if these steps from `first` leave nothing to put in or work out.
+pub spec fn ends_at_numbers(first: Equation, steps: [Step]) -> Bool {
+  if steps.last() is some(last) {
+    last.after.equation.is_two_numbers()
+  } else {
+    first.is_two_numbers()
+  }
+}
+
 pub fn Trial.new(first: Stage, x: Fraction) -> Trial {
   claim result.x == x and has_sides(first.equation, x, result.left, result.right)
 
   // Neither side changes its value from one line to the next.
   claim every step in result.steps { has_sides(step.after.equation, x, result.left, result.right) }
   claim all_accounted_for(first, result.steps)
+  claim ends_at_numbers(first.equation, result.steps)
 
   sides = sides_at(first.equation, x)
   var steps = List<Step>(), stage = copy first
@@ -40,6 +50,7 @@ pub fn Trial.new(first: Stage, x: Fraction) -> Trial {
     steps.push(step)
   }
 
+  if not stage.equation.is_two_numbers() { panic("the check stopped short") }
   Trial { x, steps, left: sides.0, right: sides.1 }
 }
 

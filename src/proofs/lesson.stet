@@ -7,6 +7,7 @@ proof fn shows_trial(chapter: Chapter, trial: Trial, original: Equation) {
     has_sides(step.after.equation, trial.x, trial.left, trial.right)
   }
 
+  require ends_at_numbers(original, trial.steps)
   require chapter.steps == trial.steps, chapter.holds == (trial.left == trial.right)
   require chapter.along_the_way is :to_check
   require chapter.at_the_end == (if chapter.holds { :equals } else { :differs })
