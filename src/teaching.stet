@@ -79,7 +79,7 @@ spec fn gives_answer(lesson: Lesson, solutions: Solutions) -> Bool {
 
   is_finished(last.equation, solutions) and match solutions {
     :only(value) => lesson.answer == :line(last)
-      and any letter: Char { lesson.verdict == only_solution(letter, value) }
+      and lesson.verdict == only_solution(lesson.original.equation.letter() else 'x', value)
     :no_number =>
       lesson.answer == :words("No solution") and lesson.verdict == "There is no solution"
     :every_number =>
