@@ -22,7 +22,7 @@ The proofs start from the equation as it was read, and end at the lesson: its li
 - Adding, subtracting, multiplying and dividing fractions is exact at any size, and dividing by zero gives no result. Fractions are always in lowest terms, so two are equal just when they're the same number. (That their common factor leaves no remainder is checked on every call.)
 - The solutions that the program finds (one number, none, or every number) are exactly the fractions that make the equation true. They're found directly, apart from the steps. An equation that divides by zero never gets a lesson.
 - The lesson's first line has the same two values as the equation, whatever the letter is.
-- The verdict is right. The lesson says "No solution" only if there's none, and "Every number" only if they all work. Otherwise its verdict is made from the one solution, though writing that number in digits is only tested.
+- The verdict is right. The lesson says "No solution" only if there's none, and "Every number" only if they all work. Otherwise its verdict is made from the one solution. Finding the letter's name and writing that number in digits are only tested, as are the words of the other captions.
 - A single solution always gets a check. Its lines have the values that the original equation's two sides have there, and it's given `=` at the end if they're equal and `≠` if they aren't.
 - What the command hands over to be saved or printed is the text or the film of such a lesson, for the equation on its command line.
 
@@ -39,5 +39,5 @@ The proofs start from the equation as it was read, and end at the lesson: its li
 **Only tested**
 - Reading the equation, and that the steps are sensible, always change the line and always reach the end. Generated equations are compared with a model, and with Python's fractions.
 - The text. Python checks each printed line, and that each caption is true of the lines before and after it.
-- The picture. A small SVG viewer plays the film for examples and generated equations. Each line is read back from its shapes and compared with the lesson, as are the captions and the answer. Each number and letter is followed frame by frame to where it goes, with its highlight, trail or strike.
+- The picture. A small SVG viewer plays the film for examples and generated equations. Each line is read back from its shapes and compared with the lesson, as are the captions and the answer. Each number and letter is followed frame by frame to where it goes, never out of sight, with its highlight, trail or strike.
 - That viewer leaves out easing, and guesses the widths of text. So two films are also played in Chromium, if it's installed, where the symbols of each new line are compared with the text. No other browser is tested, and nor is whether the film looks good.
