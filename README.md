@@ -12,7 +12,7 @@ Open the file in a web browser. It plays in a loop, and has no scripts. A viewer
     tmp/main '3(n - 2) = n + 8' --seconds 8 > tmp/slower.svg    # 8 seconds a step, not 5
     tmp/main --text '2(x + 1) = 2x + 5'                         # the steps as plain text
 
-Put the equation in quotes. It can have one letter as its unknown, whole numbers and decimals, `+ - * /` or `− × · ÷`, and `( )` or `[ ]`. The times sign can be left out before a letter or a parenthesis. If the equation isn't linear, divides by zero or is mistyped, the program points to the place and exits with 1. It exits with 2 for a wrong option, and 3 if it can't write its output.
+Put the equation in quotes. It can have one letter as its unknown, whole numbers and decimals, `+ - * /` or `− × · ÷`, and `( )` or `[ ]`. The times sign can be left out before a letter or a parenthesis. `1/2x` is half of x, and `6 ÷ 2x` is 3x. If the equation isn't linear, divides by zero or is mistyped, the program points to the place and exits with 1. It exits with 2 for a wrong option, and 3 if it can't write its output.
 
 ## How far to trust it
 
