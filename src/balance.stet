@@ -39,7 +39,11 @@ fn hides_fraction(term: Term) -> Bool {
 }
 
 fn map_terms(equation: Equation, change: fn(Term) -> Term) -> Equation {
-  Equation { left: equation.left.map(change), right: equation.right.map(change) }
+  Equation {
+    left: equation.left.map(change),
+    comparison: equation.comparison,
+    right: equation.right.map(change),
+  }
 }
 
 // The remaining rules expect each side to be at most one term with the letter and one number.
@@ -130,6 +134,6 @@ pub fn put_letter_first(equation: Equation) -> Change? {
   Change {
     move: :swap_sides,
     actions: [Action { words, symbols: ids_in(equation.left + equation.right) }],
-    equation: Equation { left: equation.right, right: equation.left },
+    equation: Equation { ..equation, left: equation.right, right: equation.left },
   }
 }

@@ -44,7 +44,10 @@ fn Strikes.cancel_in_sum(edit self, terms: [Term]) -> Bool {
     }
   }
 
-  struck_terms.all((_, left) => solutions_of(Equation { left, right: [] }) is some(:every_number))
+  struck_terms.all(
+    (_, left) => solutions_of(Equation { left, comparison: :equal, right: [] })
+      is some(:every_number)
+  )
 }
 
 // A product reaches through parentheses and fraction bars, as far as a sum of several terms.

@@ -1,8 +1,10 @@
 // An equation as it's written: a tree of the symbols on the page.
 import big { Integer }
+import ./comparison { Comparison }
 import ./fraction { Fraction }
 
-pub data Equation { left: List<Term>, right: List<Term> }
+// An inequality is an Equation too, with another sign between its sides.
+pub data Equation { left: List<Term>, comparison: Comparison, right: List<Term> }
 
 // One term of a sum. Every term has a sign, though a leading plus isn't shown.
 pub data Term { sign: Mark = Mark {}, negative: Bool = false, factors: List<Factor> }
@@ -98,9 +100,11 @@ pub fn Number.text(self) -> Text {
   "{digits[..point]}.{digits[point..]}"
 }
 
-pub fn Equation.text(self, relation: Str = "=") -> Text {
-  "{sum_text(@left)} {relation} {sum_text(@right)}"
-}
+pub fn Equation.is_inequality(self) -> Bool { @comparison is not :equal }
+
+pub fn Equation.text(self) -> Text { @text_with(@comparison.sign) }
+
+pub fn Equation.text_with(self, sign: Str) -> Text { "{sum_text(@left)} {sign} {sum_text(@right)}" }
 
 // Returns the unknown, or none if the equation is only numbers.
 pub fn Equation.letter(self) -> Char? {

@@ -114,7 +114,7 @@ fn answer_in(frame: [Painted]) -> Text {
   shapes = ink_between(frame, Band.upper_line.bottom, Band.board.bottom)
   if shapes.is_empty() { return Band.lower_line.text(frame) }
   seen = read_line(shapes)
-  seen.equation.text(seen.relation.sign)
+  seen.equation.text_with(seen.relation.sign)
 }
 
 fn watch(typed: Str, step_time: Duration) {

@@ -184,7 +184,7 @@ pub fn Lesson.text(self) -> Text {
     text.add("{chapter.title}\n      {@original.equation.text()}\n")
     for index, step in chapter.steps {
       text.add("  {step.move.headline}: {step.caption()}.\n")
-      text.add("      {step.after.equation.text(chapter.relation_after(index).sign)}\n")
+      text.add("      {step.after.equation.text_with(chapter.relation_after(index).sign)}\n")
     }
 
     text.add("  {chapter.closing.headline}: {chapter.closing.detail}.\n\n")

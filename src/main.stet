@@ -48,6 +48,10 @@ fn main() -> u8 {
     return 1
   }
 
+  if equation.is_inequality() {
+    return io.report(1, "algebra: inequalities aren't solved yet")
+  }
+
   lesson = Lesson.new(equation)
   output = if options.text {
     lesson.text()

@@ -1,7 +1,9 @@
-// Reads the equation that a teacher typed, and refuses one that isn't linear or divides by zero.
+// Reads the equation or inequality that a teacher typed, and refuses one that isn't linear or
+// divides by zero.
 import big { Integer }
 import scan { Scanner }
 import system
+import ./comparison { Comparison }
 import ./equation { Equation, Factor, Group, Letter, Number, Quotient, Term, as_sum, has_letter }
 import ./fraction { Fraction }
 import ./value { value_at }
@@ -12,17 +14,30 @@ const digits = ascii_set("0123456789")
 const minus_signs: List<Text> = ["-", "−", "–"]
 const times_signs: List<Text> = ["*", "×", "·", "⋅"]
 
-type Parser { input: Scanner, letter: Char? = none }
+// Each sign comes before any shorter one that it begins with.
+const comparisons: List<(Text, Comparison)> = [
+  ("<=", :at_most),
+  (">=", :at_least),
+  ("≤", :at_most),
+  ("≥", :at_least),
+  ("<", :less),
+  (">", :greater),
+  ("=", :equal),
+]
+
+const refused_signs: List<Text> = ["≠", "!=", "<>", "=<", "=>"]
+
+type Parser { input: Scanner, letter: Char? = none, is_past_sign: Bool = false }
 
 pub fn parse(typed: Str) -> Equation {
   line = on_one_line(typed)
   var parser = Parser { input: scan.new(line) }
   left = parser.sum()
-  if not parser.input.eat_token("=") { fail parser.unexpected("an equals sign") }
+  comparison = parser.comparison()
   right = parser.sum()
   if parser.input.skip_to_token() is not none { fail parser.unexpected("the end of the equation") }
 
-  Equation { left, right }
+  Equation { left, comparison, right }
 }
 
 // Makes every kind of space a plain one. A mistake's column is a position in this line.
@@ -41,9 +56,33 @@ fn Parser.unexpected(edit self, expected: Str) -> scan.ParseError {
   _ = @input.skip_to_token()
   match @input.peek() {
     some('^' | '²' | '³') => @input.error("a linear equation has no powers")
-    some('<' | '>' | '≤' | '≥' | '≠') => @input.error("this solves equations, not inequalities")
+    _ if @is_past_sign and @is_at_sign() => @input.error("there can be only one sign of comparison")
     else => @input.error("expected {expected}")
   }
+}
+
+fn Parser.is_at_sign(self) -> Bool {
+  @refused_sign() is not none or comparisons.any(((sign, _)) => @input.rest.starts_with(sign))
+}
+
+fn Parser.refused_sign(self) -> Text? {
+  refused_signs.first_where(sign => @input.rest.starts_with(sign))
+}
+
+fn Parser.comparison(edit self) -> Comparison {
+  _ = @input.skip_to_token()
+  if @refused_sign() is some(sign) {
+    fail @input.error("the sign of comparison can be =, <, >, <= or >=, but not {sign}")
+  }
+
+  for (sign, comparison) in comparisons {
+    if @input.eat(sign) {
+      @is_past_sign = true
+      return comparison
+    }
+  }
+
+  fail @unexpected("an equals sign")
 }
 
 fn Parser.eat_any(edit self, signs: [Text]) -> Bool {

@@ -45,16 +45,40 @@ test "an equation that isn't linear is refused" {
   expect refusal("1/(x+1) = 1") == "3: this divides by the unknown, so it isn't linear"
   expect refusal("x^2 = 1") == "2: a linear equation has no powers"
   expect refusal("x + y = 1") == "5: there can be only one unknown, and this has both x and y"
-  expect refusal("x < 1") == "3: this solves equations, not inequalities"
 }
 
 test "a slip in typing is pointed out" {
   expect refusal("") == "1: expected a number, a letter or a parenthesis"
   expect refusal("x − 1") == "6: expected an equals sign"
   expect refusal("2(x + 1] = 3") == "8: expected a closing )"
-  expect refusal("x = 1 = 2") == "7: expected the end of the equation"
+  expect refusal("x = 1)") == "6: expected the end of the equation"
   expect refusal("x = 1 1/2") == "7: expected + or * before this number"
   expect refusal("x = 1.") == "7: expected a digit after the point"
+}
+
+test "any sign of comparison can stand in place of =" {
+  (typed, shown) = each(("<", "<"), (">", ">"), ("<=", "≤"), (">=", "≥"), ("≤", "≤"), ("≥", "≥"))
+  expect reads_as("2x{typed}-3") == "2x {shown} −3"
+  expect reads_as("2x {typed} 3") == "2x {shown} 3"
+}
+
+test "a second sign of comparison is refused" {
+  (first, second) = (each("=", "<", "≥"), each("=", "<", ">", "<=", ">=", "≤", "≥", "≠", "!="))
+  expect refusal("1 {first} x {second} 5") == "7: there can be only one sign of comparison"
+  expect refusal("1 {first} (x {second} 5)") == "8: there can be only one sign of comparison"
+  expect refusal("x {first} {second} 5") == "5: there can be only one sign of comparison"
+}
+
+test "other signs are refused" {
+  sign = each("≠", "!=", "<>", "=<", "=>")
+  expect refusal("x {sign} 1")
+    == "3: the sign of comparison can be =, <, >, <= or >=, but not {sign}"
+}
+
+test "an inequality is refused for whatever an equation is" {
+  typed = each("x/0 = 1", "1 = x(x + 1)", "1 = 1/x", "x = x^2", "x = y", "= 1", "x =", "(x = 1)")
+  expect refusal(typed) != "accepted"
+  expect refusal(typed.replace("=", each("<", "≥"))) == refusal(typed)
 }
 
 test "a damaged equation is read or refused" (position: u8, new_char: Char?) {

@@ -69,7 +69,7 @@ pub fn read_line(shapes: [Painted]) -> Reading {
   left = reader.row(shapes.filter(shape => shape.box.center().x < equals.box.left), axis)
   right = reader.row(shapes.filter(shape => shape.box.center().x > equals.box.right), axis)
   Reading {
-    equation: Stage.new(Equation { left, right }).equation,
+    equation: Stage.new(Equation { left, comparison: :equal, right }).equation,
     relation,
     quantities: reader.quantities,
   }

@@ -20,7 +20,11 @@ pub fn Rule.apply(self, equation: Equation) -> Change? {
   left = @rewrite_sum(equation.left, edit actions, is_side: true)
   right = @rewrite_sum(equation.right, edit actions, is_side: true)
   if actions.is_empty() { return none }
-  Change { move: @move, actions, equation: Equation { left, right } }
+  Change {
+    move: @move,
+    actions,
+    equation: Equation { left, comparison: equation.comparison, right },
+  }
 }
 
 // Works from the inside out. Whatever changed inside is left for a later step, so that no symbol

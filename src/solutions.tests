@@ -19,9 +19,9 @@ test "an equation that divides by zero or isn't linear has no verdict" {
   x = parser.parse("x = 0").left
   zero = parser.parse("x = 0").right
   squared = Term { factors: x[0].factors + x[0].factors }
-  expect solutions_of(Equation { left: [squared], right: zero }) is none
+  expect solutions_of(Equation { left: [squared], comparison: :equal, right: zero }) is none
   for bottom in [x, zero] {
     term = Term { factors: [:quotient(equation.Quotient { top: x, bottom })] }
-    expect solutions_of(Equation { left: x, right: [term] }) is none
+    expect solutions_of(Equation { left: x, comparison: :equal, right: [term] }) is none
   }
 }

@@ -74,7 +74,11 @@ fn Phase.apply(self, equation: Equation, x: Fraction) -> Change? {
   left = @rewrite(equation.left, x, edit actions)
   right = @rewrite(equation.right, x, edit actions)
   if actions.is_empty() { return none }
-  Change { move: @move, actions, equation: Equation { left, right } }
+  Change {
+    move: @move,
+    actions,
+    equation: Equation { left, comparison: equation.comparison, right },
+  }
 }
 
 fn Phase.rewrite(self, side: [Term], x: Fraction, edit actions: List<Action>) -> List<Term> {
