@@ -1,9 +1,33 @@
 // The sign between two sides, and what it says of them.
+import big { Integer }
 
-pub table Comparison | sign: Str {
-  equal              | "="
-  less               | "<"
-  greater            | ">"
-  at_most            | "≤"
-  at_least           | "≥"
+// `turned` says the same of the sides when they're swapped, or when both are negated.
+pub table Comparison | sign: Str | turned: Comparison {
+  equal              | "="       | :equal
+  less               | "<"       | :greater
+  greater            | ">"       | :less
+  at_most            | "≤"       | :at_least
+  at_least           | "≥"       | :at_most
+}
+
+// How one number stands to another.
+pub type Order = below | level | above
+
+pub spec fn order_between(first: Int, second: Int) -> Order {
+  if first < second { :below } else if first > second { :above } else { :level }
+}
+
+pub fn Order.of(first: Integer, second: Integer) -> Order {
+  claim result == order_between(first.value(), second.value())
+
+  sign = first.compare(second)
+  if sign < 0 { :below } else if sign > 0 { :above } else { :level }
+}
+
+// True if the sign is true of two numbers in this order.
+pub table Comparison.allows(self, order: Order) -> Bool {
+  :equal or :at_most or :at_least | :level => true
+  :less or :at_most               | :below => true
+  :greater or :at_least           | :above => true
+  _                               | _      => false
 }

@@ -1,5 +1,6 @@
 // Exact fractions of any size.
 import big { Integer }
+import ./comparison { Order, order_between }
 import ./gcd { Weights, gcd, has_weights, is_combination }
 
 part proofs/fraction
@@ -86,6 +87,13 @@ pub fn Fraction.is_negative(self) -> Bool { @top.negative }
 pub fn Fraction.is_whole(self) -> Bool { @bottom.to_int() == 1 }
 
 pub fn Fraction.is_one(self) -> Bool { @is_whole() and @top.to_int() == 1 }
+
+pub fn Fraction.order(self, other: Fraction) -> Order {
+  claim result
+    == order_between(@top.value() * other.bottom.value(), other.top.value() * @bottom.value())
+
+  Order.of(@top.mul(other.bottom), other.top.mul(@bottom))
+}
 
 pub fn Fraction.negated(take self) -> Fraction {
   claim result.top.value() == -(old @top).value() and result.bottom == old @bottom

@@ -21,6 +21,11 @@ test "arithmetic is exact" {
   expect "{large.times(large)}" == "85070591730234615847396907784232501249/4"
 }
 
+test "fractions are ordered by value" {
+  expect ratio(1, 3).order(ratio(1, 2)) == :below and ratio(-1, 3).order(ratio(1, -2)) == :above
+  expect ratio(2, 4).order(ratio(1, 2)) == :level
+}
+
 test "the least common denominator is the least" {
   expect "{least_common_denominator([ratio(1, 4), ratio(-5, 6), ratio(3, 1)])}" == "12"
   expect "{least_common_denominator([])}" == "1"

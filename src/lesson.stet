@@ -66,6 +66,7 @@ pub fn Lesson.new(equation: Equation) -> Lesson {
 
   (answer, verdict): (Answer, Text) = match working.solutions {
     :only(value) => (:line(working.last()), only_solution(letter else 'x', value))
+    :ray(_) => panic("inequalities aren't taught yet")
     :no_number => (:words("No solution"), "There is no solution")
     :every_number => (:words("Every number"), "Every number is a solution")
   }
@@ -96,6 +97,7 @@ fn solving(working: Working, letter: Char) -> Chapter {
     holds: working.solutions is not :no_number,
     closing: match working.solutions {
       :only(answer) => Caption { headline: "Solved", detail: "{letter} has to be {answer}" }
+      :ray(_) => panic("inequalities aren't taught yet")
       :no_number => Caption {
         headline: "No solution",
         detail: "{last} is false, whatever {letter} is",

@@ -1,6 +1,7 @@
 // Finds an equation's solutions directly, with none of the solver's steps. This is the judge of
 // those steps, so it's proved against the plain meaning of an equation, which comes first here.
 import big { Integer }
+import ./comparison { Comparison, Order, order_between }
 import ./equation { Equation, Factor, Term }
 import ./fraction { Fraction }
 
@@ -34,6 +35,14 @@ pub spec fn are_equal(first: Ratio?, second: Ratio?) -> Bool? {
   a.top * b.bottom == b.top * a.bottom
 }
 
+// Cross-multiplying reverses the order if just one of the bottoms is negative.
+pub spec fn order_of(first: Ratio?, second: Ratio?) -> Order? {
+  (a, b) = (try first, try second)
+  lead = a.top * b.bottom - b.top * a.bottom
+  is_reversed = (a.bottom < 0) != (b.bottom < 0)
+  if lead == 0 { :level } else if (lead > 0) != is_reversed { :above } else { :below }
+}
+
 // The value of the first `count` terms when the letter is x.
 pub spec fn sum_value(terms: [Term], count: Int, x: Fraction) -> Ratio? {
   if not (0 < count <= terms.size) { return Ratio { top: 0, bottom: 1 } }
@@ -62,19 +71,29 @@ pub spec fn factor_value(factor: Factor, x: Fraction) -> Ratio? {
   }
 }
 
-// Whether the two sides are equal when the letter is x, or none if either divides by zero.
+// Whether the sign is true of the two sides when the letter is x, or none if either divides by
+// zero.
 pub spec fn truth(equation: Equation, x: Fraction) -> Bool? {
-  are_equal(
+  equation.comparison.allows(try order_of_sides(equation, x))
+}
+
+pub spec fn order_of_sides(equation: Equation, x: Fraction) -> Order? {
+  order_of(
     sum_value(equation.left, equation.left.size, x),
     sum_value(equation.right, equation.right.size, x),
   )
 }
 
-pub type Solutions = only(Fraction) | no_number | every_number
+pub type Solutions = only(Fraction) | ray(Ray) | no_number | every_number
+
+// The numbers on one side of a boundary, as in x ≤ 3.
+pub data Ray { comparison: Comparison, boundary: Fraction } where comparison is not :equal
 
 pub spec fn Solutions.has(self, x: Fraction) -> Bool {
   match self {
     :only(answer) => answer.equals(x.top.value(), x.bottom.value())
+    :ray(ray) =>
+      order_of(ratio_of(x), ratio_of(ray.boundary)) is some(order) and ray.comparison.allows(order)
     :no_number => false
     :every_number => true
   }
@@ -91,10 +110,11 @@ pub fn solutions_of(equation: Equation) -> Solutions? {
 
   left = try line_of_sum(equation.left)
   right = try line_of_sum(equation.right)
-  solutions = left.meets(right)
+  solutions = left.solve(equation.comparison, right)
   prove every x: Fraction { truth(equation, x) == some(solutions.has(x)) } by {
-    lines_meet(
+    lines_compare(
       left,
+      equation.comparison,
       right,
       x,
       sum_value(equation.left, equation.left.size, x),
@@ -234,25 +254,39 @@ fn Line.over(self, divisor: Line) -> Line? {
   }
 }
 
-// Returns where this line and the other have the same value.
-fn Line.meets(self, other: Line) -> Solutions {
+// Returns where the sign is true of this line and the other.
+fn Line.solve(self, comparison: Comparison, other: Line) -> Solutions {
   claim solves_line(
     result,
     @slope.value() * other.scale.value() - other.slope.value() * @scale.value(),
+    if (@scale.value() < 0) == (other.scale.value() < 0) { comparison } else { comparison.turned },
     other.offset.value() * @scale.value() - @offset.value() * other.scale.value(),
   )
 
+  // Both lines are multiplied by both scales, which leaves slope * x and gap.
   slope = @slope.mul(other.scale).sub(other.slope.mul(@scale))
   gap = other.offset.mul(@scale).sub(@offset.mul(other.scale))
-  if Fraction.reduced(gap, slope) is some(answer) { return :only(answer) }
-  if gap.is_zero() { :every_number } else { :no_number }
+  scaled = after_scaling(after_scaling(comparison, @scale), other.scale)
+  if Fraction.reduced(gap, slope) is some(boundary) {
+    if comparison is :equal { return :only(boundary) }
+    return :ray(Ray { comparison: after_scaling(scaled, slope), boundary })
+  }
+
+  order = Order.of(Integer.from_int(0), gap)
+  if scaled.allows(order) { :every_number } else { :no_number }
 }
 
-// True if these are the solutions of slope * x = gap.
-spec fn solves_line(solutions: Solutions, slope: Int, gap: Int) -> Bool {
+fn after_scaling(comparison: Comparison, factor: Integer) -> Comparison {
+  if Order.of(factor, Integer.from_int(0)) is :below { comparison.turned } else { comparison }
+}
+
+// True if these are the solutions of slope * x = gap, with this sign in place of =.
+spec fn solves_line(solutions: Solutions, slope: Int, comparison: Comparison, gap: Int) -> Bool {
   match solutions {
-    :only(answer) => answer.equals(gap, slope)
-    :no_number => slope == 0 and gap != 0
-    :every_number => slope == 0 and gap == 0
+    :only(answer) => answer.equals(gap, slope) and comparison is :equal
+    :ray(ray) => ray.boundary.equals(gap, slope)
+      and ray.comparison == if slope < 0 { comparison.turned } else { comparison }
+    :no_number => slope == 0 and not comparison.allows(order_between(0, gap))
+    :every_number => slope == 0 and comparison.allows(order_between(0, gap))
   }
 }

@@ -3,6 +3,7 @@ import ./parser
 fn solved(typed: Str) -> Text {
   match solutions_of(parser.parse(typed)) else panic("the parser accepted it") {
     :only(answer) => "{answer}"
+    :ray(ray) => "{ray.comparison.sign} {ray.boundary}"
     :no_number => "none"
     :every_number => "every"
   }
@@ -13,6 +14,16 @@ test "one solution, none, or every number" {
   expect solved("2(x + 1) = 2x + 1") == "none"
   expect solved("x/2 + 0.5x = x") == "every"
   expect solved("0x = 0") == "every"
+}
+
+test "an inequality has a ray of solutions, none, or every number" {
+  expect solved("2x + 3 < 9") == "< 3"
+  expect solved("5 - 2x >= 11") == "≤ −3"
+  expect solved("1/2 < x") == "> 1/2"
+  expect solved("x/(-3) <= 1") == "≥ −3"
+  expect solved("x/(-3) <= 1/(-2)") == "≥ 3/2"
+  expect solved(each("x < x", "x + 1 <= x", "1 > 2", "1/(-2) > 0")) == "none"
+  expect solved(each("x <= x", "x + 1 > x", "1 < 2", "0 >= 1/(-2)")) == "every"
 }
 
 test "an equation that divides by zero or isn't linear has no verdict" {

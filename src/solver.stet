@@ -38,7 +38,7 @@ pub fn solve(equation: Equation) -> Working {
 // True if the solutions can be read straight from this line.
 pub fn is_finished(line: Equation, solutions: Solutions) -> Bool {
   match solutions {
-    :only(_) => line.left is [Term { negative: false, factors: [:letter(_)], .. }]
+    :only(_) | :ray(_) => line.left is [Term { negative: false, factors: [:letter(_)], .. }]
       and is_plain_number(line.right)
     :no_number | :every_number => line.is_two_numbers()
   }

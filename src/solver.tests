@@ -72,6 +72,7 @@ test "every equation is solved to the end, and agrees with a model" (
       expect first == "x" and second == "{answer}"
       expect left.at(modeled(second)) == right.at(modeled(second)) and holds != [true, true]
     }
+    :ray(_) => panic("an equation's solutions are never a ray")
     :every_number => expect modeled(first) == modeled(second) and holds == [true, true]
     :no_number => {
       expect modeled(first) != modeled(second) and holds == [false, false]

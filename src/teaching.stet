@@ -31,7 +31,7 @@ pub spec fn is_solving(chapter: Chapter, solutions: Solutions) -> Bool {
     and chapter.at_the_end is :equals
     and (every step in chapter.steps { solutions.solve(step.after.equation) })
     and match solutions {
-      :only(_) => chapter.holds and chapter.closing.headline == "Solved"
+      :only(_) | :ray(_) => chapter.holds and chapter.closing.headline == "Solved"
       :no_number => not chapter.holds and chapter.closing.headline == "No solution"
       :every_number => chapter.holds and chapter.closing.headline == "Every number works"
     }
@@ -80,6 +80,7 @@ spec fn gives_answer(lesson: Lesson, solutions: Solutions) -> Bool {
   is_finished(last.equation, solutions) and match solutions {
     :only(value) => lesson.answer == :line(last)
       and lesson.verdict == only_solution(lesson.original.equation.letter() else 'x', value)
+    :ray(_) => false
     :no_number =>
       lesson.answer == :words("No solution") and lesson.verdict == "There is no solution"
     :every_number =>

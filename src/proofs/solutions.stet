@@ -29,9 +29,18 @@ proof fn level_line(line: Line, x: Fraction, value: Ratio?) {
   }
 }
 
-proof fn lines_meet(first: Line, second: Line, x: Fraction, a: Ratio?, b: Ratio?) {
+proof fn lines_compare(
+  first: Line,
+  comparison: Comparison,
+  second: Line,
+  x: Fraction,
+  a: Ratio?,
+  b: Ratio?,
+) {
   require first.gives(x, a), second.gives(x, b)
-  claim if first.meets(second) returns solutions { are_equal(a, b) == some(solutions.has(x)) }
+  claim if first.solve(comparison, second) returns solutions {
+    order_of(a, b) is some(order) and comparison.allows(order) == solutions.has(x)
+  }
 
   if a is some(left) and b is some(right) {
     (p, q) = (x.top.value(), x.bottom.value())
@@ -40,17 +49,31 @@ proof fn lines_meet(first: Line, second: Line, x: Fraction, a: Ratio?, b: Ratio?
     gap = second.offset.value() * s - first.offset.value() * t
     difference = left.top * right.bottom - right.top * left.bottom
     prove difference * (s * t * q) == (slope * p - gap * q) * (left.bottom * right.bottom)
-    zero_together(difference, s * t * q, slope * p - gap * q, left.bottom * right.bottom)
-    if first.meets(second) returns solutions { has_just_the_roots(solutions, slope, gap, x) }
+    signs_agree(difference, s, t, q, slope * p - gap * q, left.bottom, right.bottom)
+    if first.solve(comparison, second) returns solutions {
+      scaled = if (s < 0) == (t < 0) { comparison } else { comparison.turned }
+      has_just_the_solutions(solutions, slope, scaled, gap, x)
+    }
   }
 }
 
-proof fn has_just_the_roots(solutions: Solutions, slope: Int, gap: Int, x: Fraction) {
-  require solves_line(solutions, slope, gap)
-  claim solutions.has(x) == (slope * x.top.value() == gap * x.bottom.value())
+proof fn has_just_the_solutions(
+  solutions: Solutions,
+  slope: Int,
+  comparison: Comparison,
+  gap: Int,
+  x: Fraction,
+) {
+  require solves_line(solutions, slope, comparison, gap)
+  claim solutions.has(x)
+    == comparison.allows(order_between(slope * x.top.value(), gap * x.bottom.value()))
 }
 
-proof fn zero_together(a: Int, a_factor: Int, b: Int, b_factor: Int) {
-  require a * a_factor == b * b_factor, a_factor != 0, b_factor != 0
+// Equal products have the same sign, and each negative factor changes it.
+proof fn signs_agree(a: Int, s: Int, t: Int, q: Int, b: Int, u: Int, v: Int) {
+  require a * (s * t * q) == b * (u * v), s != 0, t != 0, q > 0, u != 0, v != 0
   claim (a == 0) == (b == 0)
+  claim if a != 0 {
+    ((a < 0) == ((s < 0) == (t < 0))) == ((b < 0) == ((u < 0) == (v < 0)))
+  }
 }
