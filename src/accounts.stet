@@ -1,6 +1,7 @@
 // Checks that a step's captions cover all that it does. It compares the two lines themselves, and
 // uses none of the rules that made them.
 import ./canceling { really_cancels }
+import ./comparison { Comparison }
 import ./equation { Equation, Factor, SymbolId, Term }
 import ./fraction { Fraction }
 import ./step { Move, Stage, Step }
@@ -13,6 +14,7 @@ pub table Objection | message: Str {
   vanished          | "a symbol vanished without a caption"
   does_not_cancel   | "what's struck out doesn't cancel"
   changed           | "a symbol changed or moved without a caption"
+  wrong_turn        | "the sign of comparison doesn't do what the caption says"
 }
 
 // True if each step passes `objection`, from the line that the one before it led to.
@@ -22,11 +24,24 @@ pub spec fn all_accounted_for(first: Stage, steps: [Step]) -> Bool {
   }
 }
 
+// True if the step keeps this sign, or else turns it round with a caption that says so.
+pub spec fn announces_turn(before: Comparison, step: Step) -> Bool {
+  after = step.after.equation.comparison
+  after == before
+    or (after == before.turned
+      and step.actions.first() is some(action)
+      and says_turn(action.words, before, after))
+}
+
 // Returns none if a student could follow every symbol from the line before through this step.
 pub fn objection(before: Stage, step: Step) -> Objection? {
+  claim if result is none { announces_turn(before.equation.comparison, step) }
+
   if step.actions.is_empty() or step.actions.any(action => action.words.is_blank()) {
     return :no_caption
   }
+
+  if not explains_sign(before.equation.comparison, step) { return :wrong_turn }
 
   ledger = Ledger.of(before, step) else return :bad_ids
   if not ledger.explains_arrivals(step) { return :appeared }
@@ -37,6 +52,20 @@ pub fn objection(before: Stage, step: Step) -> Objection? {
   }
 
   none
+}
+
+// A turn is the doing of the step's first action. No caption tells of one that doesn't happen.
+fn explains_sign(before: Comparison, step: Step) -> Bool {
+  after = step.after.equation.comparison
+  if after == before {
+    return not step.actions.any(action => action.words.contains(" turns into "))
+  }
+
+  after == before.turned and says_turn(step.actions[0].words, before, after)
+}
+
+fn says_turn(words: Str, before: Comparison, after: Comparison) -> Bool {
+  words.ends_with(" {before.sign} turns into {after.sign}")
 }
 
 // What the step says of one symbol in the line before. A bystander is in no action.

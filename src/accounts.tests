@@ -88,3 +88,20 @@ test "what's struck out has to cancel, and can leave only a zero behind" {
   expect judged("x+x=0", "0=0", "new 1,3 4 5", [both], :cancel) == :does_not_cancel
   expect judged("x-x=0", "x-x=0", "0 1 2 3 4 5", [both], :cancel) == :does_not_cancel
 }
+
+fn judged_turn(before: Str, after: Str, words: Str) -> Objection? {
+  judged("x{before}1", "x{after}1", "0 1 2 3", [Action { words, symbols: [] }])
+}
+
+test "the sign of comparison turns just when the caption says so" {
+  expect judged_turn("<", ">", "so < turns into >") is none
+  expect judged_turn("<", "<", "words") is none
+  expect judged_turn("<", ">", each("words", "so > turns into <", "so ≤ turns into ≥"))
+    == :wrong_turn
+  expect judged_turn("<", "<", "so < turns into >") == :wrong_turn
+}
+
+test "the sign of comparison never changes in any other way" {
+  other = each("=", "≤", "≥")
+  expect judged_turn("<", other, each("words", "so < turns into {other}")) == :wrong_turn
+}

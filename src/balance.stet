@@ -1,4 +1,5 @@
 // The rules that do the same thing to both sides.
+import ./comparison { Comparison }
 import ./equation { Equation, Mark, Quotient, Term, has_letter, whole_number }
 import ./fraction { Fraction, least_common_denominator }
 import ./like_terms { zero_in_place_of }
@@ -106,34 +107,59 @@ pub fn isolate_letter(equation: Equation) -> Change? {
   sign = if term.negative { term.sign } else { Mark {} }
   bottom = [number_term(coefficient, sign, number.mark.ids)]
   words = "divide both sides by {coefficient}"
-  Change {
+  change = Change {
     move: :divide,
     actions: [Action { words, symbols: sign.ids + number.mark.ids }],
     equation: map_terms(equation, each => Term {
       factors: [:quotient(Quotient { top: [each], bottom })],
     }),
   }
+
+  if coefficient.is_negative() { by_a_negative(change) } else { change }
 }
 
 fn change_signs(equation: Equation) -> Change {
   words = "multiply both sides by −1"
-  Change {
+  by_a_negative(Change {
     move: :change_signs,
     actions: [Action { words, symbols: ids_in(equation.left + equation.right) }],
     equation: map_terms(equation, term => Term {
       ..term,
       negative: not term.negative and not coefficient_of(term).is_zero(),
     }),
+  })
+}
+
+// Multiplying or dividing by a negative number turns an inequality's sign.
+fn by_a_negative(take change: Change) -> Change {
+  if change.equation.is_inequality() {
+    change.actions[0].words += ", which is negative, so {turning(change.equation.comparison)}"
+    change.equation.comparison = change.equation.comparison.turned
   }
+
+  change
+}
+
+fn turning(comparison: Comparison) -> Text {
+  "{comparison.sign} turns into {comparison.turned.sign}"
 }
 
 pub fn put_letter_first(equation: Equation) -> Change? {
   if not has_letter(equation.right) { return none }
 
-  words = "an equation means the same when it's read backward"
+  words = if equation.is_inequality() {
+    "read backward, {turning(equation.comparison)}"
+  } else {
+    "an equation means the same when it's read backward"
+  }
+
   Change {
     move: :swap_sides,
     actions: [Action { words, symbols: ids_in(equation.left + equation.right) }],
-    equation: Equation { ..equation, left: equation.right, right: equation.left },
+    equation: Equation {
+      left: equation.right,
+      comparison: equation.comparison.turned,
+      right: equation.left,
+    },
   }
 }

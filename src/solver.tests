@@ -1,3 +1,4 @@
+import ./comparison { Comparison }
 import ./parser
 import ./samples { Expression, modeled }
 import ./solutions
@@ -81,9 +82,58 @@ test "every equation is solved to the end, and agrees with a model" (
   }
 }
 
-test "every line can be typed back in" (left: Expression, right: Expression) {
-  working = solve(parser.parse("{left.typed()} = {right.typed()}"))
+test "every line can be typed back in" (
+  left: Expression,
+  comparison: Comparison,
+  right: Expression,
+) {
+  working = solve(parser.parse("{left.typed()} {comparison.sign} {right.typed()}"))
   for step in working.steps {
     expect solutions.solutions_of(parser.parse(step.after.equation.text())) == working.solutions
+  }
+}
+
+// Returns each step that changes the sign, with the line that it leads to.
+fn turns(typed: Str) -> List<Text> {
+  working = solve(parser.parse(typed))
+  var found = List<Text>(), comparison = working.first.equation.comparison
+  for step in working.steps {
+    line = step.after.equation
+    if line.comparison != comparison { found.push("{step.caption()}: {line.text()}") }
+    comparison = line.comparison
+  }
+
+  found
+}
+
+test "dividing by a negative number, changing the signs and swapping the sides turn the sign" {
+  expect turns("-2x >= 6")
+    == ["divide both sides by −2, which is negative, so ≥ turns into ≤: (−2x)/(−2) ≤ 6/(−2)"]
+  expect turns("2 > -x") == [
+    "multiply both sides by −1, which is negative, so > turns into <: −2 < x",
+    "read backward, < turns into >: x > −2",
+  ]
+}
+
+test "no other minus sign turns it" {
+  expect turns(each("2x < -6", "x - 5 <= -1", "-2(1 - x) > 0", "-x/(-3) >= -1/2", "-x < 1 - x"))
+    == []
+}
+
+test "an inequality takes the steps of the equation with the same sides" (
+  left: Expression,
+  comparison: Comparison,
+  right: Expression,
+) {
+  equation = solve(parser.parse("{left.typed()} = {right.typed()}"))
+  inequality = solve(parser.parse("{left.typed()} {comparison.sign} {right.typed()}"))
+  expect inequality.steps.size == equation.steps.size
+  for index, step in inequality.steps {
+    plain = equation.steps[index]
+    expect step.move == plain.move
+    expect step.after.equation.text_with("=") == plain.after.equation.text()
+    if step.move is not :swap_sides {
+      expect step.caption().cut_text(", which is negative").0 == plain.caption()
+    }
   }
 }
