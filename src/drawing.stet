@@ -1,6 +1,7 @@
 // The still pictures that the animation is made of. Only digits and letters depend on a font, and
 // each is centered in its place, so a viewer that lacks Times still shows them in the right spots.
 import markup
+import ./comparison { Comparison }
 import ./lesson { Relation }
 import ./motion { Chip }
 import ./typeset { Bounds, Look, Point, Row }
@@ -63,12 +64,22 @@ fn parenthesis(at: Point, height: Int, bulge: Int) -> Html {
 }
 
 pub fn relation(kind: Relation) -> Html {
-  bars = stroke("M-27 -11h54M-27 11h54")
   match kind {
-    :equals => bars
-    :to_check => "{bars}<text transform='scale(0.55)' y='-42'>?</text>"
-    :differs => "{bars}{stroke("M-14 30L14 -30")}"
+    :states(comparison) => stroke(path_of(comparison))
+    :asks(comparison) => {
+      y = if comparison is :equal { -42 } else { -68 }
+      "{stroke(path_of(comparison))}<text transform='scale(0.55)' y='{y}'>?</text>"
+    }
+    :differs => "{stroke(path_of(:equal))}{stroke("M-14 30L14 -30")}"
   }
+}
+
+table path_of(comparison: Comparison) -> Str {
+  :equal    => "M-27 -11h54M-27 11h54"
+  :less     => "M27 -24L-27 0L27 24"
+  :greater  => "M-27 -24L27 0L-27 24"
+  :at_most  => "M27 -29L-27 -9L27 11M27 29L-27 29"
+  :at_least => "M-27 -29L27 -9L-27 11M-27 29L27 29"
 }
 
 pub fn row(line: Row, kind: Relation) -> Html {

@@ -1,3 +1,4 @@
+import ./equation { Equation }
 import ./parser
 import ./reader { Reading, ink_between, read_line }
 import ./samples { Expression }
@@ -18,14 +19,16 @@ test "each symbol is drawn as itself" {
       each("-2(W - 0.5) + 3 * 4 = -(1/3)(-W)", "(m/2 - 1)/(-3/(4 - 1/5)) = 2 * 1/2 - 10/100")
     )
   )
-  kind = each(Relation.all)
+  comparison = each(Comparison.all)
+  kind: Relation = each(Relation.states(comparison), Relation.asks(comparison), Relation.differs)
   seen = read_back(line, kind)
-  expect seen.equation == line.equation and seen.relation == kind
+  expect seen.equation == Equation { ..line.equation, comparison: seen.equation.comparison }
+  expect seen.relation == kind
 }
 
 test "a drawn line reads back as the same equation" (left: Expression, right: Expression) {
   line = Stage.new(parser.parse("{left.typed()} = {right.typed()}"))
-  expect read_back(line, :equals).equation == line.equation
+  expect read_back(line, :states(:equal)).equation == line.equation
 }
 
 test "a row draws each symbol that's written, and its relation" {

@@ -9,13 +9,13 @@ import ./transition { Line, transition }
 import ./typeset { Bounds, Point, Row, origin, typeset }
 
 pub fn film(lesson: Lesson, step_time: Duration) -> Text {
-  original = typeset(lesson.original.equation)
+  original = Line.of(lesson.original.equation)
   var reel = Reel { step_ms: step_time.ms() }
   for chapter in lesson.chapters { reel.add_chapter(chapter, original) }
 
   ending = reel.next_scene(100)
   progress = Scene { start: 0, length: ending.end() }.fill("width", 1280)
-  reminder = drawing.fitted(drawing.row(original, :equals), original.bounds, reminder_space, 0.32)
+  reminder = drawing.fitted(original.picture(), original.row.bounds, reminder_space, 0.32)
   svg: Html = """
     <svg xmlns="http://www.w3.org/2000/svg" viewBox="0 0 1280 720" role="img">
     <title>{lesson.original.equation.text()}</title>
@@ -44,8 +44,8 @@ fn Reel.next_scene(edit self, share: Int) -> Scene {
 }
 
 // Each scene ends with its last line just where the next scene first shows it.
-fn Reel.add_chapter(edit self, chapter: Chapter, original: Row) {
-  var lines: List<Line> = [Line { row: original, relation: :equals }]
+fn Reel.add_chapter(edit self, chapter: Chapter, original: Line) {
+  var lines: List<Line> = [original]
   for index, step in chapter.steps {
     lines.push(Line { row: typeset(step.after.equation), relation: chapter.relation_after(index) })
   }
@@ -86,11 +86,7 @@ fn Reel.add_opening(edit self, chapter: Chapter, board: Board, line: Line) {
   center = board.center_stage(line.row)
   shift = if chapter.steps.is_empty() { origin } else { origin.minus(center) }
 
-  picture = scene.move(
-    Span { from: 75, to: 100 },
-    shift,
-    moved(drawing.row(line.row, line.relation), center),
-  )
+  picture = scene.move(Span { from: 75, to: 100 }, shift, moved(line.picture(), center))
   words = scene.fade_out(Span { from: 88, to: 100 }, plain_caption(chapter.opening))
   content = scene.fade_in(Span { from: 0, to: 14 }, "{board.show(picture)}{words}")
   @scenes.push(scene.show("{header(chapter.title, "")}{content}"))
@@ -101,24 +97,23 @@ fn Reel.add_closing(edit self, chapter: Chapter, board: Board, line: Line) {
   accent = if chapter.holds { drawing.green } else { drawing.orange }
   framing = Span { from: 0, to: 12 }
   frame = scene.fade_in(framing, drawing.frame(line.row.bounds, accent))
-  picture = moved("{frame}{drawing.row(line.row, line.relation)}", board.center_stage(line.row))
+  picture = moved("{frame}{line.picture()}", board.center_stage(line.row))
   words = scene.fade_in(framing, plain_caption(chapter.closing))
   content = scene.fade_out(Span { from: 90, to: 100 }, "{board.show(picture)}{words}")
   @scenes.push(scene.show("{header(chapter.title, "")}{content}"))
 }
 
 fn verdict(scene: Scene, lesson: Lesson) -> Html {
-  original = typeset(lesson.original.equation)
+  original = Line.of(lesson.original.equation)
   question_space = Bounds { left: 60, top: 110, right: 1220, bottom: 300 }
-  question =
-    drawing.fitted(drawing.row(original, :equals), original.bounds, question_space, largest_scale)
+  question = drawing.fitted(original.picture(), original.row.bounds, question_space, largest_scale)
 
   answer: Html = match lesson.answer {
     :line(stage) => {
-      row = typeset(stage.equation)
-      framed: Html = "{drawing.frame(row.bounds, drawing.green)}{drawing.row(row, :equals)}"
+      line = Line.of(stage.equation)
+      framed: Html = "{drawing.frame(line.row.bounds, drawing.green)}{line.picture()}"
       space = Bounds { left: 60, top: 320, right: 1220, bottom: 540 }
-      drawing.fitted(framed, row.bounds.grown(40), space, 0.9)
+      drawing.fitted(framed, line.row.bounds.grown(40), space, 0.9)
     }
     :words(words) => "<text x='640' y='440' font-size='64' font-weight='bold' fill='{drawing.blue.strong}'>{words}</text>"
   }

@@ -62,7 +62,13 @@ test "a wide or tall line is shrunk to fit the board" {
 }
 
 fn is_line(seen: Reading, equation: Equation, relation: Relation) -> Bool {
-  seen.equation == equation and seen.relation == relation
+  seen.equation.left == equation.left
+    and seen.equation.right == equation.right
+    and seen.relation == relation
+}
+
+fn is_stated(seen: Reading, equation: Equation) -> Bool {
+  is_line(seen, equation, :states(equation.comparison))
 }
 
 // Nothing on the board jumps, comes or goes as this scene takes over from the one before.
@@ -76,24 +82,24 @@ fn expect_no_jump(movie: Movie, scene: Size) {
 // Returns the scene after the chapter's last.
 fn watch_chapter(movie: Movie, first_scene: Size, chapter: Chapter, original: Equation) -> Size {
   opening = movie.frame(first_scene, 50.0)
-  expect is_line(Band.board.line(opening), original, :equals)
+  expect is_stated(Band.board.line(opening), original)
   expect Band.caption.text(opening) == "{chapter.opening.headline} {chapter.opening.detail}"
 
-  var line = copy original, relation = Relation.equals, scene = first_scene + 1
+  var line = copy original, relation = Relation.states(original.comparison), scene = first_scene + 1
   for index, step in chapter.steps {
     expect_no_jump(movie, scene)
     frame = movie.frame(scene, arrived)
-    expect is_line(Band.header.line(frame), original, :equals)
+    expect is_stated(Band.header.line(frame), original)
     expect Band.header.text(frame)
       .ends_with("{chapter.title} Step {index + 1} of {chapter.steps.size}")
     expect Band.caption.text(frame) == "{step.move.headline} {step.caption()}"
     expect is_line(Band.upper_line.line(frame), line, relation)
 
     line = step.after.equation
-    relation = if index + 1 < chapter.steps.size {
-      chapter.along_the_way
-    } else {
-      chapter.at_the_end
+    relation = match chapter.outcome {
+      none => :states(line.comparison)
+      some(_) if index + 1 < chapter.steps.size => :asks(original.comparison)
+      some(outcome) => outcome
     }
 
     expect is_line(Band.lower_line.line(frame), line, relation)
@@ -114,7 +120,7 @@ fn answer_in(frame: [Painted]) -> Text {
   shapes = ink_between(frame, Band.upper_line.bottom, Band.board.bottom)
   if shapes.is_empty() { return Band.lower_line.text(frame) }
   seen = read_line(shapes)
-  seen.equation.text_with(seen.relation.sign)
+  seen.equation.text_with(seen.relation.sign())
 }
 
 fn watch(typed: Str, step_time: Duration) {
@@ -127,7 +133,7 @@ fn watch(typed: Str, step_time: Duration) {
 
   expect movie.cuts.size == scene + 2
   for frame in [movie.frame(scene, 50.0), movie.frame(scene, 100.0), movie.still()] {
-    expect is_line(Band.upper_line.line(frame), lesson.original.equation, :equals)
+    expect is_stated(Band.upper_line.line(frame), lesson.original.equation)
     expect Band.caption.text(frame).starts_with("{lesson.verdict} ")
     expect answer_in(frame) == match lesson.answer {
       :line(stage) => stage.equation.text()

@@ -1,5 +1,6 @@
 // Everything that a student is shown, in order: the solving, the checks and the verdict.
 import ./accounts { all_accounted_for }
+import ./comparison { Comparison }
 import ./equation { Equation }
 import ./fraction { Fraction }
 import ./solutions { Solutions, sum_value, truth }
@@ -13,10 +14,15 @@ import ./working { Working }
 part proofs/lesson
 
 // What stands between a line's two sides.
-pub table Relation | sign: Str {
-  equals           | "="
-  to_check         | "≟"
-  differs          | "≠"
+pub type Relation = states(Comparison) | asks(Comparison) | differs
+
+pub fn Relation.sign(self) -> Text {
+  match self {
+    :states(comparison) => comparison.sign
+    :asks(:equal) => "≟"
+    :asks(comparison) => "{comparison.sign}?"
+    :differs => "≠"
+  }
 }
 
 pub data Caption { headline: Text, detail: Text }
@@ -26,15 +32,16 @@ pub data Chapter {
   title: Text,
   opening: Caption,
   steps: List<Step>,
-  along_the_way: Relation,
-  at_the_end: Relation,
+  outcome: Relation?,  // what a check finds in its last line, or none if this is the solving
   closing: Caption,
   holds: Bool,  // false if it ends with two sides that can't be equal
 }
 
 // The relation in the line that the step at `index` leads to.
 pub fn Chapter.relation_after(self, index: Size) -> Relation {
-  if index == @steps.size - 1 { @at_the_end } else { @along_the_way }
+  comparison = @steps[index].after.equation.comparison
+  outcome = @outcome else return :states(comparison)
+  if index == @steps.size - 1 { outcome } else { :asks(comparison) }
 }
 
 // The line that gives the one solution, or a few words if there isn't just one.
@@ -92,8 +99,7 @@ fn solving(working: Working, letter: Char) -> Chapter {
       detail: "find every number that makes the two sides equal",
     },
     steps: working.steps,
-    along_the_way: :equals,
-    at_the_end: :equals,
+    outcome: none,
     holds: working.solutions is not :no_number,
     closing: match working.solutions {
       :only(answer) => Caption { headline: "Solved", detail: "{letter} has to be {answer}" }
@@ -146,8 +152,7 @@ fn check(trial: Trial, letter: Char, take closing: Caption) -> Chapter {
     title: "Check {letter} = {trial.x}",
     opening: Caption { headline: "Check", detail: "try {trial.x} in the original equation" },
     steps: trial.steps,
-    along_the_way: :to_check,
-    at_the_end: if is_equal { :equals } else { :differs },
+    outcome: if is_equal { :states(:equal) } else { :differs },
     closing,
     holds: is_equal,
   }
@@ -186,7 +191,7 @@ pub fn Lesson.text(self) -> Text {
     text.add("{chapter.title}\n      {@original.equation.text()}\n")
     for index, step in chapter.steps {
       text.add("  {step.move.headline}: {step.caption()}.\n")
-      text.add("      {step.after.equation.text_with(chapter.relation_after(index).sign)}\n")
+      text.add("      {step.after.equation.text_with(chapter.relation_after(index).sign())}\n")
     }
 
     text.add("  {chapter.closing.headline}: {chapter.closing.detail}.\n\n")

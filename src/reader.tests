@@ -1,9 +1,10 @@
 // Reads an equation off the screen as a student would, by the shapes and where they are.
+import ./comparison { Comparison }
 import ./equation { Equation, Factor, Group, Quotient, Term }
 import ./lesson { Relation }
 import ./parser
 import ./step { Stage }
-import ./viewer { Painted }
+import ./viewer { Painted, Spot }
 
 // `quantities` are the shapes of the numbers and letters, in reading order.
 pub data Reading { equation: Equation, relation: Relation, quantities: List<Painted> }
@@ -34,7 +35,16 @@ pub fn looks_like(first: Painted, second: Painted) -> Bool {
   gaps.all(gap => gap.abs() < 0.01) and sign_of(first) == sign_of(second)
 }
 
-type Sign = word(Text) | dash | plus | dot | open | close | equals | slash | scribble
+type Sign =
+  | word(Text)
+  | dash
+  | plus
+  | dot
+  | open
+  | close
+  | comparison(Comparison)
+  | slash
+  | scribble
 
 fn sign_of(shape: Painted) -> Sign {
   match shape.figure {
@@ -42,34 +52,51 @@ fn sign_of(shape: Painted) -> Sign {
     :disc => :dot
     :strokes([[a, b]]) => if a.y == b.y { :dash } else if a.x != b.x { :slash } else { :scribble }
     :strokes([[a, b], [c, d]])
-      if a.y == b.y and c.y == d.y and a.y != c.y and a.x == c.x and b.x == d.x => :equals
+      if a.y == b.y and c.y == d.y and a.y != c.y and a.x == c.x and b.x == d.x =>
+        :comparison(:equal)
     :strokes([[a, b], [c, d]])
       if a.y == b.y and c.x == d.x and a.x < c.x < b.x and c.y < a.y < d.y => :plus
+    :strokes([[a, tip, b]]) if is_wedge(a, tip, b) =>
+      :comparison(if tip.x < a.x { :less } else { :greater })
+    :strokes([[a, tip, b], [c, d]])
+      if is_wedge(a, tip, b) and c.y == d.y and c.y > b.y and c.x != d.x =>
+        :comparison(if tip.x < a.x { :at_most } else { :at_least })
     :outline(spots) if spots.all(spot => spot.x <= spots[0].x) => :open
     :outline(spots) if spots.all(spot => spot.x >= spots[0].x) => :close
     :strokes(_) | :outline(_) | :panel => :scribble
   }
 }
 
+fn is_wedge(top: Spot, tip: Spot, bottom: Spot) -> Bool {
+  top.x == bottom.x and tip.x != top.x and top.y < tip.y < bottom.y
+}
+
+// Returns the sign of comparison that this shape is, if it's one.
+pub fn comparison_in(shape: Painted) -> Comparison? {
+  if sign_of(shape) is :comparison(comparison) { comparison } else { none }
+}
+
 // The shapes have to be one equation, with nothing left over.
 pub fn read_line(shapes: [Painted]) -> Reading {
-  [equals] = shapes.filter(shape => sign_of(shape) is :equals)
-    else fail Unreadable { why: "it needs one equals sign" }
-  middle = shapes.filter(shape => equals.box.left <= shape.box.center().x <= equals.box.right)
-  relation: Relation = match middle.map(sign_of).filter(sign => sign is not :equals) {
-    [] => :equals
-    [:slash] => :differs
-    [:word("?")] => :to_check
-    else => fail Unreadable { why: "something is on the equals sign" }
+  [(sign, comparison)] = shapes.filter_map(shape => (shape.box, try comparison_in(shape)))
+    else fail Unreadable { why: "it needs one sign of comparison" }
+  marks = shapes.filter(
+    shape => sign.left <= shape.box.center().x <= sign.right and comparison_in(shape) is none
+  )
+  relation: Relation = match marks.map(sign_of) {
+    [] => :states(comparison)
+    [:slash] if comparison is :equal => :differs
+    [:word("?")] if marks[0].box.bottom < sign.top => :asks(comparison)
+    else => fail Unreadable { why: "something is on the sign of comparison" }
   }
 
-  // The equals sign is about half as wide as the type size.
-  var reader = Reader { slack: (equals.box.right - equals.box.left) / 10.0 }
-  axis = equals.box.center().y
-  left = reader.row(shapes.filter(shape => shape.box.center().x < equals.box.left), axis)
-  right = reader.row(shapes.filter(shape => shape.box.center().x > equals.box.right), axis)
+  // The sign is about half as wide as the type size.
+  var reader = Reader { slack: (sign.right - sign.left) / 10.0 }
+  axis = sign.center().y
+  left = reader.row(shapes.filter(shape => shape.box.center().x < sign.left), axis)
+  right = reader.row(shapes.filter(shape => shape.box.center().x > sign.right), axis)
   Reading {
-    equation: Stage.new(Equation { left, comparison: :equal, right }).equation,
+    equation: Stage.new(Equation { left, comparison, right }).equation,
     relation,
     quantities: reader.quantities,
   }

@@ -27,8 +27,7 @@ pub spec fn presents(lesson: Lesson, equation: Equation, solutions: Solutions) -
 
 // Every line is an equation with just these solutions, and the closing words say which they are.
 pub spec fn is_solving(chapter: Chapter, solutions: Solutions) -> Bool {
-  chapter.along_the_way is :equals
-    and chapter.at_the_end is :equals
+  chapter.outcome is none
     and (every step in chapter.steps { solutions.solve(step.after.equation) })
     and match solutions {
       :only(_) | :ray(_) => chapter.holds and chapter.closing.headline == "Solved"
@@ -52,8 +51,7 @@ pub spec fn are_checks(chapters: [Chapter], original: Equation, solutions: Solut
 // end, where it's two plain numbers, with an equals sign just if x is a solution.
 pub spec fn tries(chapter: Chapter, original: Equation, x: Fraction) -> Bool {
   truth(original, x) == some(chapter.holds)
-    and chapter.along_the_way is :to_check
-    and chapter.at_the_end == (if chapter.holds { :equals } else { :differs })
+    and chapter.outcome == some(if chapter.holds { :states(:equal) } else { :differs })
     and ends_at_numbers(original, chapter.steps)
     and every step in chapter.steps { has_same_sides(step.after.equation, original, x) }
 }

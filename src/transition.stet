@@ -2,10 +2,11 @@
 // place below, and then the highlighted terms fly down to join it, leaving trails.
 import markup
 import ./drawing
+import ./equation { Equation }
 import ./lesson { Relation }
 import ./motion { Flight, Motion, Showing, Trail }
 import ./timeline { Route, Scene, Span }
-import ./typeset { Point, Row }
+import ./typeset { Point, Row, typeset }
 
 const highlighting = Span { from: 3, to: 11 }
 const making_way = Span { from: 14, to: 31 }
@@ -17,6 +18,13 @@ pub const scrolling = Span { from: 90, to: 100 }
 
 pub data Line { row: Row, relation: Relation }
 
+// The line as it stands, with its own sign. The equation has to be numbered.
+pub fn Line.of(equation: Equation) -> Line {
+  Line { row: typeset(equation), relation: :states(equation.comparison) }
+}
+
+pub fn Line.picture(self) -> Html { drawing.row(@row, @relation) }
+
 // Draws the step with its old line at the origin, and the new one `pitch` below. At the end, all
 // but the new line is cleared away.
 pub fn transition(scene: Scene, before: Line, after: Line, motion: Motion, pitch: Int) -> Html {
@@ -25,7 +33,7 @@ pub fn transition(scene: Scene, before: Line, after: Line, motion: Motion, pitch
   trails: List<Html> = motion.trails.map(each => trail(scene, each, route))
   flying_chips: List<Html> = motion.trails.map(each => flying_chip(scene, each, route))
   strikes: List<Html> = motion.struck.map(drawing.strike)
-  old_line = drawing.row(before.row, before.relation)
+  old_line = before.picture()
   highlights: Html = "{trails}{chips}{flying_chips}"
 
   backdrop = if motion.newcomer is some(newcomer) {
@@ -52,7 +60,7 @@ fn relation(scene: Scene, before: Relation, after: Relation, pitch: Int) -> Html
     (_, _) if before == after => drawing.relation(after)
     else => {
       // A check is a question from its first step until both sides are known.
-      span = if after is :to_check { making_way } else { settling }
+      span = if after is :asks(_) { making_way } else { settling }
       Html.join([
         scene.fade_out(span, drawing.relation(before)),
         scene.fade_in(span, drawing.relation(after)),

@@ -9,8 +9,7 @@ proof fn shows_trial(chapter: Chapter, trial: Trial, original: Equation) {
 
   require ends_at_numbers(original, trial.steps)
   require chapter.steps == trial.steps, chapter.holds == (trial.left == trial.right)
-  require chapter.along_the_way is :to_check
-  require chapter.at_the_end == (if chapter.holds { :equals } else { :differs })
+  require chapter.outcome == some(if chapter.holds { :states(:equal) } else { :differs })
   claim tries(chapter, original, trial.x)
 
   x = trial.x
