@@ -2,16 +2,20 @@
 import big { Integer }
 
 // `turned` says the same of the sides when they're swapped, or when both are negated.
-pub table Comparison | sign: Str | turned: Comparison {
-  equal              | "="       | :equal
-  less               | "<"       | :greater
-  greater            | ">"       | :less
-  at_most            | "≤"       | :at_least
-  at_least           | "≥"       | :at_most
+pub table Comparison | sign: Str | words: Str     | turned: Comparison {
+  equal              | "="       | "equal to"     | :equal
+  less               | "<"       | "less than"    | :greater
+  greater            | ">"       | "greater than" | :less
+  at_most            | "≤"       | "at most"      | :at_least
+  at_least           | "≥"       | "at least"     | :at_most
 }
 
-// How one number stands to another.
-pub type Order = below | level | above
+// How one number stands to another, with the sign that says just that.
+pub table Order | comparison: Comparison {
+  below         | :less
+  level         | :equal
+  above         | :greater
+}
 
 pub spec fn order_between(first: Int, second: Int) -> Order {
   if first < second { :below } else if first > second { :above } else { :level }

@@ -1,3 +1,4 @@
+import ./comparison { Comparison }
 import ./equation { Equation }
 import ./lesson { Relation }
 import ./parser
@@ -12,6 +13,11 @@ const examples: List<Text> = [
   "2(x + 1)/3 - x/4 = 0.5 - (x - 2)",
   "3(x + 1/2) = 3x + 2",
   "2(n + 1) = 2n + 2",
+  "x < 3",
+  "1/2 <= 1 - x/3",
+  "4 - n > 6",
+  "x + 1 >= x",
+  "1 > 2",
 ]
 
 // The start and length of each scene that has to be switched on, in milliseconds.
@@ -144,9 +150,13 @@ fn watch(typed: Str, step_time: Duration) {
 
 test "each scene shows the lesson's own lines and words" { watch(each(examples), each(1s, 3600s)) }
 
-test "so does each scene for a generated equation" (left: Expression, right: Expression) {
+test "so does each scene for a generated equation or inequality" (
+  left: Expression,
+  comparison: Comparison,
+  right: Expression,
+) {
   set_time_limit(120s)
-  watch("{left.typed()} = {right.typed()}", 5s)
+  watch("{left.typed()} {comparison.sign} {right.typed()}", 5s)
 }
 
 fn last_scene(typed: Str) -> Text {
@@ -157,6 +167,7 @@ fn last_scene(typed: Str) -> Text {
 test last_scene {
   "4 = -6n"    => "n = −2/3 | The only solution is n = −2/3"
   "x = 0"      => "x = 0 | The only solution is x = 0"
+  "4 < -6n"    => "n < −2/3 | The solutions are n < −2/3, the interval (−∞, −2/3)"
   "x + 1 = x"  => "No solution | There is no solution"
   "1 = 2"      => "No solution | There is no solution"
   "2x = x + x" => "Every number | Every number is a solution"

@@ -3,6 +3,7 @@ import ./accounts { all_accounted_for }
 import ./comparison { Comparison }
 import ./equation { Equation }
 import ./fraction { Fraction }
+import ./ray { Ray }
 import ./solutions { Solutions, sum_value, truth }
 import ./solver
 import ./step { Stage, Step }
@@ -34,7 +35,7 @@ pub data Chapter {
   steps: List<Step>,
   outcome: Relation?,  // what a check finds in its last line, or none if this is the solving
   closing: Caption,
-  holds: Bool,  // false if it ends with two sides that can't be equal
+  holds: Bool,  // false if it ends by finding the original false
 }
 
 // The relation in the line that the step at `index` leads to.
@@ -44,7 +45,7 @@ pub fn Chapter.relation_after(self, index: Size) -> Relation {
   if index == @steps.size - 1 { outcome } else { :asks(comparison) }
 }
 
-// The line that gives the one solution, or a few words if there isn't just one.
+// The line that gives the solutions, or a few words if they're none or all of the numbers.
 pub type Answer = line(Stage) | words(Text)
 
 pub data Lesson { original: Stage, chapters: List<Chapter>, answer: Answer, verdict: Text }
@@ -73,7 +74,7 @@ pub fn Lesson.new(equation: Equation) -> Lesson {
 
   (answer, verdict): (Answer, Text) = match working.solutions {
     :only(value) => (:line(working.last()), only_solution(letter else 'x', value))
-    :ray(_) => panic("inequalities aren't taught yet")
+    :ray(ray) => (:line(working.last()), ray_of_solutions(letter else 'x', ray))
     :no_number => (:words("No solution"), "There is no solution")
     :every_number => (:words("Every number"), "Every number is a solution")
   }
@@ -88,22 +89,35 @@ pub fn only_solution(letter: Char, value: Fraction) -> Text {
   "The only solution is {letter} = {value}"
 }
 
+pub fn ray_of_solutions(letter: Char, ray: Ray) -> Text {
+  "The solutions are {letter} {ray.comparison.sign} {ray.boundary}, the interval {ray.interval()}"
+}
+
 fn solving(working: Working, letter: Char) -> Chapter {
   claim is_solving(result, working.solutions)
 
   last = working.last().equation.text()
+  goal = if working.first.equation.is_inequality() {
+    "the inequality true"
+  } else {
+    "the two sides equal"
+  }
+
   Chapter {
     title: "Solve for {letter}",
     opening: Caption {
       headline: "Solve for {letter}",
-      detail: "find every number that makes the two sides equal",
+      detail: "find every number that makes {goal}",
     },
     steps: working.steps,
     outcome: none,
     holds: working.solutions is not :no_number,
     closing: match working.solutions {
       :only(answer) => Caption { headline: "Solved", detail: "{letter} has to be {answer}" }
-      :ray(_) => panic("inequalities aren't taught yet")
+      :ray(ray) => Caption {
+        headline: "Solved",
+        detail: "{letter} has to be {ray.comparison.words} {ray.boundary}",
+      }
       :no_number => Caption {
         headline: "No solution",
         detail: "{last} is false, whatever {letter} is",
@@ -116,8 +130,9 @@ fn solving(working: Working, letter: Char) -> Chapter {
   }
 }
 
-// An answer is checked by trying it. The other verdicts take two trials: the gap between the sides
-// of a linear equation changes at a steady rate, so if it's the same twice, it's always the same.
+// An answer is checked by trying it, and a ray at its boundary and just inside. The other verdicts
+// take two trials as well: the gap between two linear sides changes at a steady rate, so if it's
+// the same twice, it's always the same.
 fn checks(working: Working, letter: Char?) -> List<Chapter> {
   claim are_checks(result, working.first.equation, working.solutions)
   claim if letter is not none { result.size > 0 }
@@ -125,10 +140,12 @@ fn checks(working: Working, letter: Char?) -> List<Chapter> {
 
   values: List<Fraction> = match working.solutions {
     :only(answer) => [answer]
+    :ray(ray) => [ray.boundary, ray.first_whole()]
     _ if letter is none => return []
     else => [Fraction.from_int(1), Fraction.from_int(2)]
   }
 
+  comparison = working.first.equation.comparison
   var chapters = List<Chapter>(), gaps = List<Fraction>()
   for done, x in values {
     // Each chapter so far tries its own value.
@@ -136,29 +153,40 @@ fn checks(working: Working, letter: Char?) -> List<Chapter> {
     invariant every i in 0..done { tries(chapters[i], working.first.equation, values[i]) }
 
     trial = Trial.new(working.first, x)
-    chapter = check(trial, letter else 'x', closing(trial, done, working.solutions))
+    closing = if comparison is :equal {
+      equation_closing(trial, done, working.solutions)
+    } else {
+      inequality_closing(trial, comparison, done, working.solutions)
+    }
+
+    chapter = check(trial, comparison, letter else 'x', closing)
     proof shows_trial(chapter, trial, working.first.equation)
     chapters.push(chapter)
     gaps.push(trial.gap())
   }
 
-  if not bears_out(gaps, working.solutions) { panic("the check disagrees with the solution") }
+  if not bears_out(gaps, comparison, working.solutions) {
+    panic("the check disagrees with the solution")
+  }
+
   chapters
 }
 
-fn check(trial: Trial, letter: Char, take closing: Caption) -> Chapter {
-  is_equal = trial.left == trial.right
+fn check(trial: Trial, comparison: Comparison, letter: Char, take closing: Caption) -> Chapter {
+  order = trial.order()
+  holds = comparison.allows(order)
+  original = if comparison is :equal { "equation" } else { "inequality" }
   Chapter {
     title: "Check {letter} = {trial.x}",
-    opening: Caption { headline: "Check", detail: "try {trial.x} in the original equation" },
+    opening: Caption { headline: "Check", detail: "try {trial.x} in the original {original}" },
     steps: trial.steps,
-    outcome: if is_equal { :states(:equal) } else { :differs },
+    outcome: if comparison is :equal and not holds { :differs } else { :states(order.comparison) },
     closing,
-    holds: is_equal,
+    holds,
   }
 }
 
-fn closing(trial: Trial, index: Size, solutions: Solutions) -> Caption {
+fn equation_closing(trial: Trial, index: Size, solutions: Solutions) -> Caption {
   is_equal = trial.gap().is_zero()
   outcome = if is_equal {
     "both sides come to {trial.left}"
@@ -181,8 +209,29 @@ fn closing(trial: Trial, index: Size, solutions: Solutions) -> Caption {
   }
 }
 
-fn bears_out(gaps: [Fraction], solutions: Solutions) -> Bool {
-  gaps.all(gap => gap == gaps[0]) and gaps[0].is_zero() == (solutions is not :no_number)
+fn inequality_closing(
+  trial: Trial,
+  comparison: Comparison,
+  index: Size,
+  solutions: Solutions,
+) -> Caption {
+  holds = comparison.allows(trial.order())
+  var detail =
+    "{trial.left} {comparison.sign} {trial.right} is {if holds { "true" } else { "false" }}"
+  if index > 0 and solutions is not :ray(_) {
+    detail += ", and the gap between the sides never changes"
+  }
+
+  Caption { headline: "{trial.x} {if holds { "works" } else { "doesn't work" }}", detail }
+}
+
+fn bears_out(gaps: [Fraction], comparison: Comparison, solutions: Solutions) -> Bool {
+  holds = gaps.map(gap => comparison.allows(gap.order(Fraction.from_int(0))))
+  if solutions is :ray(_) {
+    return gaps[0].is_zero() and not gaps[1].is_zero() and holds[1]
+  }
+
+  gaps.all(gap => gap == gaps[0]) and holds[0] == (solutions is not :no_number)
 }
 
 pub fn Lesson.text(self) -> Text {

@@ -16,3 +16,308 @@ test "every step changes the printed line" (left: Expression, right: Expression)
     expect_progress(lesson.original, Trial.new(lesson.original, x).steps)
   }
 }
+
+fn taught(typed: Str) -> Text { Lesson.new(parser.parse(typed)).text() }
+
+test "an inequality is solved, and checked at its boundary and just inside" {
+  expect taught("2x + 3 < 9") == """
+    Solve for x
+          2x + 3 < 9
+      Move the number to the other side: subtract 3 from both sides, so it crosses over as −3.
+          2x < 9 − 3
+      Combine like terms: 9 and −3 make 6.
+          2x < 6
+      Divide to leave the unknown alone: divide both sides by 2.
+          2x/2 < 6/2
+      Multiply and divide: 2x/2 makes x; 6/2 makes 3.
+          x < 3
+      Solved: x has to be less than 3.
+
+    Check x = 3
+          2x + 3 < 9
+      Put the number in: write 3 in place of x.
+          2 · 3 + 3 <? 9
+      Work out each term: 2 · 3 makes 6.
+          6 + 3 <? 9
+      Add up each side: 6 + 3 makes 9.
+          9 = 9
+      3 doesn't work: 9 < 9 is false.
+
+    Check x = 2
+          2x + 3 < 9
+      Put the number in: write 2 in place of x.
+          2 · 2 + 3 <? 9
+      Work out each term: 2 · 2 makes 4.
+          4 + 3 <? 9
+      Add up each side: 4 + 3 makes 7.
+          7 < 9
+      2 works: 7 < 9 is true.
+
+    The solutions are x < 3, the interval (−∞, 3).
+
+    """
+}
+
+test "dividing by a negative number turns the sign" {
+  expect taught("5 - 2x >= 11") == """
+    Solve for x
+          5 − 2x ≥ 11
+      Move the number to the other side: subtract 5 from both sides, so it crosses over as −5.
+          −2x ≥ 11 − 5
+      Combine like terms: 11 and −5 make 6.
+          −2x ≥ 6
+      Divide to leave the unknown alone: divide both sides by −2, which is negative, so ≥ turns into ≤.
+          (−2x)/(−2) ≤ 6/(−2)
+      Multiply and divide: (−2x)/(−2) makes x; 6/(−2) makes −3.
+          x ≤ −3
+      Solved: x has to be at most −3.
+
+    Check x = −3
+          5 − 2x ≥ 11
+      Put the number in: write −3 in place of x.
+          5 − 2(−3) ≥? 11
+      Work out each term: −2(−3) makes 6.
+          5 + 6 ≥? 11
+      Add up each side: 5 + 6 makes 11.
+          11 = 11
+      −3 works: 11 ≥ 11 is true.
+
+    Check x = −4
+          5 − 2x ≥ 11
+      Put the number in: write −4 in place of x.
+          5 − 2(−4) ≥? 11
+      Work out each term: −2(−4) makes 8.
+          5 + 8 ≥? 11
+      Add up each side: 5 + 8 makes 13.
+          13 > 11
+      −4 works: 13 ≥ 11 is true.
+
+    The solutions are x ≤ −3, the interval (−∞, −3].
+
+    """
+}
+
+test "changing the signs turns the sign" {
+  expect taught("4 - n < 6") == """
+    Solve for n
+          4 − n < 6
+      Move the number to the other side: subtract 4 from both sides, so it crosses over as −4.
+          −n < 6 − 4
+      Combine like terms: 6 and −4 make 2.
+          −n < 2
+      Change the signs: multiply both sides by −1, which is negative, so < turns into >.
+          n > −2
+      Solved: n has to be greater than −2.
+
+    Check n = −2
+          4 − n < 6
+      Put the number in: write −2 in place of n.
+          4 − (−2) <? 6
+      Work out each term: −(−2) makes 2.
+          4 + 2 <? 6
+      Add up each side: 4 + 2 makes 6.
+          6 = 6
+      −2 doesn't work: 6 < 6 is false.
+
+    Check n = −1
+          4 − n < 6
+      Put the number in: write −1 in place of n.
+          4 − (−1) <? 6
+      Work out each term: −(−1) makes 1.
+          4 + 1 <? 6
+      Add up each side: 4 + 1 makes 5.
+          5 < 6
+      −1 works: 5 < 6 is true.
+
+    The solutions are n > −2, the interval (−2, ∞).
+
+    """
+}
+
+test "the sign can turn twice" {
+  expect taught("1/2 ≤ 1 - x/3") == """
+    Solve for x
+          1/2 ≤ 1 − x/3
+      Clear the fractions: multiply every term on both sides by 6, the least common denominator.
+          6 · 1/2 ≤ 6 · 1 − 6 · x/3
+      Multiply and divide: 6 · 1/2 makes 3; 6 · 1 makes 6; −6 · x/3 makes −2x.
+          3 ≤ 6 − 2x
+      Move the number to the other side: subtract 6 from both sides, so it crosses over as −6.
+          3 − 6 ≤ −2x
+      Combine like terms: 3 and −6 make −3.
+          −3 ≤ −2x
+      Divide to leave the unknown alone: divide both sides by −2, which is negative, so ≤ turns into ≥.
+          (−3)/(−2) ≥ (−2x)/(−2)
+      Multiply and divide: (−3)/(−2) makes 3/2; (−2x)/(−2) makes x.
+          3/2 ≥ x
+      Swap the sides: read backward, ≥ turns into ≤.
+          x ≤ 3/2
+      Solved: x has to be at most 3/2.
+
+    Check x = 3/2
+          1/2 ≤ 1 − x/3
+      Put the number in: write 3/2 in place of x.
+          1/2 ≤? 1 − (3/2)/3
+      Work out each term: −(3/2)/3 makes −1/2.
+          1/2 ≤? 1 − 1/2
+      Add up each side: 1 − 1/2 makes 1/2.
+          1/2 = 1/2
+      3/2 works: 1/2 ≤ 1/2 is true.
+
+    Check x = 1
+          1/2 ≤ 1 − x/3
+      Put the number in: write 1 in place of x.
+          1/2 ≤? 1 − 1/3
+      Add up each side: 1 − 1/3 makes 2/3.
+          1/2 < 2/3
+      1 works: 1/2 ≤ 2/3 is true.
+
+    The solutions are x ≤ 3/2, the interval (−∞, 3/2].
+
+    """
+}
+
+test "swapping the sides turns the sign" {
+  expect taught("2(x + 1) <= 5x - 2") == """
+    Solve for x
+          2(x + 1) ≤ 5x − 2
+      Multiply out the parentheses: 2 multiplies each term of x + 1.
+          2x + 2 · 1 ≤ 5x − 2
+      Multiply and divide: 2 · 1 makes 2.
+          2x + 2 ≤ 5x − 2
+      Collect the unknown on one side: subtract 2x from both sides, so it crosses over as −2x.
+          2 ≤ 5x − 2 − 2x
+      Combine like terms: 5x and −2x make 3x.
+          2 ≤ 3x − 2
+      Move the number to the other side: add 2 to both sides, so −2 crosses over as +2.
+          2 + 2 ≤ 3x
+      Combine like terms: 2 and 2 make 4.
+          4 ≤ 3x
+      Divide to leave the unknown alone: divide both sides by 3.
+          4/3 ≤ 3x/3
+      Multiply and divide: 3x/3 makes x.
+          4/3 ≤ x
+      Swap the sides: read backward, ≤ turns into ≥.
+          x ≥ 4/3
+      Solved: x has to be at least 4/3.
+
+    Check x = 4/3
+          2(x + 1) ≤ 5x − 2
+      Put the number in: write 4/3 in place of x.
+          2(4/3 + 1) ≤? 5 · 4/3 − 2
+      Work out the insides first: 4/3 + 1 makes 7/3.
+          2(7/3) ≤? 5 · 4/3 − 2
+      Work out each term: 2(7/3) makes 14/3; 5 · 4/3 makes 20/3.
+          14/3 ≤? 20/3 − 2
+      Add up each side: 20/3 − 2 makes 14/3.
+          14/3 = 14/3
+      4/3 works: 14/3 ≤ 14/3 is true.
+
+    Check x = 2
+          2(x + 1) ≤ 5x − 2
+      Put the number in: write 2 in place of x.
+          2(2 + 1) ≤? 5 · 2 − 2
+      Work out the insides first: 2 + 1 makes 3.
+          2(3) ≤? 5 · 2 − 2
+      Work out each term: 2(3) makes 6; 5 · 2 makes 10.
+          6 ≤? 10 − 2
+      Add up each side: 10 − 2 makes 8.
+          6 < 8
+      2 works: 6 ≤ 8 is true.
+
+    The solutions are x ≥ 4/3, the interval [4/3, ∞).
+
+    """
+}
+
+test "every number can solve an inequality" {
+  expect taught("2(x + 1) < 2x + 5") == """
+    Solve for x
+          2(x + 1) < 2x + 5
+      Multiply out the parentheses: 2 multiplies each term of x + 1.
+          2x + 2 · 1 < 2x + 5
+      Multiply and divide: 2 · 1 makes 2.
+          2x + 2 < 2x + 5
+      Collect the unknown on one side: subtract 2x from both sides, so it crosses over as −2x.
+          2x + 2 − 2x < 5
+      Cancel what adds up to zero: 2x and −2x are opposites.
+          2 < 5
+      Every number works: 2 < 5 is true, whatever x is.
+
+    Check x = 1
+          2(x + 1) < 2x + 5
+      Put the number in: write 1 in place of x.
+          2(1 + 1) <? 2 · 1 + 5
+      Work out the insides first: 1 + 1 makes 2.
+          2(2) <? 2 · 1 + 5
+      Work out each term: 2(2) makes 4; 2 · 1 makes 2.
+          4 <? 2 + 5
+      Add up each side: 2 + 5 makes 7.
+          4 < 7
+      1 works: 4 < 7 is true.
+
+    Check x = 2
+          2(x + 1) < 2x + 5
+      Put the number in: write 2 in place of x.
+          2(2 + 1) <? 2 · 2 + 5
+      Work out the insides first: 2 + 1 makes 3.
+          2(3) <? 2 · 2 + 5
+      Work out each term: 2(3) makes 6; 2 · 2 makes 4.
+          6 <? 4 + 5
+      Add up each side: 4 + 5 makes 9.
+          6 < 9
+      2 works: 6 < 9 is true, and the gap between the sides never changes.
+
+    Every number is a solution.
+
+    """
+}
+
+test "an inequality can have no solution" {
+  expect taught("x + 1 > x + 1") == """
+    Solve for x
+          x + 1 > x + 1
+      Collect the unknown on one side: subtract x from both sides, so it crosses over as −x.
+          x + 1 − x > 1
+      Cancel what adds up to zero: x and −x are opposites.
+          1 > 1
+      No solution: 1 > 1 is false, whatever x is.
+
+    Check x = 1
+          x + 1 > x + 1
+      Put the number in: write 1 in place of x.
+          1 + 1 >? 1 + 1
+      Add up each side: 1 + 1 makes 2; 1 + 1 makes 2.
+          2 = 2
+      1 doesn't work: 2 > 2 is false.
+
+    Check x = 2
+          x + 1 > x + 1
+      Put the number in: write 2 in place of x.
+          2 + 1 >? 2 + 1
+      Add up each side: 2 + 1 makes 3; 2 + 1 makes 3.
+          3 = 3
+      2 doesn't work: 3 > 3 is false, and the gap between the sides never changes.
+
+    There is no solution.
+
+    """
+}
+
+test "with no letter, the two numbers decide, and there's no check" {
+  expect taught("1/2 <= 1/3")
+    == "Solve for x\n      1/2 ≤ 1/3\n  No solution: 1/2 ≤ 1/3 is false, whatever x is.\n\nThere is no solution.\n"
+  expect taught("2 >= 2")
+    == "Solve for x\n      2 ≥ 2\n  Every number works: 2 ≥ 2 is true, whatever x is.\n\nEvery number is a solution.\n"
+}
+
+test "no caption calls an inequality an equation, or asks for equal sides" (
+  left: Expression,
+  comparison: Comparison,
+  right: Expression,
+) {
+  if comparison is :equal { return }
+  lesson = Lesson.new(parser.parse("{left.typed()} {comparison.sign} {right.typed()}"))
+  openings = lesson.chapters.map(chapter => chapter.opening.detail).join(" ")
+  expect not (openings + lesson.text()).replace("inequality", "").contains("equa")
+}

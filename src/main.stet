@@ -7,7 +7,8 @@ import ./lesson { Lesson }
 import ./parser
 import ./teaching { teaches }
 
-// Solves a linear equation such as "3(x - 2) = x/2 + 4", and prints the steps as an animated SVG.
+// Solves a linear equation or inequality, such as "3(x - 2) = x/2 + 4" or "5 - 2x >= 11", and
+// prints the steps as an animated SVG.
 data Options {
   equation: cli.AnyText,
   out: cli.File?,        // save to this file, and don't print
@@ -46,10 +47,6 @@ fn main() -> u8 {
   equation = parser.parse(typed) catch mistake {
     io.print_error(pointing_at(mistake, typed))
     return 1
-  }
-
-  if equation.is_inequality() {
-    return io.report(1, "algebra: inequalities aren't solved yet")
   }
 
   lesson = Lesson.new(equation)

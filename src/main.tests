@@ -48,6 +48,17 @@ test "no solution and every number are recognized, and checked twice" with scena
   })
 }
 
+test "an inequality is solved, and a second sign is pointed out" with scenarios {
+  with_tool(() => {
+    solved = run_command("--text -2x>=6")
+    expect solved.exit_code == 0
+    expect solved.stdout.ends_with("The solutions are x ≤ −3, the interval (−∞, −3].\n")
+
+    stderr = "algebra: there can be only one sign of comparison\n  1<x<5\n     ^\n"
+    expect run_command("--text 1<x<5") == CommandResult { exit_code: 1, stderr }
+  })
+}
+
 test "a mistake is pointed out, and nothing is saved" with scenarios {
   with_tool(() => {
     stderr = "algebra: this divides by zero\n  x/(2-2)=1\n    ^\n"

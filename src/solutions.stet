@@ -4,6 +4,7 @@ import big { Integer }
 import ./comparison { Comparison, Order, order_between }
 import ./equation { Equation, Factor, Term }
 import ./fraction { Fraction }
+import ./ray { Ray }
 
 part proofs/solutions
 
@@ -85,9 +86,6 @@ pub spec fn order_of_sides(equation: Equation, x: Fraction) -> Order? {
 }
 
 pub type Solutions = only(Fraction) | ray(Ray) | no_number | every_number
-
-// The numbers on one side of a boundary, as in x ≤ 3.
-pub data Ray { comparison: Comparison, boundary: Fraction } where comparison is not :equal
 
 pub spec fn Solutions.has(self, x: Fraction) -> Bool {
   match self {

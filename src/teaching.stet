@@ -2,8 +2,8 @@
 import ./accounts { all_accounted_for }
 import ./equation { Equation }
 import ./fraction { Fraction }
-import ./lesson { Chapter, Lesson, only_solution }
-import ./solutions { Solutions, are_equal, sum_value, truth }
+import ./lesson { Chapter, Lesson, only_solution, ray_of_solutions }
+import ./solutions { Solutions, are_equal, order_of_sides, sum_value, truth }
 import ./solver { is_finished }
 import ./symbols { mean_the_same }
 import ./trial { ends_at_numbers }
@@ -18,6 +18,7 @@ pub spec fn presents(lesson: Lesson, equation: Equation, solutions: Solutions) -
   solutions.solve(equation)
     and mean_the_same(original.left, equation.left)
     and mean_the_same(original.right, equation.right)
+    and original.comparison == equation.comparison
     and lesson.chapters.size > 0
     and is_solving(lesson.chapters[0], solutions)
     and are_checks(lesson.chapters[1..], original, solutions)
@@ -25,7 +26,8 @@ pub spec fn presents(lesson: Lesson, equation: Equation, solutions: Solutions) -
     and every chapter in lesson.chapters { all_accounted_for(lesson.original, chapter.steps) }
 }
 
-// Every line is an equation with just these solutions, and the closing words say which they are.
+// Every line is shown with its own sign and has just these solutions, and the closing words say
+// which they are.
 pub spec fn is_solving(chapter: Chapter, solutions: Solutions) -> Bool {
   chapter.outcome is none
     and (every step in chapter.steps { solutions.solve(step.after.equation) })
@@ -36,10 +38,15 @@ pub spec fn is_solving(chapter: Chapter, solutions: Solutions) -> Bool {
     }
 }
 
-// An answer is always checked, and it's the answer that's tried.
+// An answer is always checked, and it's the answer that's tried. A ray is tried at its boundary,
+// and then at the first whole number beyond that.
 pub spec fn are_checks(chapters: [Chapter], original: Equation, solutions: Solutions) -> Bool {
   if solutions is :only(answer) {
     chapters.size == 1 and tries(chapters[0], original, answer)
+  } else if solutions is :ray(ray) {
+    chapters.size == 2
+      and tries(chapters[0], original, ray.boundary)
+      and any x: Fraction { ray.is_first_whole(x) and tries(chapters[1], original, x) }
   } else {
     every chapter in chapters {
       any x: Fraction { tries(chapter, original, x) }
@@ -48,10 +55,17 @@ pub spec fn are_checks(chapters: [Chapter], original: Equation, solutions: Solut
 }
 
 // Every line has the values that the original's two sides have at x. It's a question until the
-// end, where it's two plain numbers, with an equals sign just if x is a solution.
+// end, where it's two plain numbers, with whichever of <, = and > is true of them. An equation
+// has ≠ for < and >.
 pub spec fn tries(chapter: Chapter, original: Equation, x: Fraction) -> Bool {
   truth(original, x) == some(chapter.holds)
-    and chapter.outcome == some(if chapter.holds { :states(:equal) } else { :differs })
+    and order_of_sides(original, x) is some(order)
+    and chapter.outcome == some(match order {
+      :level => :states(:equal)
+      _ if original.comparison is :equal => :differs
+      :below => :states(:less)
+      :above => :states(:greater)
+    })
     and ends_at_numbers(original, chapter.steps)
     and every step in chapter.steps { has_same_sides(step.after.equation, original, x) }
 }
@@ -78,7 +92,8 @@ spec fn gives_answer(lesson: Lesson, solutions: Solutions) -> Bool {
   is_finished(last.equation, solutions) and match solutions {
     :only(value) => lesson.answer == :line(last)
       and lesson.verdict == only_solution(lesson.original.equation.letter() else 'x', value)
-    :ray(_) => false
+    :ray(ray) => lesson.answer == :line(last)
+      and lesson.verdict == ray_of_solutions(lesson.original.equation.letter() else 'x', ray)
     :no_number =>
       lesson.answer == :words("No solution") and lesson.verdict == "There is no solution"
     :every_number =>

@@ -1,6 +1,7 @@
 // Tries a number in the original equation, and works out both sides. This uses none of the solver's
 // rules, so it's a real check of them.
 import ./accounts { all_accounted_for, objection }
+import ./comparison { Order }
 import ./equation { Equation, Factor, Group, Letter, Mark, SymbolId, Term, has_letter, sum_text }
 import ./fraction { Fraction }
 import ./product { number_term }
@@ -61,6 +62,8 @@ fn sides_at(line: Equation, x: Fraction) -> (Fraction, Fraction) {
 }
 
 pub fn Trial.gap(self) -> Fraction { @left.minus(@right) }
+
+pub fn Trial.order(self) -> Order { @left.order(@right) }
 
 table Phase  | move: Move {
   substitute | :substitute

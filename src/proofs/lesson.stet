@@ -8,8 +8,14 @@ proof fn shows_trial(chapter: Chapter, trial: Trial, original: Equation) {
   }
 
   require ends_at_numbers(original, trial.steps)
-  require chapter.steps == trial.steps, chapter.holds == (trial.left == trial.right)
-  require chapter.outcome == some(if chapter.holds { :states(:equal) } else { :differs })
+  require chapter.steps == trial.steps, chapter.holds == original.comparison.allows(trial.order())
+  require chapter.outcome == some(
+    if original.comparison is :equal and not chapter.holds {
+      :differs
+    } else {
+      :states(trial.order().comparison)
+    }
+  )
   claim tries(chapter, original, trial.x)
 
   x = trial.x
