@@ -1,5 +1,10 @@
 #!/usr/bin/env python3
-"""Checks what the built program prints against Python's own fractions, on random equations."""
+"""Checks what the built program prints against Python's own fractions, on random equations.
+
+Each is then run again as an inequality, and its lesson is compared with the equation's.
+"""
+import math
+import operator
 import os
 import random
 import re
@@ -10,7 +15,13 @@ from xml.etree import ElementTree
 SVG = "{http://www.w3.org/2000/svg}"
 rng = random.Random(1)
 spelling = random.Random(2)
+signs = random.Random(3)
 headlines = set()
+turning_headlines = set()
+
+SIGN = "[<>≤≥]\\??|[=≟≠]"
+TESTS = {"<": operator.lt, ">": operator.gt, "≤": operator.le, "≥": operator.ge}
+TURNED = {"<": ">", ">": "<", "≤": "≥", "≥": "≤"}
 
 
 def run(*arguments):
@@ -53,7 +64,7 @@ def value(side, x):
 
 
 def sides(line, x):
-    return [value(side, x) for side in re.split("[=≟≠]", line)]
+    return [value(side, x) for side in re.split(SIGN, line)]
 
 
 def solutions(line):
@@ -123,7 +134,7 @@ def check_captions(chapter):
     for before, caption, after in zip(rows[::2], rows[1::2], rows[2::2]):
         headline, phrases = caption.strip().removesuffix(".").split(": ")
         headlines.add(headline)
-        assert re.split("[=≟≠]", before) != re.split("[=≟≠]", after), f"{after} is repeated"
+        assert re.split(SIGN, before) != re.split(SIGN, after), f"{after} is repeated"
         for phrase in phrases.split("; "):
             assert all(phrase_holds(headline, phrase, before, after, x) for x in (0, 1)), phrase
 
@@ -172,6 +183,101 @@ def check_text(typed, text, expected):
     }.get(expected, f"The only solution is x = {expected}.\n")
 
 
+def sign_in(line):
+    return re.search(SIGN, line)[0]
+
+
+def holds(line, x):
+    return TESTS[sign_in(line)](*sides(line, x))
+
+
+def ray(line):
+    """Returns an inequality's solutions as a sign and a boundary, by trying numbers in it."""
+    boundary = solutions(line)
+    if type(boundary) is str:
+        return "every" if holds(line, 0) else "none"
+    around = [holds(line, boundary + step) for step in (-1, 0, 1)]
+    [sign] = [sign for sign, test in TESTS.items() if around == [test(n, 0) for n in (-1, 0, 1)]]
+    return sign, boundary
+
+
+def check_turns(rows, plain_rows):
+    """Compares the lines and captions of the solving with those for the equation."""
+    assert [re.sub(SIGN, "=", line) for line in rows[::2]] == plain_rows[::2]
+    for before, caption, plain, after in zip(rows[::2], rows[1::2], plain_rows[1::2], rows[2::2]):
+        sign = sign_in(before)
+        turning = f"{sign} turns into {TURNED[sign]}."
+        if plain.startswith("  Swap the sides"):
+            assert caption == f"  Swap the sides: read backward, {turning}", caption
+        elif re.search("(divide|multiply) both sides by −", plain):
+            assert caption == f"{plain[:-1]}, which is negative, so {turning}", caption
+        else:
+            assert caption == plain and sign_in(after) == sign, caption
+            continue
+        assert sign_in(after) == TURNED[sign], after
+        turning_headlines.add(caption.split(":")[0])
+
+
+def check_trial(typed, chapter, x, ending):
+    assert chapter.startswith(f"Check x = {written(x)}\n"), chapter
+    sign, (left, right) = sign_in(typed), sides(typed, x)
+    lines = re.findall(r"^      (.*)", chapter, re.M)
+    assert all(sides(line, x) == [left, right] for line in lines), chapter
+    assert [sign_in(line) for line in lines[:-1]] == [sign] + [sign + "?"] * (len(lines) - 2)
+
+    last, closing = check_captions(chapter)
+    found = "<" if left < right else ">" if left > right else "="
+    assert last == written(f"{left} {found} {right}"), last
+    verb, truth = ("works", "true") if holds(typed, x) else ("doesn't work", "false")
+    assert closing == written(f"{x} {verb}: {left} {sign} {right} is {truth}{ending}."), closing
+
+
+def check_inequality(typed, text, equation_text):
+    expected = ray(typed)
+    solving, *checks, verdict = text.split("\n\n")
+    _, *rows, closing = solving.split("\n")
+    assert all(ray(line) == expected for line in rows[::2]), solving
+    check_turns(rows, equation_text.split("\n\n")[0].split("\n")[1:-1])
+
+    if type(expected) is str:
+        headline, truth, answer = {
+            "none": ("No solution", "false", "There is no solution"),
+            "every": ("Every number works", "true", "Every number is a solution"),
+        }[expected]
+        assert closing == f"  {headline}: {rows[-1].strip()} is {truth}, whatever x is.", closing
+        trials = [(1, ""), (2, ", and the gap between the sides never changes")] * ("x" in typed)
+    else:
+        sign, boundary = expected
+        words, interval, beyond = {
+            "<": ("less than", f"(−∞, {boundary})", math.ceil(boundary) - 1),
+            "≤": ("at most", f"(−∞, {boundary}]", math.ceil(boundary) - 1),
+            ">": ("greater than", f"({boundary}, ∞)", math.floor(boundary) + 1),
+            "≥": ("at least", f"[{boundary}, ∞)", math.floor(boundary) + 1),
+        }[sign]
+        assert closing == f"  Solved: x has to be {words} {written(boundary)}.", closing
+        answer = written(f"The solutions are x {sign} {boundary}, the interval {interval}")
+        trials = [(boundary, ""), (beyond, "")]
+
+    assert verdict == f"{answer}.\n" and len(checks) == len(trials), verdict
+    for chapter, (x, ending) in zip(checks, trials):
+        check_trial(typed, chapter, x, ending)
+    return expected if type(expected) is str else expected[0]
+
+
+def check_as_inequality(equation, sign):
+    """Returns which kind of inequality it was."""
+    typed = equation.replace("=", sign)
+    plain, printed = run("--text", equation), run("--text", typed)
+    assert printed.returncode == plain.returncode, printed.stderr
+    assert printed.stderr == plain.stderr.replace("=", sign)
+    if plain.returncode != 0:
+        return "refused"
+
+    picture = run(typed.replace("≤", "<=").replace("≥", ">=")).stdout
+    assert ElementTree.fromstring(picture).find(SVG + "desc").text == printed.stdout
+    return check_inequality(typed, printed.stdout, plain.stdout)
+
+
 def check(typed):
     """Returns which kind of equation it was."""
     printed = run(typed)
@@ -189,14 +295,18 @@ def check(typed):
     return expected if type(expected) is str else "one"
 
 
-kinds = set()
+kinds, inequality_kinds = set(), set()
 for _ in range(int(os.environ.get("EQUATIONS", 400))):
     left = random_sum(2, True)
     equation = f"{left}={left if rng.random() < 0.05 else random_sum(2, True)}"
+    sign = signs.choice("<>≤≥")
     try:
         kinds.add(check(equation))
+        inequality_kinds.add(check_as_inequality(equation, sign))
     except AssertionError as error:
-        raise SystemExit(f"wrong output for {equation}: {error}")
+        raise SystemExit(f"wrong output for {equation}, or for it with {sign}: {error}")
 
 assert kinds == {"one", "none", "every", "refused"}, kinds
+assert inequality_kinds == {*"<>≤≥", "none", "every", "refused"}, inequality_kinds
+assert len(turning_headlines) == 3, turning_headlines
 assert len(headlines) == 15, f"some kind of step was never taken: {headlines}"
