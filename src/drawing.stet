@@ -74,12 +74,24 @@ pub fn relation(kind: Relation) -> Html {
   }
 }
 
-table path_of(comparison: Comparison) -> Str {
+// A sign and its turned form mirror each other point by point, so that one can turn into the other.
+pub table path_of(comparison: Comparison) -> Literal {
   :equal    => "M-27 -11h54M-27 11h54"
   :less     => "M27 -24L-27 0L27 24"
   :greater  => "M-27 -24L27 0L-27 24"
   :at_most  => "M27 -29L-27 -9L27 11M27 29L-27 29"
   :at_least => "M-27 -29L27 -9L-27 11M-27 29L27 29"
+}
+
+// `changes` animates the sign.
+pub fn turning_sign(comparison: Comparison, changes: Html) -> Html {
+  "<path class='stroke' d='{path_of(comparison)}'>{changes}</path>"
+}
+
+// Goes behind a sign that turns, which is the doing of the step's first action.
+pub fn sign_chip() -> Html {
+  accent = accent_of(0)
+  "<rect x='-46' y='-50' width='92' height='100' rx='16' fill='{accent.pale}' stroke='{accent.strong}' stroke-width='4'/>"
 }
 
 pub fn row(line: Row, kind: Relation) -> Html {

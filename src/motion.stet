@@ -27,11 +27,13 @@ pub data Motion {
   trails: List<Trail> = [],
   struck: List<Bounds> = [],  // what's crossed out in the old line
   newcomer: Glyph? = none,    // a number that the step brings in, between the lines
+  turns_sign: Bool = false,
 }
 
 // `pitch` is the distance between the two lines.
 pub fn Motion.plan(before: Row, step: Step, after: Row, pitch: Int) -> Motion {
   var cast = Cast.new(before, step, after, pitch), motion = Motion { newcomer: cast.newcomer() }
+  motion.turns_sign = after.comparison != before.comparison
   for glyph in cast.new_line { motion.flights += cast.flights_to(glyph) }
 
   old_runs = runs(cast.old_line, glyph => cast.role_in_old(glyph))

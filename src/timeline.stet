@@ -50,6 +50,11 @@ pub fn Scene.change(self, attribute: Literal, from: Int, to: Int, span: Span) ->
   @animation("animate", "attributeName='{attribute}' values='{values}' {span.easing()}")
 }
 
+// The same for a path's shape. Both paths need the same commands, in the same order.
+pub fn Scene.reshape(self, from: Literal, to: Literal, span: Span) -> Html {
+  @animation("animate", "attributeName='d' values='{from};{from};{to};{to}' {span.easing()}")
+}
+
 // Rises steadily from 0 to `to`, over the whole scene.
 pub fn Scene.fill(self, attribute: Literal, to: Int) -> Html {
   @animation("animate", "attributeName='{attribute}' from='0' to='{to}'")

@@ -1,6 +1,7 @@
 // Animates one step. Its terms are highlighted in the old line, the rest of the line drops into
 // place below, and then the highlighted terms fly down to join it, leaving trails.
 import markup
+import ./comparison { Comparison }
 import ./drawing
 import ./equation { Equation }
 import ./lesson { Relation }
@@ -34,7 +35,19 @@ pub fn transition(scene: Scene, before: Line, after: Line, motion: Motion, pitch
   flying_chips: List<Html> = motion.trails.map(each => flying_chip(scene, each, route))
   strikes: List<Html> = motion.struck.map(drawing.strike)
   old_line = before.picture()
-  highlights: Html = "{trails}{chips}{flying_chips}"
+  down = Point { x: 0, y: pitch }
+  sign_chips: List<Html> = if motion.turns_sign {
+    [drawing.sign_chip(), scene.move(making_way, down, drawing.sign_chip())]
+  } else {
+    []
+  }
+
+  highlights: Html = "{trails}{chips}{flying_chips}{sign_chips}"
+  sign = if motion.turns_sign {
+    turning_over(scene, before.row.comparison, after.row.comparison)
+  } else {
+    relation(scene, before.relation, after.relation)
+  }
 
   backdrop = if motion.newcomer is some(newcomer) {
     arriving = Span { from: 27, to: 33 }
@@ -48,15 +61,23 @@ pub fn transition(scene: Scene, before: Line, after: Line, motion: Motion, pitch
 
   Html.join([
     scene.fade_out(clearing, "{backdrop}{scene.fade_in(striking, Html.join(strikes))}"),
-    relation(scene, before.relation, after.relation, pitch),
+    scene.move(making_way, down, sign),
     flights(scene, motion.flights.filter(flight => not flight.is_active), making_way, :from_a_line),
     flights(scene, motion.flights.filter(flight => flight.is_active), flying, route),
   ])
 }
 
-fn relation(scene: Scene, before: Relation, after: Relation, pitch: Int) -> Html {
+// The sign has dropped into the new line by then, so it's in the clear while the terms fly.
+fn turning_over(scene: Scene, before: Comparison, after: Comparison) -> Html {
+  drawing.turning_sign(
+    before,
+    scene.reshape(drawing.path_of(before), drawing.path_of(after), flying),
+  )
+}
+
+fn relation(scene: Scene, before: Relation, after: Relation) -> Html {
   settling = Span { from: flying.to, to: flying.to + 8 }
-  sign = match (before, after) {
+  match (before, after) {
     (_, _) if before == after => drawing.relation(after)
     else => {
       // A check is a question from its first step until both sides are known.
@@ -67,8 +88,6 @@ fn relation(scene: Scene, before: Relation, after: Relation, pitch: Int) -> Html
       ])
     }
   }
-
-  scene.move(making_way, Point { x: 0, y: pitch }, sign)
 }
 
 // The glyphs that show in the same way share one fade. What they turn into fades in as they fade

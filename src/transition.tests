@@ -1,9 +1,10 @@
 // These tests follow each number and letter through a step, frame by frame, in the finished SVG.
+import ./comparison { Comparison }
 import ./equation { SymbolId }
 import ./film { film }
 import ./lesson { Lesson }
 import ./parser
-import ./reader { Reading, looks_like }
+import ./reader { Reading, comparison_in, looks_like }
 import ./samples { Expression }
 import ./screen { Band, arrived }
 import ./step { Move, Stage, Step }
@@ -43,7 +44,8 @@ fn Footage.new(movie: Movie, scene: Size, before: Stage, step: Step) -> Footage 
 }
 
 fn by_id(stage: Stage, seen: Reading) -> Map<SymbolId, Painted> {
-  expect seen.equation == stage.equation
+  // The last line of a check has another sign than the one that was typed.
+  expect seen.equation.left == stage.equation.left and seen.equation.right == stage.equation.right
   var shapes = Map<SymbolId, Painted>()
   for id, symbol in stage.symbols {
     if symbol.kind.is_quantity() { shapes[id] = seen.quantities[shapes.size] }
@@ -176,6 +178,43 @@ fn expect_followed(footage: Footage, step: Step) {
   }
 }
 
+// The sign that ends up in the new line, in each frame.
+fn Footage.sign(self) -> Track {
+  [sign] = Band.lower_line.ink(@last()).filter(shape => comparison_in(shape) is not none)
+    else panic("the new line has one sign")
+  @frames.filter_map(frame => frame.first_where(shape => shape.element == sign.element))
+}
+
+fn is_highlighted(sign: Painted, frame: [Painted]) -> Bool {
+  frame.any(
+    chip => chip.color == drawing.accent_of(0).pale
+      and chip.opacity > 0.99
+      and chip.box.holds(sign.box)
+      and chip.box.center().distance(sign.box.center()) < 0.01
+  )
+}
+
+// A sign that turns narrows to its edge and opens out the other way, highlighted all the while.
+fn expect_sign_followed(footage: Footage, before: Comparison, after: Comparison) {
+  track = footage.sign()
+  expect track.size == footage.frames.size and track.all(sign => sign.opacity > 0.99)
+
+  var seen = track.filter_map(comparison_in)
+  seen.dedup()
+  widths =
+    track.map(sign => (sign.box.right - sign.box.left) / (track[0].box.right - track[0].box.left))
+  narrowed = List.filled_by(track.size, i => i).filter(i => widths[i] < 0.99)
+  if before == after {
+    expect seen == [before] and narrowed.is_empty()
+    expect not is_highlighted(track[frame_count], footage.last())
+    return
+  }
+
+  expect seen == [before, after] and narrowed.size >= 6 and widths.any(width => width < 0.2)
+  for i in under_way(track) + narrowed { expect is_highlighted(track[i], footage.frames[i]) }
+  expect is_highlighted(track[0], footage.last())
+}
+
 fn follow(typed: Str) {
   lesson = Lesson.new(parser.parse(typed))
   movie = Movie.new(film(lesson, 5s))
@@ -186,6 +225,10 @@ fn follow(typed: Str) {
       footage = Footage.new(movie, opening + 1 + index, before, step)
       expect_captioned(footage, step)
       expect_followed(footage, step)
+      if chapter.outcome is none {
+        expect_sign_followed(footage, before.equation.comparison, step.after.equation.comparison)
+      }
+
       before = step.after
     }
 
@@ -199,6 +242,10 @@ const examples: List<Text> = [
   "1 = -x",
   "x = x",
   "0.1/(1/2 - 0) = x",  // a trail passes behind another action's highlight
+  "1/2 <= 1 - x/3",
+  "2 > -x",
+  "-2x < 1",
+  "-x >= 0",
 ]
 
 test "the examples have every kind of step" {
@@ -211,9 +258,13 @@ test "each number and letter can be followed to where it goes, under its caption
   follow(each(examples))
 }
 
-test "so can those of a generated equation" (left: Expression, right: Expression) {
+test "so can those of a generated equation or inequality" (
+  left: Expression,
+  comparison: Comparison,
+  right: Expression,
+) {
   set_time_limit(120s)
-  follow("{left.typed()} = {right.typed()}")
+  follow("{left.typed()} {comparison.sign} {right.typed()}")
 }
 
 test "two numbers don't vanish before their total appears" {

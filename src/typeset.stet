@@ -1,5 +1,6 @@
-// Lays out one line. Lengths are in hundredths of the type size, and y grows downward. The equals
-// sign is at the origin, so that lines can be stacked with their equals signs aligned.
+// Lays out one line. Lengths are in hundredths of the type size, and y grows downward. The sign of
+// comparison is at the origin, so that lines can be stacked with their signs aligned.
+import ./comparison { Comparison }
 import ./equation { Equation, Factor, Mark, SymbolId, Term }
 
 pub data Point { x: Int, y: Int }
@@ -75,7 +76,7 @@ pub fn Bounds.height(self) -> Int { @bottom - @top }
 pub fn Bounds.center(self) -> Point { Point { x: (@left + @right) / 2, y: (@top + @bottom) / 2 } }
 
 // Its glyphs are in reading order.
-pub data Row { glyphs: List<Glyph>, bounds: Bounds }
+pub data Row { glyphs: List<Glyph>, comparison: Comparison, bounds: Bounds }
 
 const text_height = 92
 const sign_width = 56
@@ -99,7 +100,7 @@ pub fn typeset(equation: Equation) -> Row {
     bottom: line.below,
   }
 
-  Row { glyphs: take line.glyphs, bounds }
+  Row { glyphs: take line.glyphs, comparison: equation.comparison, bounds }
 }
 
 // Glyphs that run rightward from x = 0, and reach this far above and below y = 0.

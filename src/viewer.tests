@@ -219,6 +219,25 @@ fn Animation.value(self, values: [F64], time: F64) -> F64 {
   values[next - 1] + share * (values[next] - values[next - 1])
 }
 
+// Each point moves by itself. A browser would jump between paths whose commands differ.
+fn Animation.path(self, time: F64) -> Text {
+  keys = text_of(@properties, "values").split(';').list()
+  commands = keys.map(key => key.char_list().filter(c => c is 'a'..='z' | 'A'..='Z'))
+  if not commands.all(each => each == commands[0]) { panic("the paths' commands differ") }
+
+  paths = keys.map(subpaths)
+  var path = ""
+  for part, spots in paths[0] {
+    for index in 0..spots.size {
+      x = @value(paths.map(each => each[part][index].x), time)
+      y = @value(paths.map(each => each[part][index].y), time)
+      path.add("{if index == 0 { "M" } else { "L" }}{x.to_fixed(6)} {y.to_fixed(6)}")
+    }
+  }
+
+  path
+}
+
 // How an element's own units map to the screen, and how faded it is.
 data View { shift: Spot = Spot { x: 0.0, y: 0.0 }, scale: F64 = 1.0, opacity: F64 = 1.0 }
 
@@ -245,6 +264,8 @@ fn Element.paint(self, time: F64, take view: View, edit shapes: List<Painted>) {
     if given.get("path") is some(path) {
       spot = along(subpaths(path)[0], animation.value(numbers(text_of(given, "keypoints")), time))
       view.shift = view.place(spot.x, spot.y)
+    } else if text_of(given, "attributename") == "d" {
+      now["d"] = animation.path(time)
     } else if given.has("from") or given.has("values") {
       values = if given.get("values") is some(list) {
         "{list}"
@@ -300,7 +321,7 @@ fn Element.shape(self, now: Properties, view: View) -> List<Painted> {
       (:disc, [view.place(x - r, y - r), view.place(x + r, y + r)])
     }
     else => {
-      paths = subpaths(text_of(@properties, "d"))
+      paths = subpaths(@get(now, "d") else panic("d is missing"))
         .map(path => path.map(spot => view.place(spot.x, spot.y)))
       if is_filled and paths is [path] and path.size > 2 {
         (:outline(path), path)

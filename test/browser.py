@@ -8,7 +8,12 @@ import shutil
 import subprocess
 import sys
 
-EQUATIONS = ["2(x + 1)/3 - x/4 = 0.5 - (x - 2)", "4 + x - 4 = x + 1"]
+EQUATIONS = [
+    "2(x + 1)/3 - x/4 = 0.5 - (x - 2)",
+    "4 + x - 4 = x + 1",
+    "1/2 <= 1 - x/3",
+    "4 - n < 6",
+]
 OPTIONS = [
     "--headless",
     "--no-sandbox",  # It only opens our own page, and can't otherwise run as root.
@@ -35,6 +40,11 @@ function symbol(shape) {
   if (shape.matches("text")) return shape.textContent;
   if (shape.matches("circle")) return "dot";
   const { width, height } = shape.getBBox();
+
+  // A wedge starts at its open end, and is longer if it has a bar under it.
+  const length = shape.getTotalLength();
+  const [opensLeft, opensRight] = length > 150 ? "≥≤" : "><";
+  if (height > 30 && length > 110) return shape.getPointAtLength(0).x < 0 ? opensLeft : opensRight;
   return height == 0 ? "dash" : width == height ? "plus" : height < width ? "equals" : "slash";
 }
 
