@@ -1,5 +1,6 @@
 // Puts a lesson's scenes in order, and writes them as one looping SVG of 1280 by 720.
 import markup
+import ./axis { axis }
 import ./caption { Phrase, caption }
 import ./drawing
 import ./lesson { Caption, Chapter, Lesson }
@@ -103,27 +104,41 @@ fn Reel.add_closing(edit self, chapter: Chapter, board: Board, line: Line) {
   @scenes.push(scene.show("{header(chapter.title, "")}{content}"))
 }
 
+// How far down the parts of the last scene are.
+table Layout        | question_bottom: Int | answer_bottom: Int | words_baseline: Int {
+  roomy             | 300                  | 540                | 440
+  above_number_line | 230                  | 420                | 355
+}
+
 fn verdict(scene: Scene, lesson: Lesson) -> Html {
   original = Line.of(lesson.original.equation)
-  question_space = Bounds { left: 60, top: 110, right: 1220, bottom: 300 }
+  layout: Layout = if lesson.number_line is none { :roomy } else { :above_number_line }
+  question_space = Bounds { left: 60, top: 110, right: 1220, bottom: layout.question_bottom }
   question = drawing.fitted(original.picture(), original.row.bounds, question_space, largest_scale)
 
   answer: Html = match lesson.answer {
     :line(stage) => {
       line = Line.of(stage.equation)
       framed: Html = "{drawing.frame(line.row.bounds, drawing.green)}{line.picture()}"
-      space = Bounds { left: 60, top: 320, right: 1220, bottom: 540 }
+      space = Bounds {
+        left: 60,
+        top: layout.question_bottom + 20,
+        right: 1220,
+        bottom: layout.answer_bottom,
+      }
+
       drawing.fitted(framed, line.row.bounds.grown(40), space, 0.9)
     }
-    :words(words) => "<text x='640' y='440' font-size='64' font-weight='bold' fill='{drawing.blue.strong}'>{words}</text>"
+    :words(words) => "<text x='640' y='{layout.words_baseline}' font-size='64' font-weight='bold' fill='{drawing.blue.strong}'>{words}</text>"
   }
 
+  number_line: Html = if lesson.number_line is some(line) { axis(line) } else { "" }
   words = plain_caption(Caption {
     headline: lesson.verdict,
     detail: "every step kept the solutions the same",
   })
 
-  scene.fade_in(entering, "{header("Answer", "")}{question}{answer}{words}")
+  scene.fade_in(entering, "{header("Answer", "")}{question}{answer}{number_line}{words}")
 }
 
 fn header(title: Str, count: Str) -> Html {

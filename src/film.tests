@@ -121,10 +121,16 @@ fn watch_chapter(movie: Movie, first_scene: Size, chapter: Chapter, original: Eq
   scene + 1
 }
 
-// The answer is all that's below the question.
-fn answer_in(frame: [Painted]) -> Text {
-  shapes = ink_between(frame, Band.upper_line.bottom, Band.board.bottom)
-  if shapes.is_empty() { return Band.lower_line.text(frame) }
+// Returns where the last scene has its question and its answer.
+fn last_bands(equation: Equation) -> (Band, Band) {
+  if equation.is_inequality() { (:question, :answer) } else { (:upper_line, :lower_line) }
+}
+
+// The answer is all that's below the question, and above any number line.
+fn answer_in(frame: [Painted], equation: Equation) -> Text {
+  (question, answer) = last_bands(equation)
+  shapes = ink_between(frame, question.bottom, answer.bottom)
+  if shapes.is_empty() { return answer.text(frame) }
   seen = read_line(shapes)
   seen.equation.text_with(seen.relation.sign())
 }
@@ -139,9 +145,9 @@ fn watch(typed: Str, step_time: Duration) {
 
   expect movie.cuts.size == scene + 2
   for frame in [movie.frame(scene, 50.0), movie.frame(scene, 100.0), movie.still()] {
-    expect is_stated(Band.upper_line.line(frame), lesson.original.equation)
+    expect is_stated(last_bands(lesson.original.equation).0.line(frame), lesson.original.equation)
     expect Band.caption.text(frame).starts_with("{lesson.verdict} ")
-    expect answer_in(frame) == match lesson.answer {
+    expect answer_in(frame, lesson.original.equation) == match lesson.answer {
       :line(stage) => stage.equation.text()
       :words(words) => words
     }
@@ -160,8 +166,9 @@ test "so does each scene for a generated equation or inequality" (
 }
 
 fn last_scene(typed: Str) -> Text {
-  frame = Movie.new(film(Lesson.new(parser.parse(typed)), 5s)).still()
-  "{answer_in(frame)} | {Band.caption.text(frame).cut_text(" every step").0}"
+  equation = parser.parse(typed)
+  frame = Movie.new(film(Lesson.new(equation), 5s)).still()
+  "{answer_in(frame, equation)} | {Band.caption.text(frame).cut_text(" every step").0}"
 }
 
 test last_scene {

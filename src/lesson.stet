@@ -3,6 +3,7 @@ import ./accounts { all_accounted_for }
 import ./comparison { Comparison }
 import ./equation { Equation }
 import ./fraction { Fraction }
+import ./number_line { NumberLine }
 import ./ray { Ray }
 import ./solutions { Solutions, sum_value, truth }
 import ./solver
@@ -48,7 +49,13 @@ pub fn Chapter.relation_after(self, index: Size) -> Relation {
 // The line that gives the solutions, or a few words if they're none or all of the numbers.
 pub type Answer = line(Stage) | words(Text)
 
-pub data Lesson { original: Stage, chapters: List<Chapter>, answer: Answer, verdict: Text }
+pub data Lesson {
+  original: Stage,
+  chapters: List<Chapter>,
+  answer: Answer,
+  number_line: NumberLine?,  // only for an inequality
+  verdict: Text,
+}
 
 pub fn Lesson.new(equation: Equation) -> Lesson {
   claim teaches(result, equation)
@@ -68,6 +75,13 @@ pub fn Lesson.new(equation: Equation) -> Lesson {
     }
   }
 
+  // An inequality has a number line, which shows just the numbers that make it true.
+  claim if result.number_line is some(line) {
+    every x: Fraction { truth(equation, x) == some(line.includes(x)) }
+  } else {
+    equation.comparison is :equal
+  }
+
   working = solver.solve(equation)
   letter = working.first.equation.letter()
   chapters: List<Chapter> = [solving(working, letter else 'x')] + checks(working, letter)
@@ -79,8 +93,14 @@ pub fn Lesson.new(equation: Equation) -> Lesson {
     :every_number => (:words("Every number"), "Every number is a solution")
   }
 
+  number_line: NumberLine? = if equation.is_inequality() {
+    NumberLine.of(working.solutions)
+  } else {
+    none
+  }
+
   spec solutions = working.solutions
-  lesson = Lesson { original: working.first, chapters, answer, verdict }
+  lesson = Lesson { original: working.first, chapters, answer, number_line, verdict }
   prove presents(lesson, equation, solutions)
   lesson
 }

@@ -11,6 +11,11 @@ pub table Band  | top: F64 | bottom: F64 {
   between_lines | 310.0    | 350.0
   lower_line    | 350.0    | 564.0
   caption       | 564.0    | 714.0
+
+  // The last scene of an inequality
+  question      | 90.0     | 240.0
+  answer        | 240.0    | 430.0
+  number_line   | 430.0    | 564.0
 }
 
 // In percent of a step's scene. At `arrived`, both lines are at rest, and nothing's been cleared.

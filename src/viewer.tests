@@ -36,7 +36,15 @@ pub type Figure =
   | panel
 
 // One shape on the screen. `element` is the same in every frame, and a higher one is in front.
-pub data Painted { element: Size, figure: Figure, box: Box, color: Text, opacity: F64 }
+// of its stroke
+pub data Painted {
+  element: Size,
+  figure: Figure,
+  box: Box,
+  color: Text,
+  opacity: F64,
+  thickness: F64 = 0.0,
+}
 
 // `cuts` are the times in milliseconds at which a scene begins or ends.
 pub type Movie { root: Element, pub readonly cuts: List<Int> }
@@ -336,7 +344,13 @@ fn Element.shape(self, now: Properties, view: View) -> List<Painted> {
 
   box = box_around(spots)
   if color == "none" or (box.left == box.right and box.top == box.bottom) { return [] }
-  [Painted { element: @id, figure, box, color, opacity }]
+  thickness = if @color("stroke") == "none" {
+    0.0
+  } else {
+    view.scale * @number(now, "stroke-width", 1.0)
+  }
+
+  [Painted { element: @id, figure, box, color, opacity, thickness }]
 }
 
 // Each span of a text is a shape of its own. A character is taken to be half as wide as the type

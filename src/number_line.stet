@@ -1,0 +1,38 @@
+// What a number line shows of the solutions.
+import ./comparison { order_between }
+import ./fraction { Fraction }
+import ./solutions { Solutions }
+
+pub type Dot = hollow | filled
+
+// `middle` is the boundary, or zero if there's none.
+pub data NumberLine { middle: Fraction, dot: Dot?, shades_left: Bool, shades_right: Bool }
+
+// True if a student would read x as a solution.
+pub spec fn NumberLine.includes(self, x: Fraction) -> Bool {
+  match order_between(
+    x.top.value() * @middle.bottom.value(),
+    @middle.top.value() * x.bottom.value(),
+  ) {
+    :below => @shades_left
+    :above => @shades_right
+    :level => if @dot is some(dot) { dot is :filled } else { @shades_left or @shades_right }
+  }
+}
+
+pub fn NumberLine.of(solutions: Solutions) -> NumberLine {
+  claim every x: Fraction { result.includes(x) == solutions.has(x) }
+
+  zero = Fraction.from_int(0)
+  match solutions {
+    :only(middle) => NumberLine { middle, dot: :filled, shades_left: false, shades_right: false }
+    :ray(ray) => NumberLine {
+      middle: ray.boundary,
+      dot: if ray.has_boundary() { :filled } else { :hollow },
+      shades_left: not ray.goes_up(),
+      shades_right: ray.goes_up(),
+    }
+    :no_number => NumberLine { middle: zero, dot: none, shades_left: false, shades_right: false }
+    :every_number => NumberLine { middle: zero, dot: none, shades_left: true, shades_right: true }
+  }
+}
