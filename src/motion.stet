@@ -34,7 +34,9 @@ pub data Motion {
 pub fn Motion.plan(before: Row, step: Step, after: Row, pitch: Int) -> Motion {
   var cast = Cast.new(before, step, after, pitch), motion = Motion { newcomer: cast.newcomer() }
   motion.turns_sign = after.comparison != before.comparison
-  for glyph in cast.new_line { motion.flights += cast.flights_to(glyph) }
+  for index, glyph in cast.new_line {
+    motion.flights += cast.flights_to(glyph, after.joined_by(index))
+  }
 
   old_runs = runs(cast.old_line, glyph => cast.role_in_old(glyph))
   motion.chips = old_runs.map(run => run.chip)
@@ -63,7 +65,27 @@ pub fn Motion.plan(before: Row, step: Step, after: Row, pitch: Int) -> Motion {
       .map(glyph => glyph.bounds())
   }
 
+  motion.take_joints_along(before, cast.landings())
   motion
+}
+
+// A bar or a dot that the new line does without still goes along with what it joins, until that
+// merges. It heads for the middle of where they land, which keeps it between them.
+fn Motion.take_joints_along(edit self, before: Row, landings: Map<SymbolId, Bounds>) {
+  has_flight = Set.of(@flights.map(flight => (flight.from, flight.look)))
+  for index, glyph in before.glyphs {
+    if has_flight.has((glyph.center, glyph.look)) { continue }
+    places = before.joined_by(index).filter_map(id => landings.get(id))
+    var area = copy places.first() else continue
+    for place in places { area = area.union(place) }
+    @flights.push(Flight {
+      look: glyph.look,
+      from: glyph.center,
+      to: area.center(),
+      showing: :until_met,
+      is_active: true,
+    })
+  }
 }
 
 // Opposites slide side by side between the lines, and fade there.
@@ -101,6 +123,7 @@ type Cast {
   new_line: List<Glyph>,
   sources: List<List<SymbolId>>,  // by an id in the new line
   action_of: Map<SymbolId, Size> = Map(),
+  dot_before: Map<SymbolId, Glyph> = Map(),  // in the old line, by the next number or letter
   canceled: Set<SymbolId>,
   has_newcomer: Bool = false,
 }
@@ -117,6 +140,10 @@ fn Cast.new(before: Row, step: Step, after: Row, pitch: Int) -> Cast {
 
   for index, action in step.actions {
     for id in action.symbols { cast.action_of[id] = index }
+  }
+
+  for index, glyph in before.glyphs {
+    if glyph.look.shape is :dot { cast.dot_before[before.joined_by(index)[1]] = glyph }
   }
 
   // A new number is shown once, between the lines, and its copies spread out from there.
@@ -149,9 +176,35 @@ fn Cast.sources_of(self, glyph: Glyph) -> List<SymbolId> {
   if glyph.id is some(id) { @sources[id] } else { [] }
 }
 
-fn Cast.flights_to(self, glyph: Glyph) -> List<Flight> {
-  sources = Set.of(@sources_of(glyph)).keys().map(id => @old_line[id])
-  is_active = @role_in_new(glyph) is not :bystander
+// Returns the part of the new line that each symbol of the old one goes to.
+fn Cast.landings(self) -> Map<SymbolId, Bounds> {
+  var landings = Map<SymbolId, Bounds>()
+  for glyph in @new_line {
+    for id in @sources_of(glyph) {
+      edit area = landings.get_or_insert(id, glyph.bounds())
+      area = area.union(glyph.bounds())
+    }
+  }
+
+  landings
+}
+
+// A dot has no id, so it comes from the dot before the number or letter that follows it.
+fn Cast.old_glyphs_for(self, glyph: Glyph, joined: [SymbolId]) -> List<Glyph> {
+  if glyph.look.shape is :dot {
+    @sources[joined[1]].filter_map(id => @dot_before.get(id)).first_items(1)
+  } else {
+    Set.of(@sources_of(glyph)).keys().map(id => @old_line[id])
+  }
+}
+
+// `joined` is what the glyph joins, if it's a bar or a dot. It waits for them if they all fly.
+fn Cast.flights_to(self, glyph: Glyph, joined: [SymbolId]) -> List<Flight> {
+  sources = @old_glyphs_for(glyph, joined)
+  is_active = sources.is_empty()
+    or @role_in_new(glyph) is :actor(_)
+    or (not joined.is_empty()
+      and joined.all(id => @sources[id].any(source => @action_of.has(source))))
   to = glyph.center
   arrival = Flight { look: glyph.look, from: to, to, showing: :once_there, is_active }
   visible = sources.filter(source => source.is_visible())

@@ -51,6 +51,21 @@ test "a common denominator comes in once, and spreads to every term" {
   expect motion.of_shape(:digits("6")).map(six => six.from) == List.filled(3, newcomer.center)
 }
 
+test "12 · 1/2 keeps its dot and its bar until they merge into 6" {
+  motion = first_motion("12 * 1/2 = x")
+  total = motion.of_shape(:digits("6"))[0].to
+  expect motion.of_shape(each(Shape.dot, Shape.bar)) is [joint]
+    and joint.to == total
+    and joint.showing is :until_met
+    and joint.is_active
+}
+
+test "a dot that stays flies to its new place, and one between struck numbers stays behind" {
+  expect first_motion("0.5 + 2 * 3 = x").of_shape(:dot)
+    is [Flight { showing: :throughout, is_active: false, .. }]
+  expect first_motion("2 * 3x/6 = 1").of_shape(:dot).is_empty()
+}
+
 test "the flights end as exactly the new line, and leave no number or letter behind" (
   left: Expression,
   right: Expression,

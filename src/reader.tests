@@ -7,7 +7,15 @@ import ./step { Stage }
 import ./viewer { Painted, Spot }
 
 // `quantities` are the shapes of the numbers and letters, in reading order.
-pub data Reading { equation: Equation, relation: Relation, quantities: List<Painted> }
+pub data Reading {
+  equation: Equation,
+  relation: Relation,
+  quantities: List<Painted>,
+  joints: List<Joint>,
+}
+
+// A fraction bar with the numbers and letters above and below it, or a dot with its two neighbors.
+pub data Joint { shape: Painted, joins: List<Painted> }
 
 pub type Unreadable { why: Text }
 
@@ -99,11 +107,12 @@ pub fn read_line(shapes: [Painted]) -> Reading {
     equation: Stage.new(Equation { left, comparison, right }).equation,
     relation,
     quantities: reader.quantities,
+    joints: reader.joints,
   }
 }
 
 // `slack` is how far out of place a shape may be.
-type Reader { slack: F64, quantities: List<Painted> = [] }
+type Reader { slack: F64, quantities: List<Painted> = [], joints: List<Joint> = [] }
 
 // A shape, with what's stacked on it if it's a fraction bar.
 data Item { shape: Painted, above: List<Painted>, below: List<Painted> }
@@ -174,10 +183,12 @@ fn Reader.product(edit self, edit items: List<Item>) -> List<Factor> {
   while items.last() is some(next)
       and not next.is_minus()
       and sign_of(next.shape) is not :plus | :close {
-    has_dot = sign_of(next.shape) is :dot
-    if has_dot { _ = items.pop() }
+    dot: Item? = if sign_of(next.shape) is :dot { items.pop() } else { none }
+    start = @quantities.size
     factor = @factor(edit items)
-    if not has_dot and factor is :number(_) | :quotient(_) {
+    if dot is some(item) {
+      @joints.push(Joint { shape: item.shape, joins: @quantities[start - 1..start + 1] })
+    } else if factor is :number(_) | :quotient(_) {
       fail Unreadable { why: "a dot is missing" }
     }
 
@@ -194,7 +205,12 @@ fn Reader.factor(edit self, edit items: List<Item>) -> Factor {
       @quantities.push(item.shape)
       parser.parse("{word} = 0").left[0].factors[0]
     }
-    :dash => :quotient(Quotient { top: @row(item.above, none), bottom: @row(item.below, none) })
+    :dash => {
+      start = @quantities.size
+      quotient = Quotient { top: @row(item.above, none), bottom: @row(item.below, none) }
+      @joints.push(Joint { shape: item.shape, joins: @quantities[start..] })
+      :quotient(quotient)
+    }
     :open => {
       terms = @sum(edit items)
       if items.pop() is none { fail Unreadable { why: "a parenthesis isn't closed" } }

@@ -4,7 +4,7 @@ import ./equation { SymbolId }
 import ./film { film }
 import ./lesson { Lesson }
 import ./parser
-import ./reader { Reading, comparison_in, looks_like }
+import ./reader { Joint, Reading, comparison_in, looks_like }
 import ./samples { Expression }
 import ./screen { Band, arrived }
 import ./step { Move, Stage, Step }
@@ -19,6 +19,8 @@ type Footage {
   tracks: List<Track>,               // of the numbers and letters
   old_line: Map<SymbolId, Painted>,  // the same
   new_line: Map<SymbolId, Painted>,
+  joints: List<Joint>,        // in the old line
+  joint_tracks: List<Track>,  // of whatever may be a bar or a dot
 }
 
 const frame_count = 50
@@ -30,7 +32,11 @@ fn Footage.new(movie: Movie, scene: Size, before: Stage, step: Step) -> Footage 
     frame = visible(shapes)
     seen = Set.of(frame.map(shape => shape.element))
     for shape in shapes {
-      if shape.figure is not :words(_, _) or shape.color != drawing.ink { continue }
+      if shape.figure is not :words(_, _) | :disc | :strokes([[_, _]])
+          or shape.color != drawing.ink {
+        continue
+      }
+
       opacity = if seen.has(shape.element) { shape.opacity } else { 0.0 }
       tracks.get_or_insert(shape.element, []).push(Painted { ..shape, opacity })
     }
@@ -38,9 +44,16 @@ fn Footage.new(movie: Movie, scene: Size, before: Stage, step: Step) -> Footage 
     frames.push(frame)
   }
 
-  old_line = by_id(before, Band.upper_line.line(frames[frame_count]))
+  upper_line = Band.upper_line.line(frames[frame_count])
   new_line = by_id(step.after, Band.lower_line.line(frames[frame_count]))
-  Footage { frames, tracks: tracks.values(), old_line, new_line }
+  Footage {
+    frames,
+    tracks: tracks.values().filter(track => track[0].figure is :words(_, _)),
+    old_line: by_id(before, upper_line),
+    new_line,
+    joints: upper_line.joints,
+    joint_tracks: tracks.values().filter(track => track[0].figure is not :words(_, _)),
+  }
 }
 
 fn by_id(stage: Stage, seen: Reading) -> Map<SymbolId, Painted> {
@@ -178,6 +191,23 @@ fn expect_followed(footage: Footage, step: Step) {
   }
 }
 
+// Each bar and dot travels when the first of what it joins does. It's in full view until they
+// begin to merge.
+fn expect_joints_kept(footage: Footage) {
+  for joint in footage.joints {
+    company = footage.tracks.filter(
+      track => joint.joins.any(part => looks_like(part, track[0]))
+        and not under_way(track).is_empty()
+    )
+    first = company.min_by(track => under_way(track)[0]) else continue
+    expect footage.joint_tracks.any(
+      track => looks_like(track[0], joint.shape)
+        and under_way(track) == under_way(first)
+        and can_be_followed(track, stays_itself: false)
+    )
+  }
+}
+
 // The sign that ends up in the new line, in each frame.
 fn Footage.sign(self) -> Track {
   [sign] = Band.lower_line.ink(@last()).filter(shape => comparison_in(shape) is not none)
@@ -225,6 +255,7 @@ fn follow(typed: Str) {
       footage = Footage.new(movie, opening + 1 + index, before, step)
       expect_captioned(footage, step)
       expect_followed(footage, step)
+      expect_joints_kept(footage)
       if chapter.outcome is none {
         expect_sign_followed(footage, before.equation.comparison, step.after.equation.comparison)
       }
@@ -242,6 +273,10 @@ const examples: List<Text> = [
   "1 = -x",
   "x = x",
   "0.1/(1/2 - 0) = x",  // a trail passes behind another action's highlight
+  "x/3 + 1/2 = x/4",
+  // the bar and the dots aren't part of the step, but all their numbers are
+  "0.5 * 0.2 = x * 0.5/0.2",
+  "2 * 3x(1 + 2) = 2 * 3x/6",
   "1/2 <= 1 - x/3",
   "2 > -x",
   "-2x < 1",

@@ -35,6 +35,8 @@ pub fn Glyph.is_visible(self) -> Bool { @look.shape is not :unwritten_plus }
 
 pub fn Glyph.is_sign(self) -> Bool { @look.shape is :unwritten_plus | :plus | :minus }
 
+fn Glyph.is_quantity(self) -> Bool { @look.shape is :digits(_) | :letter(_) }
+
 pub data Bounds { left: Int, top: Int, right: Int, bottom: Int }
 
 pub fn Glyph.bounds(self) -> Bounds {
@@ -77,6 +79,28 @@ pub fn Bounds.center(self) -> Point { Point { x: (@left + @right) / 2, y: (@top 
 
 // Its glyphs are in reading order.
 pub data Row { glyphs: List<Glyph>, comparison: Comparison, bounds: Bounds }
+
+// Returns the numbers and letters that the glyph at `index` joins: all those above and below a bar,
+// or the nearest on each side of a dot. Other glyphs join nothing.
+pub fn Row.joined_by(self, index: Size) -> List<SymbolId> {
+  joint = @glyphs[index]
+  (before, after) = (@glyphs[..index], @glyphs[index + 1..])
+  match joint.look.shape {
+    :dot => [
+      before.last_where(glyph => glyph.is_quantity()),
+      after.first_where(glyph => glyph.is_quantity()),
+    ].filter_map(glyph => try (try glyph).id)
+    :bar => {
+      start = before.find_last_where(glyph => glyph.depth <= joint.depth)
+        else panic("a term begins with its sign")
+      end = after.find_where(glyph => glyph.depth <= joint.depth) else after.size
+      @glyphs[start + 1..index + 1 + end]
+        .filter(glyph => glyph.is_quantity())
+        .filter_map(glyph => glyph.id)
+    }
+    else => []
+  }
+}
 
 const text_height = 92
 const sign_width = 56
