@@ -207,6 +207,11 @@ fn Cast.flights_to(self, glyph: Glyph, joined: [SymbolId]) -> List<Flight> {
       and joined.all(id => @sources[id].any(source => @action_of.has(source))))
   to = glyph.center
   arrival = Flight { look: glyph.look, from: to, to, showing: :once_there, is_active }
+  if sources.is_empty() and glyph.look.shape is :bar and @sole_source(joined) is some(whole) {
+    // When 0.5 turns into 1/2 on the way, the bar comes with the digits.
+    return [Flight { ..arrival, from: whole.center, showing: :second_half }]
+  }
+
   visible = sources.filter(source => source.is_visible())
   main = visible.first_where(source => source.look == glyph.look)
     else visible.first()
@@ -237,6 +242,12 @@ fn Cast.flights_to(self, glyph: Glyph, joined: [SymbolId]) -> List<Flight> {
   }
 
   flights
+}
+
+// Returns the old glyph that all of these come from, if there's just one.
+fn Cast.sole_source(self, ids: [SymbolId]) -> Glyph? {
+  [source] = Set.of(ids.flat_map(id => @sources[id])).keys() else return none
+  @old_line[source]
 }
 
 // Punctuation comes from nowhere, and goes along with whatever is around it.

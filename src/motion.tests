@@ -66,6 +66,14 @@ test "a dot that stays flies to its new place, and one between struck numbers st
   expect first_motion("2 * 3x/6 = 1").of_shape(:dot).is_empty()
 }
 
+test "a number that turns into a fraction has its bar as soon as it has its digits" {
+  motion = first_motion("0.5 = x")
+  start = motion.of_shape(:digits("0.5"))[0].from
+  expect motion.of_shape(each(Shape.digits("1"), Shape.bar, Shape.digits("2"))) is [part]
+    and part.from == start
+    and part.showing is :second_half
+}
+
 test "the flights end as exactly the new line, and leave no number or letter behind" (
   left: Expression,
   right: Expression,
