@@ -35,3 +35,16 @@ pub table Comparison.allows(self, order: Order) -> Bool {
   :greater or :at_least           | :above => true
   _                               | _      => false
 }
+
+// The code and the claims share `allows` and `turned`, so this holds them to the usual meanings.
+pub proof fn signs_mean_the_usual(comparison: Comparison, a: Int, b: Int) {
+  claim comparison.allows(order_between(a, b)) == match comparison {
+    :equal => a == b
+    :less => a < b
+    :greater => a > b
+    :at_most => a <= b
+    :at_least => a >= b
+  }
+
+  claim comparison.turned.allows(order_between(b, a)) == comparison.allows(order_between(a, b))
+}

@@ -1,5 +1,5 @@
 // Everything that a student is shown, in order: the solving, the checks and the verdict.
-import ./accounts { all_accounted_for }
+import ./accounts { all_accounted_for, announces_turn }
 import ./comparison { Comparison }
 import ./equation { Equation }
 import ./fraction { Fraction }
@@ -73,6 +73,12 @@ pub fn Lesson.new(equation: Equation) -> Lesson {
         words != "Every number"
       }
     }
+  }
+
+  // The sign never changes from one line of the solving to the next, unless the caption says so.
+  claim result.chapters.first() is some(chapter) and every i in 0..chapter.steps.size {
+    before = if i == 0 { equation } else { chapter.steps[i - 1].after.equation }
+    announces_turn(before.comparison, chapter.steps[i])
   }
 
   // An inequality has a number line, which shows just the numbers that make it true.

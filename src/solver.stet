@@ -24,6 +24,7 @@ pub fn solve(equation: Equation) -> Working {
 
   claim mean_the_same(result.first.equation.left, equation.left)
   claim mean_the_same(result.first.equation.right, equation.right)
+  claim result.first.equation.comparison == equation.comparison
   claim is_finished(result.last().equation, result.solutions)
 
   var working = Working.new(equation)

@@ -36,6 +36,7 @@ pub data Stage { equation: Equation, symbols: List<Symbol> }
 pub fn Stage.new(take equation: Equation) -> Stage {
   claim mean_the_same(result.equation.left, (old equation).left)
   claim mean_the_same(result.equation.right, (old equation).right)
+  claim result.equation.comparison == (old equation).comparison
 
   symbols = number_symbols(edit equation)
   Stage { equation, symbols }

@@ -25,6 +25,7 @@ pub spec fn mean_the_same(first: [Term], second: [Term]) -> Bool {
 pub fn number_symbols(edit equation: Equation) -> List<Symbol> {
   claim mean_the_same(equation.left, old equation.left)
   claim mean_the_same(equation.right, old equation.right)
+  claim equation.comparison == old equation.comparison
 
   var symbols = List<Symbol>()
   number_sum(edit equation.left, edit symbols)

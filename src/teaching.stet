@@ -29,7 +29,9 @@ pub spec fn presents(lesson: Lesson, equation: Equation, solutions: Solutions) -
 // Every line is shown with its own sign and has just these solutions, and the closing words say
 // which they are.
 pub spec fn is_solving(chapter: Chapter, solutions: Solutions) -> Bool {
-  chapter.outcome is none
+  (every i in 0..chapter.steps.size {
+    chapter.relation_after(i) == :states(chapter.steps[i].after.equation.comparison)
+  })
     and (every step in chapter.steps { solutions.solve(step.after.equation) })
     and match solutions {
       :only(_) | :ray(_) => chapter.holds and chapter.closing.headline == "Solved"
@@ -60,6 +62,9 @@ pub spec fn are_checks(chapters: [Chapter], original: Equation, solutions: Solut
 pub spec fn tries(chapter: Chapter, original: Equation, x: Fraction) -> Bool {
   truth(original, x) == some(chapter.holds)
     and order_of_sides(original, x) is some(order)
+    and (every i in 0..chapter.steps.size - 1 {
+      chapter.relation_after(i) == :asks(original.comparison)
+    })
     and chapter.outcome == some(match order {
       :level => :states(:equal)
       _ if original.comparison is :equal => :differs

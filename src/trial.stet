@@ -33,6 +33,7 @@ pub fn Trial.new(first: Stage, x: Fraction) -> Trial {
 
   // Neither side changes its value from one line to the next.
   claim every step in result.steps { has_sides(step.after.equation, x, result.left, result.right) }
+  claim every step in result.steps { step.after.equation.comparison == first.equation.comparison }
   claim all_accounted_for(first, result.steps)
   claim ends_at_numbers(first.equation, result.steps)
 

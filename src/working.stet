@@ -20,6 +20,7 @@ pub fn Working.new(equation: Equation) -> Working {
   claim result.solutions.solve(equation)
   claim mean_the_same(result.first.equation.left, equation.left)
   claim mean_the_same(result.first.equation.right, equation.right)
+  claim result.first.equation.comparison == equation.comparison
 
   solutions = solutions_of(equation) else panic("the equation is linear, with no zero divisor")
   Working { first: Stage.new(equation), steps: [], solutions }

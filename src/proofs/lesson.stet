@@ -7,6 +7,7 @@ proof fn shows_trial(chapter: Chapter, trial: Trial, original: Equation) {
     has_sides(step.after.equation, trial.x, trial.left, trial.right)
   }
 
+  require every step in trial.steps { step.after.equation.comparison == original.comparison }
   require ends_at_numbers(original, trial.steps)
   require chapter.steps == trial.steps, chapter.holds == original.comparison.allows(trial.order())
   require chapter.outcome == some(
