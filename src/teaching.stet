@@ -9,6 +9,7 @@ import ./symbols { mean_the_same }
 import ./trial { ends_at_numbers }
 
 pub spec fn teaches(lesson: Lesson, equation: Equation) -> Bool {
+  opaque
   any solutions: Solutions { presents(lesson, equation, solutions) }
 }
 
