@@ -48,6 +48,8 @@ proof fn lines_compare(
     slope = first.slope.value() * t - second.slope.value() * s
     gap = second.offset.value() * s - first.offset.value() * t
     difference = left.top * right.bottom - right.top * left.bottom
+
+    // Both are the gap between the sides, with every denominator multiplied out.
     prove difference * (s * t * q) == (slope * p - gap * q) * (left.bottom * right.bottom)
     signs_agree(difference, s, t, q, slope * p - gap * q, left.bottom, right.bottom)
     if first.solve(comparison, second) returns solutions {
