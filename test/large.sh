@@ -4,11 +4,13 @@ set -eu
 
 repeat() { awk -v text="$1" -v count="$2" 'BEGIN { while (count-- > 0) printf "%s", text }'; }
 
-expect_answer() {
+expect_verdict() {
   "$PROGRAM" "$1" > out.svg
-  printf 'The only solution is x = %s.\n' "$2" > expected
-  grep -qFf expected out.svg || { echo "the answer isn't $2"; exit 1; }
+  printf '%s.\n' "$2" > expected
+  grep -qFf expected out.svg || { echo "the verdict isn't: $2"; exit 1; }
 }
+
+expect_answer() { expect_verdict "$1" "The only solution is x = $2"; }
 
 # Numbers that nearly fill a command line's longest argument.
 expect_answer "$(repeat 9 60000)x = $(repeat 7 60000)" 7/9
@@ -23,3 +25,10 @@ expect_answer "$(repeat '2(' 100)x$(repeat ' + 1)' 100) = 1267650600228229401496
 digits() { awk -v n="$1" 'BEGIN { for (i = 0; i < 6000; i++) printf "%d", n = n * 75 % 65537 }'; }
 fraction="$(digits 1)/$(digits 2)"
 expect_answer "x + $fraction = $fraction + 4" 4
+
+# An inequality with a thousand terms, and one whose boundary has 60,000 digits.
+expect_verdict "$(repeat '2(1 - x)/3 + ' 1000)0 >= 2000" \
+  'The solutions are x ≤ −2, the interval (−∞, −2]'
+boundary="−$(repeat 7 60000)/2"
+expect_verdict "-2x <= $(repeat 7 60000)" \
+  "The solutions are x ≥ $boundary, the interval [$boundary, ∞)"
