@@ -1,33 +1,37 @@
 # Algebra That Moves
 
-Solves a linear equation step by step, and writes an animated SVG in which the terms themselves move. Multipliers split across parentheses, terms cross the equals sign, like terms slide together and opposites fade, each leaving a trail from where it came. A caption explains each step, and the answer is checked in the original equation.
+Solves a linear equation or inequality step by step, and writes an animated SVG in which the terms themselves move. Multipliers split across parentheses, terms cross the equals sign, like terms slide together and opposites fade, each leaving a trail from where it came. A caption explains each step, and the answer is checked in the original equation. When an inequality's sign turns round, it's seen to turn over, and the caption says why. Its film ends with the solutions on a number line.
 
 ## Running it
 
     stet build
     tmp/main '2(x + 1)/3 - x/4 = 1/2 - (x - 2)' --out tmp/lesson.svg
 
-Open the file in a web browser. It plays in a loop, and has no scripts. A viewer that can't animate shows the equation and its answer.
+Open the file in a web browser. It plays in a loop, and has no scripts. A viewer that can't animate shows the equation and its answer, with an inequality's number line.
 
     tmp/main '3(n - 2) = n + 8' --seconds 8 > tmp/slower.svg    # 8 seconds a step, not 5
     tmp/main --text '2(x + 1) = 2x + 5'                         # the steps as plain text
+    tmp/main '5 - 2x >= 11' > tmp/inequality.svg                # or <, >, <=, ≤ or ≥
 
-Put the equation in quotes. It can have one letter as its unknown, whole numbers and decimals, `+ - * /` or `− × · ÷`, and `( )` or `[ ]`. The times sign can be left out before a letter or a parenthesis. `1/2x` is half of x, and `6 ÷ 2x` is 3x. If the equation isn't linear, divides by zero or is mistyped, the program points to the place and exits with 1. It exits with 2 for a wrong option, and 3 if it can't write its output.
+Put the equation in quotes. It can have one letter as its unknown, whole numbers and decimals, `+ - * /` or `− × · ÷`, and `( )` or `[ ]`. The times sign can be left out before a letter or a parenthesis. `1/2x` is half of x, and `6 ÷ 2x` is 3x. For an inequality, put `<`, `>`, `<=`, `>=`, `≤` or `≥` in place of `=`. If it isn't linear, divides by zero, has a second sign of comparison or is mistyped, the program points to the place and exits with 1. It exits with 2 for a wrong option, and 3 if it can't write its output.
 
 ## How far to trust it
 
-The proofs start from the equation as it was read, and end at the lesson: its lines, checks and verdict. Reading what you typed, and turning the lesson into text or a picture, are only tested. The proofs cover runs that finish, so that every linear equation gets a lesson is only tested too. src/teaching.stet says what makes a lesson right.
+The proofs start from the equation as it was read, and end at the lesson: its lines, checks, verdict and number line. Below, "equation" covers inequalities too. Reading what you typed, and turning the lesson into text or a picture, are only tested. The proofs cover runs that finish, so that every linear equation gets a lesson is only tested too. src/teaching.stet says what makes a lesson right.
 
 **Proved**
 - Adding, subtracting, multiplying and dividing fractions is exact at any size, and dividing by zero gives no result. Fractions are always in lowest terms, so two are equal just when they're the same number. (That their common factor leaves no remainder is checked on every call.)
-- The solutions that the program finds (one number, none, or every number) are exactly the fractions that make the equation true. They're found directly, apart from the steps. An equation that divides by zero never gets a lesson.
-- The lesson's first line has the same two values as the equation, whatever the letter is.
-- The verdict is right. The lesson says "No solution" only if there's none, and "Every number" only if they all work. Otherwise its verdict is made from the one solution. Finding the letter's name and writing that number in digits are only tested, as are the words of the other captions.
+- The solutions that the program finds (one number, a ray, none, or every number) are exactly the fractions that make the equation true. They're found directly, apart from the steps. An equation that divides by zero never gets a lesson.
+- The lesson's first line has the same sign and the same two values as the equation, whatever the letter is.
+- The verdict is right. The lesson says "No solution" only if there's none, and "Every number" only if they all work. Otherwise its verdict is made from the one solution, or from the ray's sign and boundary. Finding the letter's name, and writing out the number and the interval, are only tested, as are the words of the other captions.
+- Every inequality has a number line, whose boundary, dot and shaded side stand for exactly its solutions. Drawing it and placing zero are only tested.
 - A single solution always gets a check. Its lines have the values that the original equation's two sides have there, and it's given `=` at the end if they're equal and `≠` if they aren't.
+- A ray is checked at its boundary, and then at the nearest whole number strictly beyond it on the solutions' side. Those lines have the values of the original's sides too. They ask the typed sign's question until the last, which is given whichever of <, = and > is true.
 - What the command hands over to be saved or printed is the text or the film of such a lesson, for the equation on its command line.
 
-**Checked on every run.** If a check failed, the program would stop before writing anything. It's proved that no lesson skips the first four. The rules that propose the lines are only tested.
+**Checked on every run.** If a check failed, the program would stop before writing anything. It's proved that no lesson skips the first five. The rules that propose the lines are only tested.
 - Every line of the solving has the equation's solutions, and none divides by zero. This check is proved to be right.
+- The sign changes only by turning round, in a step whose caption ends by saying so, as in "≥ turns into ≤". This check is only tested.
 - Every line of a check has the values of the original's two sides. This check is proved to be right too.
 - The solving ends at the letter and a plain number, or at two plain numbers. A check ends at two plain numbers. This check is only tested.
 - Every step accounts for its symbols. This check is only tested.
@@ -37,7 +41,7 @@ The proofs start from the equation as it was read, and end at the lesson: its li
 - Trying numbers in the original equation agrees with the solutions.
 
 **Only tested**
-- Reading the equation, and that the steps are sensible, always change the line and always reach the end. Generated equations are compared with a model, and with Python's fractions.
+- Reading the equation, and that the steps are sensible, always change the line and always reach the end. Generated equations are compared with a model, and with Python's fractions. An inequality's steps and captions are compared with those of the equation with the same sides.
 - The text. Python checks each printed line, and that each caption is true of the lines before and after it.
-- The picture. A small SVG viewer plays the film for examples and generated equations. Each line is read back from its shapes and compared with the lesson, as are the captions and the answer. Each number and letter is followed frame by frame to where it goes, never out of sight, with its highlight, trail or strike.
-- That viewer leaves out easing, and guesses the widths of text. So two films are also played in Chromium, if it's installed, where the symbols of each new line are compared with the text. No other browser is tested, and nor is whether the film looks good.
+- The picture. A small SVG viewer plays the film for examples and generated equations. Each line is read back from its shapes and compared with the lesson, as are the captions and the answer. Each number and letter is followed frame by frame to where it goes, never out of sight, with its highlight, trail or strike. Fraction bars and times dots are followed as they travel, and so is the sign of comparison as it turns or doesn't. The number line is read back from its shapes.
+- That viewer leaves out easing, and guesses the widths of text. So four films are also played in Chromium, if it's installed, where the symbols of each new line are compared with the text. No other browser is tested, and nor is whether the film looks good.
