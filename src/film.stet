@@ -154,15 +154,15 @@ fn moved(content: Html, shift: Point) -> Html {
   "<g transform='translate({shift.x} {shift.y})'>{content}</g>"
 }
 
-// Where a chapter's lines go. They share one scale, and their equals signs line up. The upper
-// line's equals sign is the origin, and `middle` and `pitch` are in the typesetter's units.
+// Where a chapter's lines go. They share one scale, and their signs line up. The upper
+// line's sign is the origin, and `middle` and `pitch` are in the typesetter's units.
 type Board { scale: F64, middle: Int, pitch: Int }
 
 const largest_scale = 0.76
 const board_width = 1160.0
 const upper_line_y = 205.0
 const line_distance = 250.0
-const line_reach = 98.0  // how far a line may extend above or below its equals sign
+const line_reach = 98.0  // how far a line may extend above or below its sign
 
 fn Board.holding(lines: [Bounds]) -> Board {
   var extent = lines[0]

@@ -34,9 +34,7 @@ pub data Motion {
 pub fn Motion.plan(before: Row, step: Step, after: Row, pitch: Int) -> Motion {
   var cast = Cast.new(before, step, after, pitch), motion = Motion { newcomer: cast.newcomer() }
   motion.turns_sign = after.comparison != before.comparison
-  for index, glyph in cast.new_line {
-    motion.flights += cast.flights_to(glyph, after.joined_by(index))
-  }
+  for index in 0..after.glyphs.size { motion.flights += cast.flights_to(after, index) }
 
   old_runs = runs(cast.old_line, glyph => cast.role_in_old(glyph))
   motion.chips = old_runs.map(run => run.chip)
@@ -123,7 +121,7 @@ type Cast {
   new_line: List<Glyph>,
   sources: List<List<SymbolId>>,  // by an id in the new line
   action_of: Map<SymbolId, Size> = Map(),
-  dot_before: Map<SymbolId, Glyph> = Map(),  // in the old line, by the next number or letter
+  dot_before: Map<SymbolId, Glyph> = Map(),  // in the old line, by the factor after it
   canceled: Set<SymbolId>,
   has_newcomer: Bool = false,
 }
@@ -143,7 +141,7 @@ fn Cast.new(before: Row, step: Step, after: Row, pitch: Int) -> Cast {
   }
 
   for index, glyph in before.glyphs {
-    if glyph.look.shape is :dot { cast.dot_before[before.joined_by(index)[1]] = glyph }
+    if glyph.look.shape is :dot { cast.dot_before[before.factor_after(index)] = glyph }
   }
 
   // A new number is shown once, between the lines, and its copies spread out from there.
@@ -189,18 +187,26 @@ fn Cast.landings(self) -> Map<SymbolId, Bounds> {
   landings
 }
 
-// A dot has no id, so it comes from the dot before the number or letter that follows it.
-fn Cast.old_glyphs_for(self, glyph: Glyph, joined: [SymbolId]) -> List<Glyph> {
-  if glyph.look.shape is :dot {
-    @sources[joined[1]].filter_map(id => @dot_before.get(id)).first_items(1)
-  } else {
-    Set.of(@sources_of(glyph)).keys().map(id => @old_line[id])
-  }
+// A dot has no id, so it comes from the dot before the factor that follows it. A fraction that was
+// a decimal has a new bar, and is traced by its digits.
+fn Cast.dot_source(self, after: Row, index: Size) -> Glyph? {
+  var sources = copy @sources[after.factor_after(index)]
+  if sources.is_empty() { sources = @sources[after.joined_by(index)[1]] }
+  sources.filter_map(id => @dot_before.get(id)).first()
 }
 
-// `joined` is what the glyph joins, if it's a bar or a dot. It waits for them if they all fly.
-fn Cast.flights_to(self, glyph: Glyph, joined: [SymbolId]) -> List<Flight> {
-  sources = @old_glyphs_for(glyph, joined)
+fn Cast.flights_to(self, after: Row, index: Size) -> List<Flight> {
+  glyph = @new_line[index]
+  sources: List<Glyph> = if glyph.look.shape is not :dot {
+    Set.of(@sources_of(glyph)).keys().map(id => @old_line[id])
+  } else if @dot_source(after, index) is some(dot) {
+    [dot]
+  } else {
+    []
+  }
+
+  // A bar or a dot waits for what it joins, if all of that flies.
+  joined = after.joined_by(index)
   is_active = sources.is_empty()
     or @role_in_new(glyph) is :actor(_)
     or (not joined.is_empty()

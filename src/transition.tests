@@ -277,6 +277,8 @@ const examples: List<Text> = [
   // the bar and the dots aren't part of the step, but all their numbers are
   "0.5 * 0.2 = x * 0.5/0.2",
   "2 * 3x(1 + 2) = 2 * 3x/6",
+  "x > 0 * ((x/(1/2 - 0)) ÷ 1/1)",  // a dot stays, but another number ends up next to it
+  "2 * (x * 3)/5 = 1",
   "1/2 <= 1 - x/3",
   "2 > -x",
   "-2x < 1",

@@ -102,6 +102,12 @@ pub fn Row.joined_by(self, index: Size) -> List<SymbolId> {
   }
 }
 
+// Returns the symbol that stands for the factor after the dot at `index`: a number, or its own bar.
+pub fn Row.factor_after(self, index: Size) -> SymbolId {
+  next = @glyphs[index + 1..].first_where(glyph => glyph.depth == @glyphs[index].depth)
+  next?.id else panic("a dot comes before a number or a fraction")
+}
+
 const text_height = 92
 const sign_width = 56
 const sign_space = 24
