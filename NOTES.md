@@ -1,8 +1,7 @@
 # Notes
 
 ## Open questions about the spec
-- **Does an equation's film get a number line too?** It doesn't. The ticket describes one only for a ray, for every number and for none, so it's taken to be for inequalities.
-- **Is the second `=` in `x = 1 = 2` a second sign of comparison?** It's taken to be, so it gets the same message as `1 < x < 5`. It used to get "expected the end of the equation".
+- **What should `--decimal` do with an answer such as 1/3, whose decimal never ends?** It stays a fraction, and the lesson is the same as without the option. The ticket asks for a decimal whenever the solving ends at a fraction, but `x = 0.333` would break rules 1 and 2. A bar over the repeating digits would be exact, but the ticket has no such notation, and 1/9973 already repeats only after 554 digits.
 
 ## Rules that must always hold
 1. Every line of the solving has exactly the solutions of the equation or inequality that I typed. So do the verdict and the number line, boundary and all.
@@ -12,25 +11,27 @@
 5. No term appears or vanishes without a captioned step, and I can see where each one went. Nothing changes that the caption isn't about, and what's struck out really cancels.
 6. Every linear equation or inequality gets solved to the end.
 7. The solving never turns the sign without a caption that says so.
-8. An equation's text lesson is as it was before inequalities were added.
+8. Without `--decimal`, every text lesson is as it was before that option was added, and an equation's is as it was before inequalities were.
+9. The solving's last line, its closing words, the verdict, the last scene and the number line all write the answer the same way.
 
 ## Other rules
 - Steps come in this order: decimals become fractions, products are worked out, opposites cancel, sums inside parentheses are combined, fractions are cleared, parentheses are multiplied out from the inside, like terms are combined, the unknown and then the number cross over, and both sides are divided. A step acts everywhere that it fits, with a color for each place. After five places, the colors repeat.
 - Fractions are cleared by the least common denominator. Parentheses that hide a fraction are multiplied out first, unless they have a fraction outside too. So `(x/3 + 1)/2` is cleared by 2 and then by 3. Nothing is cleared if only arithmetic is left, as in `x = 1/2 + 1/3`.
 - If both sides have the unknown, it's collected on the side where it stays positive. The sides are swapped at the end if that's the right.
 - An inequality has the steps and captions of the equation with the same sides. Just three kinds turn its sign: dividing by a negative number, multiplying by −1 and swapping the sides. No caption calls it an equation, or asks for equal sides.
-- Answers are fractions in lowest terms, never decimals or mixed numbers.
+- Answers are fractions in lowest terms, never mixed numbers. With `--decimal`, one more step writes such a fraction as a decimal, if that ends. The earlier steps and the checks keep their fractions, so `x = 0.5` goes to 1/2 and back.
+- A decimal answer has all its digits, however many, with one before the point. It has no trailing zeros, exponent or commas.
 - A ray is given as an inequality and as an interval. It's checked at its boundary, and then at the nearest whole number strictly beyond that on the solutions' side.
 - A check's lines are questions, with `≟` or a sign such as `<?`, so they needn't have the solutions of the first line. An inequality's check ends with whichever of <, = and > is true of its two numbers, and its closing words use the typed sign.
 - In a check, a negative number goes in parentheses, unless the letter stood alone on a side, on top of a fraction or in parentheses.
 - "No solution" and "every number" are checked by trying 1 and 2. An equation or inequality with no letter gets one of those verdicts, and no check.
 - A fraction bar covers only the factor after it, so `6/2(1 + 2)` is 9 and `x/2/3` is a sixth of x. So does `÷`, but it takes a fraction whole: `3/4 ÷ 1/2` is 3/2.
 - A number can't follow another factor without a sign, so `1 1/2` and `x2` are refused and not guessed at.
-- A second sign of comparison is refused, and so are `≠`, `!=`, `<>`, `=<` and `=>`. There can't be a space inside `<=` or `>=`.
+- A second sign of comparison is refused, even the second `=` in `x = 1 = 2`, and so are `≠`, `!=`, `<>`, `=<` and `=>`. There can't be a space inside `<=` or `>=`.
 - Whether something is linear goes by how it's written, so `x(x - x) = 0` and `x/x = 1` are refused.
 - There's no limit on size. The film grows with the square of the depth of the parentheses, and the time with its cube, so 1,000 deep is impractical. About 100,000 opening parentheses overflow the stack, which exits with 101.
 - `-o` is short for `--out`, so an equation that begins with `-o` has to come after `--`.
 - In the film, a sign that turns is highlighted in its caption's color, and turns over. In the other solving steps it keeps its direction.
-- An inequality's last scene has a number line, which isn't to scale. The boundary is in the middle, with its exact value and a dot that's filled if it's included, and zero is a fixed distance away on its proper side. "Every number" shades the whole line, and "no solution" none of it.
-- A traveling term keeps its fraction bars and times dots until it merges. One stays behind only if all that it joins is struck out.
+- An inequality's last scene has a number line, and an equation's has none. It isn't to scale. The boundary is in the middle, with its exact value and a dot that's filled if it's included, and zero is a fixed distance away on its proper side. "Every number" shades the whole line, and "no solution" none of it.
+- A traveling term keeps its fraction bars and times dots until it merges. But a bar stays behind if all the numbers under it are struck out, and so does a dot between two struck numbers. Opposite terms are struck out whole, and take their bars and dots along as they meet and fade.
 - A long line, caption or label is shrunk to fit the picture, however small that makes it.
