@@ -63,16 +63,18 @@ pub fn Motion.plan(before: Row, step: Step, after: Row, pitch: Int) -> Motion {
       .map(glyph => glyph.bounds())
   }
 
-  motion.take_joints_along(before, cast.landings())
+  motion.take_joints_along(before, cast)
   motion
 }
 
 // A bar or a dot that the new line does without still goes along with what it joins, until that
 // merges. It heads for the middle of where they land, which keeps it between them.
-fn Motion.take_joints_along(edit self, before: Row, landings: Map<SymbolId, Bounds>) {
+fn Motion.take_joints_along(edit self, before: Row, cast: Cast) {
+  landings = cast.landings()
   has_flight = Set.of(@flights.map(flight => (flight.from, flight.look)))
   for index, glyph in before.glyphs {
     if has_flight.has((glyph.center, glyph.look)) { continue }
+    if glyph.id is some(id) and cast.spent.has(id) { continue }
     places = before.joined_by(index).filter_map(id => landings.get(id))
     var area = copy places.first() else continue
     for place in places { area = area.union(place) }
@@ -123,17 +125,20 @@ type Cast {
   action_of: Map<SymbolId, Size> = Map(),
   dot_before: Map<SymbolId, Glyph> = Map(),  // in the old line, by the factor after it
   canceled: Set<SymbolId>,
+  spent: Set<SymbolId>,  // what doesn't go on to the new line
   has_newcomer: Bool = false,
 }
 
 fn Cast.new(before: Row, step: Step, after: Row, pitch: Int) -> Cast {
   canceled = Set.of(step.actions.flat_map(action => action.canceled))
+  spent = canceled.union(bars_over(canceled, before))
   down = Point { x: 0, y: pitch }
   var cast = Cast {
     old_line: before.glyphs.filter(glyph => glyph.id is not none),
     new_line: after.glyphs.map(glyph => Glyph { ..glyph, center: glyph.center.plus(down) }),
-    sources: step.after.symbols.map(symbol => symbol.sources.filter(id => not canceled.has(id))),
+    sources: step.after.symbols.map(symbol => symbol.sources.filter(id => not spent.has(id))),
     canceled,
+    spent,
   }
 
   for index, action in step.actions {
@@ -164,6 +169,21 @@ fn Cast.new(before: Row, step: Step, after: Row, pitch: Int) -> Cast {
   }
 
   cast
+}
+
+// Returns the bars whose denominators are struck out. Each stays with its denominator, since it
+// would otherwise run through its numerator, which would look struck out too.
+fn bars_over(canceled: Set<SymbolId>, row: Row) -> Set<SymbolId> {
+  var bars = Set<SymbolId>()
+  for index, glyph in row.glyphs {
+    if glyph.look.shape is :bar
+        and glyph.id is some(id)
+        and row.denominator_of(index).all(number => canceled.has(number)) {
+      bars.add(id)
+    }
+  }
+
+  bars
 }
 
 fn Cast.newcomer(self) -> Glyph? {

@@ -66,6 +66,24 @@ test "a dot that stays flies to its new place, and one between struck numbers st
   expect first_motion("2 * 3x/6 = 1").of_shape(:dot).is_empty()
 }
 
+test "a bar stays behind with a denominator that's struck out" {
+  motion =
+    first_motion(each("2x/2 = 1", "-2x/-2 = 1", "4 * x/4 = 1", "3(x + 1)/3 = 1", "5 * 2/2 = x"))
+  expect motion.struck.size == 2 and motion.of_shape(:bar).is_empty()
+}
+
+test "it does so even if the new line has a bar, which comes from the other fraction" {
+  motion = first_motion("x/3 * 3/2 = 1")
+  starts = Set.of(motion.of_shape(:bar).map(bar => bar.from.x))
+  expect starts.keys() == [motion.of_shape(:digits("2"))[0].from.x]
+}
+
+test "a bar goes along with a denominator that's only partly struck out, or that meets its opposite" {
+  expect first_motion("3x/(3/2) = 1").of_shape(:bar).size == 2
+  expect first_motion("1/2 + x - 1/2 = 1").of_shape(:bar).map(bar => bar.showing)
+    == [:until_canceled, :until_canceled]
+}
+
 test "a number that turns into a fraction has its bar as soon as it has its digits" {
   motion = first_motion("0.5 = x")
   start = motion.of_shape(:digits("0.5"))[0].from

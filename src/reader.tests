@@ -15,7 +15,7 @@ pub data Reading {
 }
 
 // A fraction bar with the numbers and letters above and below it, or a dot with its two neighbors.
-pub data Joint { shape: Painted, joins: List<Painted> }
+pub data Joint { shape: Painted, joins: List<Painted>, denominator: List<Painted> = [] }
 
 pub type Unreadable { why: Text }
 
@@ -207,9 +207,16 @@ fn Reader.factor(edit self, edit items: List<Item>) -> Factor {
     }
     :dash => {
       start = @quantities.size
-      quotient = Quotient { top: @row(item.above, none), bottom: @row(item.below, none) }
-      @joints.push(Joint { shape: item.shape, joins: @quantities[start..] })
-      :quotient(quotient)
+      top = @row(item.above, none)
+      middle = @quantities.size
+      bottom = @row(item.below, none)
+      @joints.push(Joint {
+        shape: item.shape,
+        joins: @quantities[start..],
+        denominator: @quantities[middle..],
+      })
+
+      :quotient(Quotient { top, bottom })
     }
     :open => {
       terms = @sum(edit items)

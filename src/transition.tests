@@ -133,6 +133,11 @@ fn Footage.is_struck(self, shape: Painted) -> Bool {
   )
 }
 
+fn Footage.leaves_behind(self, shape: Painted) -> Bool {
+  @is_struck(shape)
+    and @tracks.all(track => not looks_like(track[0], shape) or under_way(track).is_empty())
+}
+
 fn expect_captioned(footage: Footage, step: Step) {
   moving = Set.of(footage.tracks.flat_map(under_way))
   for index in moving {
@@ -192,9 +197,16 @@ fn expect_followed(footage: Footage, step: Step) {
 }
 
 // Each bar and dot travels when the first of what it joins does. It's in full view until they
-// begin to merge.
+// begin to merge. But a bar stays put if its denominator is struck out and left behind.
 fn expect_joints_kept(footage: Footage) {
   for joint in footage.joints {
+    if not joint.denominator.is_empty()
+        and joint.denominator.all(part => footage.leaves_behind(part)) {
+      copies = footage.joint_tracks.filter(track => looks_like(track[0], joint.shape))
+      expect copies is [track] and under_way(track).is_empty() and track[frame_count].opacity > 0.99
+      continue
+    }
+
     company = footage.tracks.filter(
       track => joint.joins.any(part => looks_like(part, track[0]))
         and not under_way(track).is_empty()
@@ -279,6 +291,7 @@ const examples: List<Text> = [
   "2 * 3x(1 + 2) = 2 * 3x/6",
   "x > 0 * ((x/(1/2 - 0)) ÷ 1/1)",  // a dot stays, but another number ends up next to it
   "2 * (x * 3)/5 = 1",
+  "x/3 * 3/2 = 1",  // one bar stays behind, and the other goes on to the new line
   "1/2 <= 1 - x/3",
   "2 > -x",
   "-2x < 1",

@@ -93,13 +93,21 @@ pub fn Row.joined_by(self, index: Size) -> List<SymbolId> {
     :bar => {
       start = before.find_last_where(glyph => glyph.depth <= joint.depth)
         else panic("a term begins with its sign")
-      end = after.find_where(glyph => glyph.depth <= joint.depth) else after.size
-      @glyphs[start + 1..index + 1 + end]
-        .filter(glyph => glyph.is_quantity())
-        .filter_map(glyph => glyph.id)
+      quantities_among(before[start + 1..]) + @denominator_of(index)
     }
     else => []
   }
+}
+
+// Returns the numbers under the bar at `index`.
+pub fn Row.denominator_of(self, index: Size) -> List<SymbolId> {
+  after = @glyphs[index + 1..]
+  end = after.find_where(glyph => glyph.depth <= @glyphs[index].depth) else after.size
+  quantities_among(after[..end])
+}
+
+fn quantities_among(glyphs: [Glyph]) -> List<SymbolId> {
+  glyphs.filter(glyph => glyph.is_quantity()).filter_map(glyph => glyph.id)
 }
 
 // Returns the symbol that stands for the factor after the dot at `index`: a number, or its own bar.
