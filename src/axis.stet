@@ -18,7 +18,7 @@ pub fn axis(line: NumberLine) -> Html {
   if line.shades_right { parts.push(ray(direction: 1)) }
 
   parts.push(if line.dot is some(kind) { dot(kind) } else { tick(middle) })
-  parts.push(label("{line.middle}", middle))
+  parts.push(label(line.label, middle))
   if not line.middle.is_zero() {
     zero = if line.middle.is_negative() { middle + zero_distance } else { middle - zero_distance }
     parts.extend([tick(zero), label("0", zero)])

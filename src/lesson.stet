@@ -1,7 +1,7 @@
 // Everything that a student is shown, in order: the solving, the checks and the verdict.
 import ./accounts { all_accounted_for, announces_turn }
 import ./comparison { Comparison }
-import ./equation { Equation }
+import ./equation { Equation, sum_text }
 import ./fraction { Fraction }
 import ./number_line { NumberLine }
 import ./ray { Ray }
@@ -90,17 +90,20 @@ pub fn Lesson.new(equation: Equation) -> Lesson {
 
   working = solver.solve(equation)
   letter = working.first.equation.letter()
-  chapters: List<Chapter> = [solving(working, letter else 'x')] + checks(working, letter)
+
+  // Whatever gives the answer copies it from the last line, so that it's always written one way.
+  numeral = sum_text(working.last().equation.right)
+  chapters: List<Chapter> = [solving(working, letter else 'x', numeral)] + checks(working, letter)
 
   (answer, verdict): (Answer, Text) = match working.solutions {
-    :only(value) => (:line(working.last()), only_solution(letter else 'x', value))
-    :ray(ray) => (:line(working.last()), ray_of_solutions(letter else 'x', ray))
+    :only(_) => (:line(working.last()), only_solution(letter else 'x', numeral))
+    :ray(ray) => (:line(working.last()), ray_of_solutions(letter else 'x', ray, numeral))
     :no_number => (:words("No solution"), "There is no solution")
     :every_number => (:words("Every number"), "Every number is a solution")
   }
 
   number_line: NumberLine? = if equation.is_inequality() {
-    NumberLine.of(working.solutions)
+    NumberLine.of(working.solutions, numeral)
   } else {
     none
   }
@@ -111,15 +114,22 @@ pub fn Lesson.new(equation: Equation) -> Lesson {
   lesson
 }
 
-pub fn only_solution(letter: Char, value: Fraction) -> Text {
-  "The only solution is {letter} = {value}"
+pub fn only_solution(letter: Char, numeral: Str) -> Text {
+  "The only solution is {letter} = {numeral}"
 }
 
-pub fn ray_of_solutions(letter: Char, ray: Ray) -> Text {
-  "The solutions are {letter} {ray.comparison.sign} {ray.boundary}, the interval {ray.interval()}"
+pub fn ray_of_solutions(letter: Char, ray: Ray, numeral: Str) -> Text {
+  interval = ray.interval(numeral)
+  "The solutions are {letter} {ray.comparison.sign} {numeral}, the interval {interval}"
 }
 
-fn solving(working: Working, letter: Char) -> Chapter {
+pub fn has_to_be(letter: Char, numeral: Str) -> Text { "{letter} has to be {numeral}" }
+
+pub fn has_to_be_on(letter: Char, ray: Ray, numeral: Str) -> Text {
+  "{letter} has to be {ray.comparison.words} {numeral}"
+}
+
+fn solving(working: Working, letter: Char, numeral: Str) -> Chapter {
   claim is_solving(result, working.solutions)
 
   last = working.last().equation.text()
@@ -139,11 +149,8 @@ fn solving(working: Working, letter: Char) -> Chapter {
     outcome: none,
     holds: working.solutions is not :no_number,
     closing: match working.solutions {
-      :only(answer) => Caption { headline: "Solved", detail: "{letter} has to be {answer}" }
-      :ray(ray) => Caption {
-        headline: "Solved",
-        detail: "{letter} has to be {ray.comparison.words} {ray.boundary}",
-      }
+      :only(_) => Caption { headline: "Solved", detail: has_to_be(letter, numeral) }
+      :ray(ray) => Caption { headline: "Solved", detail: has_to_be_on(letter, ray, numeral) }
       :no_number => Caption {
         headline: "No solution",
         detail: "{last} is false, whatever {letter} is",

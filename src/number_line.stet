@@ -5,8 +5,14 @@ import ./solutions { Solutions }
 
 pub type Dot = hollow | filled
 
-// `middle` is the boundary, or zero if there's none.
-pub data NumberLine { middle: Fraction, dot: Dot?, shades_left: Bool, shades_right: Bool }
+// `middle` is the boundary, or zero if there's none, and `label` is how it's written.
+pub data NumberLine {
+  middle: Fraction,
+  label: Text,
+  dot: Dot?,
+  shades_left: Bool,
+  shades_right: Bool,
+}
 
 // True if a student would read x as a solution.
 pub spec fn NumberLine.includes(self, x: Fraction) -> Bool {
@@ -20,19 +26,39 @@ pub spec fn NumberLine.includes(self, x: Fraction) -> Bool {
   }
 }
 
-pub fn NumberLine.of(solutions: Solutions) -> NumberLine {
+// `numeral` is the boundary as it's to be written, if there is one.
+pub fn NumberLine.of(solutions: Solutions, numeral: Str) -> NumberLine {
   claim every x: Fraction { result.includes(x) == solutions.has(x) }
 
   zero = Fraction.from_int(0)
   match solutions {
-    :only(middle) => NumberLine { middle, dot: :filled, shades_left: false, shades_right: false }
+    :only(middle) => NumberLine {
+      middle,
+      label: numeral,
+      dot: :filled,
+      shades_left: false,
+      shades_right: false,
+    }
     :ray(ray) => NumberLine {
       middle: ray.boundary,
+      label: numeral,
       dot: if ray.has_boundary() { :filled } else { :hollow },
       shades_left: not ray.goes_up(),
       shades_right: ray.goes_up(),
     }
-    :no_number => NumberLine { middle: zero, dot: none, shades_left: false, shades_right: false }
-    :every_number => NumberLine { middle: zero, dot: none, shades_left: true, shades_right: true }
+    :no_number => NumberLine {
+      middle: zero,
+      label: "0",
+      dot: none,
+      shades_left: false,
+      shades_right: false,
+    }
+    :every_number => NumberLine {
+      middle: zero,
+      label: "0",
+      dot: none,
+      shades_left: true,
+      shades_right: true,
+    }
   }
 }

@@ -8,11 +8,12 @@ pub fn Ray.goes_up(self) -> Bool { @comparison.allows(:above) }
 
 pub fn Ray.has_boundary(self) -> Bool { @comparison.allows(:level) }
 
-pub fn Ray.interval(self) -> Text {
+// `numeral` is the boundary, as it's to be written.
+pub fn Ray.interval(self, numeral: Str) -> Text {
   if @goes_up() {
-    "{if @has_boundary() { "[" } else { "(" }}{@boundary}, ∞)"
+    "{if @has_boundary() { "[" } else { "(" }}{numeral}, ∞)"
   } else {
-    "(−∞, {@boundary}{if @has_boundary() { "]" } else { ")" }}"
+    "(−∞, {numeral}{if @has_boundary() { "]" } else { ")" }}"
   }
 }
 

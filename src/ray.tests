@@ -4,8 +4,10 @@ fn ray(comparison: Comparison, top: Int, bottom: Int = 1) -> Ray {
 }
 
 test "an interval has a square bracket where its boundary is included" {
-  expect ray(:less, 3).interval() == "(−∞, 3)" and ray(:at_most, -3).interval() == "(−∞, −3]"
-  expect ray(:greater, 0).interval() == "(0, ∞)" and ray(:at_least, 4, 3).interval() == "[4/3, ∞)"
+  expect ray(:less, 3).interval("3") == "(−∞, 3)"
+  expect ray(:at_most, -3).interval("−3") == "(−∞, −3]"
+  expect ray(:greater, 0).interval("0") == "(0, ∞)"
+  expect ray(:at_least, 4, 3).interval("4/3") == "[4/3, ∞)"
 }
 
 test "the first whole number is strictly beyond the boundary, even if that's included" {

@@ -1,8 +1,8 @@
 // What it means for a lesson to be right. Only claims use this.
 import ./accounts { all_accounted_for }
-import ./equation { Equation }
+import ./equation { Equation, sum_text }
 import ./fraction { Fraction }
-import ./lesson { Chapter, Lesson, only_solution, ray_of_solutions }
+import ./lesson { Chapter, Lesson, has_to_be, has_to_be_on, only_solution, ray_of_solutions }
 import ./solutions { Solutions, are_equal, order_of_sides, sum_value, truth }
 import ./solver { is_finished }
 import ./symbols { mean_the_same }
@@ -88,6 +88,7 @@ pub spec fn has_same_sides(line: Equation, original: Equation, x: Fraction) -> B
 }
 
 // The solving ends at a line that the solutions can be read from, and the last scene gives them.
+// The closing words, the verdict and the number line write the number just as that line does.
 spec fn gives_answer(lesson: Lesson, solutions: Solutions) -> Bool {
   last = if lesson.chapters.first() is some(solving) and solving.steps.last() is some(step) {
     step.after
@@ -95,11 +96,17 @@ spec fn gives_answer(lesson: Lesson, solutions: Solutions) -> Bool {
     lesson.original
   }
 
+  letter = lesson.original.equation.letter() else 'x'
+  numeral = sum_text(last.equation.right)
+  closing = lesson.chapters.first()?.closing
   is_finished(last.equation, solutions) and match solutions {
-    :only(value) => lesson.answer == :line(last)
-      and lesson.verdict == only_solution(lesson.original.equation.letter() else 'x', value)
+    :only(_) => lesson.answer == :line(last)
+      and closing?.detail == has_to_be(letter, numeral)
+      and lesson.verdict == only_solution(letter, numeral)
     :ray(ray) => lesson.answer == :line(last)
-      and lesson.verdict == ray_of_solutions(lesson.original.equation.letter() else 'x', ray)
+      and closing?.detail == has_to_be_on(letter, ray, numeral)
+      and lesson.verdict == ray_of_solutions(letter, ray, numeral)
+      and lesson.number_line?.label == numeral
     :no_number =>
       lesson.answer == :words("No solution") and lesson.verdict == "There is no solution"
     :every_number =>
