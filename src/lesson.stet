@@ -57,7 +57,7 @@ pub data Lesson {
   verdict: Text,
 }
 
-pub fn Lesson.new(equation: Equation) -> Lesson {
+pub fn Lesson.new(equation: Equation, as_decimal: Bool = false) -> Lesson {
   claim teaches(result, equation)
 
   // Whatever has a letter is checked.
@@ -88,7 +88,7 @@ pub fn Lesson.new(equation: Equation) -> Lesson {
     equation.comparison is :equal
   }
 
-  working = solver.solve(equation)
+  working = solver.solve(equation, as_decimal)
   letter = working.first.equation.letter()
 
   // Whatever gives the answer copies it from the last line, so that it's always written one way.

@@ -1,4 +1,4 @@
-// algebra EQUATION [--out FILE] [--seconds N] [--text]
+// algebra EQUATION [--out FILE] [--seconds N] [--text] [--decimal]
 import cli
 import io
 import scan
@@ -14,6 +14,7 @@ data Options {
   out: cli.File?,        // save to this file, and don't print
   seconds: Seconds = 5,  // how long each step takes
   text: Bool,            // write the steps as plain text instead
+  decimal: Bool,         // give the answer as a decimal, unless its digits never end
 }
 
 type Seconds = Int where 1 <= it <= 3600
@@ -39,7 +40,7 @@ fn main() -> u8 {
   claim never uses files except [write]
   claim write.calls.size <= 1
   claim if result == 0 {
-    after Lesson.new(_) returned _ { write returned _ }
+    after Lesson.new(_, _) returned _ { write returned _ }
   }
 
   options = cli.read<Options>("algebra") catch e { return cli.report(e) }
@@ -49,7 +50,7 @@ fn main() -> u8 {
     return 1
   }
 
-  lesson = Lesson.new(equation)
+  lesson = Lesson.new(equation, as_decimal: options.decimal)
   output = if options.text {
     lesson.text()
   } else {

@@ -59,6 +59,17 @@ test "an inequality is solved, and a second sign is pointed out" with scenarios 
   })
 }
 
+test "the answer can be asked for as a decimal, in the text or the film" with scenarios {
+  with_tool(() => {
+    expect run_command("--text 4p=201").stdout.ends_with("The only solution is p = 201/4.\n")
+    expect run_command("--text --decimal 4p=201").stdout
+      .ends_with("The only solution is p = 50.25.\n")
+    expect run_command("4p=201 --decimal").stdout.contains(">The only solution is p = 50.25<")
+    expect run_command("--decimal 3x=1") == run_command("3x=1")
+    expect run_command("--help").stdout.contains("--decimal")
+  })
+}
+
 test "a mistake is pointed out, and nothing is saved" with scenarios {
   with_tool(() => {
     stderr = "algebra: this divides by zero\n  x/(2-2)=1\n    ^\n"

@@ -1,5 +1,6 @@
 // Chooses the steps, in the order that they're usually taught.
 import ./balance
+import ./decimal { write_as_decimal }
 import ./equation { Equation, Term, is_plain_number }
 import ./fraction { Fraction }
 import ./simplify { Rule }
@@ -9,7 +10,7 @@ import ./symbols { mean_the_same }
 import ./working { Working }
 
 // Works until the equation is the letter and its value, or is two plain numbers.
-pub fn solve(equation: Equation) -> Working {
+pub fn solve(equation: Equation, as_decimal: Bool = false) -> Working {
   claim result.solutions.solve(equation)
 
   // A student who puts the answer back in is never let down.
@@ -29,6 +30,10 @@ pub fn solve(equation: Equation) -> Working {
 
   var working = Working.new(equation)
   while next_change(working.last().equation) is some(change) { working.apply(change) }
+  if as_decimal and write_as_decimal(working.last().equation) is some(change) {
+    working.apply(change)
+  }
+
   if not is_finished(working.last().equation, working.solutions) {
     panic("the steps stopped short")
   }

@@ -14,6 +14,7 @@ pub table Move     | headline: Str                       | brings_new_numbers: B
   divide           | "Divide to leave the unknown alone" | false
   change_signs     | "Change the signs"                  | false
   swap_sides       | "Swap the sides"                    | false
+  write_as_decimal | "Write the answer as a decimal"     | false
   substitute       | "Put the number in"                 | false
   evaluate_inside  | "Work out the insides first"        | false
   evaluate_terms   | "Work out each term"                | false

@@ -257,8 +257,9 @@ fn expect_sign_followed(footage: Footage, before: Comparison, after: Comparison)
   expect is_highlighted(track[0], footage.last())
 }
 
+// With the decimal, a lesson has all the steps that it has without, and maybe one more.
 fn follow(typed: Str) {
-  lesson = Lesson.new(parser.parse(typed))
+  lesson = Lesson.new(parser.parse(typed), as_decimal: true)
   movie = Movie.new(film(lesson, 5s))
   var opening: Size = 0
   for chapter in lesson.chapters {
@@ -299,7 +300,7 @@ const examples: List<Text> = [
 ]
 
 test "the examples have every kind of step" {
-  lessons = examples.map(typed => Lesson.new(parser.parse(typed)))
+  lessons = examples.map(typed => Lesson.new(parser.parse(typed), as_decimal: true))
   steps = lessons.flat_map(lesson => lesson.chapters.flat_map(chapter => chapter.steps))
   expect Set.of(steps.map(step => step.move)) == Set.of(Move.all)
 }
