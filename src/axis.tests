@@ -64,8 +64,8 @@ fn stretch(rays: [Painted], from: F64, to: F64) -> Text {
 }
 
 // A viewer that can't animate shows the same.
-fn shown(typed: Str) -> Text {
-  movie = Movie.new(film(Lesson.new(parser.parse(typed)), 5s))
+fn shown(typed: Str, as_decimal: Bool = false) -> Text {
+  movie = Movie.new(film(Lesson.new(parser.parse(typed), as_decimal), 5s))
   seen = read_axis(movie.still())
   expect read_axis(movie.frame(movie.cuts.size - 2, 50.0)) == seen
   seen
@@ -83,6 +83,13 @@ test shown {
   "1 <= 1"       => "<== 0 ==>"
   "x > x"        => "-- 0 --"
   "x + 1 = x"    => "nothing"
+}
+
+test "the label is a decimal just when the answer is" {
+  expect shown("3 - 4x >= 13", as_decimal: true) == "<== ●−2.5 -- 0 --"
+  expect shown("x > 1/20", as_decimal: true) == "-- 0 -- ○0.05 ==>"
+  expect shown("4 <= 3x", as_decimal: true) == "-- 0 -- ●4/3 ==>"
+  expect shown("x < x + 1/2", as_decimal: true) == "<== 0 ==>"
 }
 
 test "a long label stays whole, inside the picture and clear of zero" {

@@ -135,8 +135,8 @@ fn answer_in(frame: [Painted], equation: Equation) -> Text {
   seen.equation.text_with(seen.relation.sign())
 }
 
-fn watch(typed: Str, step_time: Duration) {
-  lesson = Lesson.new(parser.parse(typed))
+fn watch(typed: Str, step_time: Duration, as_decimal: Bool = false) {
+  lesson = Lesson.new(parser.parse(typed), as_decimal)
   movie = Movie.new(film(lesson, step_time))
   var scene: Size = 0
   for chapter in lesson.chapters {
@@ -156,6 +156,10 @@ fn watch(typed: Str, step_time: Duration) {
 
 test "each scene shows the lesson's own lines and words" { watch(each(examples), each(1s, 3600s)) }
 
+test "so does each scene when the answer is a decimal" {
+  watch(each("1.08p = 54.27", "3 - 4x >= 13", "x > 1/20", "1024x = 1"), 5s, as_decimal: true)
+}
+
 test "so does each scene for a generated equation or inequality" (
   left: Expression,
   comparison: Comparison,
@@ -165,9 +169,9 @@ test "so does each scene for a generated equation or inequality" (
   watch("{left.typed()} {comparison.sign} {right.typed()}", 5s)
 }
 
-fn last_scene(typed: Str) -> Text {
+fn last_scene(typed: Str, as_decimal: Bool = false) -> Text {
   equation = parser.parse(typed)
-  frame = Movie.new(film(Lesson.new(equation), 5s)).still()
+  frame = Movie.new(film(Lesson.new(equation, as_decimal), 5s)).still()
   "{answer_in(frame, equation)} | {Band.caption.text(frame).cut_text(" every step").0}"
 }
 
@@ -179,4 +183,11 @@ test last_scene {
   "1 = 2"      => "No solution | There is no solution"
   "2x = x + x" => "Every number | Every number is a solution"
   "1/2 = 0.5"  => "Every number | Every number is a solution"
+}
+
+test "the last scene has the decimal, if there is one" {
+  expect last_scene("4p = 201", as_decimal: true) == "p = 50.25 | The only solution is p = 50.25"
+  expect last_scene("-2x >= 5", as_decimal: true)
+    == "x ≤ −2.5 | The solutions are x ≤ −2.5, the interval (−∞, −2.5]"
+  expect last_scene("3x = 1", as_decimal: true) == "x = 1/3 | The only solution is x = 1/3"
 }

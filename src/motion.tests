@@ -5,8 +5,8 @@ import ./typeset { Shape, typeset }
 
 const pitch = 400
 
-fn first_motion(typed: Str) -> Motion {
-  lesson = Lesson.new(parser.parse(typed))
+fn first_motion(typed: Str, as_decimal: Bool = false) -> Motion {
+  lesson = Lesson.new(parser.parse(typed), as_decimal)
   step = lesson.chapters[0].steps[0]
   Motion.plan(typeset(lesson.original.equation), step, typeset(step.after.equation), pitch)
 }
@@ -90,6 +90,16 @@ test "a number that turns into a fraction has its bar as soon as it has its digi
   expect motion.of_shape(each(Shape.digits("1"), Shape.bar, Shape.digits("2"))) is [part]
     and part.from == start
     and part.showing is :second_half
+}
+
+test "a fraction travels with its bar, a highlight and a trail, and merges into its decimal" {
+  motion = first_motion("p = 201/4", as_decimal: true)
+  [decimal] = motion.of_shape(:digits("50.25")) else panic("expected one decimal")
+  expect decimal.showing is :once_there and motion.chips.size == 1 and motion.trails.size == 1
+  expect motion.of_shape(each(Shape.digits("201"), Shape.bar, Shape.digits("4"))) is [part]
+    and part.to == decimal.to
+    and part.showing is :until_met
+    and part.is_active
 }
 
 test "the flights end as exactly the new line, and leave no number or letter behind" (

@@ -297,6 +297,7 @@ const examples: List<Text> = [
   "2 > -x",
   "-2x < 1",
   "-x >= 0",
+  "x < -3/8",  // the minus sign goes along with the fraction that turns into a decimal
 ]
 
 test "the examples have every kind of step" {
