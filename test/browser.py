@@ -14,6 +14,7 @@ EQUATIONS = [
     "1/2 <= 1 - x/3",
     "4 - n < 6",
 ]
+RUNS = [[typed] for typed in EQUATIONS] + [["--decimal", "8x + 3 <= 0"]]
 OPTIONS = [
     "--headless",
     "--no-sandbox",  # It only opens our own page, and can't otherwise run as root.
@@ -101,10 +102,10 @@ if not chromium:
         reason.write("Chromium isn't installed")
     sys.exit()
 
-for typed in EQUATIONS:
-    text = output(os.environ["PROGRAM"], "--text", typed)
+for arguments in RUNS:
+    text = output(os.environ["PROGRAM"], "--text", *arguments)
     lines = re.findall(r"^  \S.*\n      (.*)", text, re.M)
-    seen = watch(output(os.environ["PROGRAM"], typed))
-    assert lines and len(seen) == 2 * len(lines), (typed, seen)
+    seen = watch(output(os.environ["PROGRAM"], *arguments))
+    assert lines and len(seen) == 2 * len(lines), (arguments, seen)
     for line, painted in zip(2 * lines, seen):
         assert sorted(painted) == sorted(symbols(line)), f"{line} is shown as {painted}"

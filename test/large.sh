@@ -4,8 +4,9 @@ set -eu
 
 repeat() { awk -v text="$1" -v count="$2" 'BEGIN { while (count-- > 0) printf "%s", text }'; }
 
+# Takes the equation, its verdict and any one option.
 expect_verdict() {
-  "$PROGRAM" "$1" > out.svg
+  "$PROGRAM" "$1" ${3-} > out.svg
   printf '%s.\n' "$2" > expected
   grep -qFf expected out.svg || { echo "the verdict isn't: $2"; exit 1; }
 }
@@ -32,3 +33,8 @@ expect_verdict "$(repeat '2(1 - x)/3 + ' 1000)0 >= 2000" \
 boundary="−$(repeat 7 60000)/2"
 expect_verdict "-2x <= $(repeat 7 60000)" \
   "The solutions are x ≥ $boundary, the interval [$boundary, ∞)"
+
+# A decimal with 120,000 places, and a fraction as long whose decimal never ends.
+zeros=$(repeat 0 119997)
+expect_verdict "8${zeros}x = 1" "The only solution is x = 0.${zeros}125" --decimal
+expect_verdict "3${zeros}x = 1" "The only solution is x = 1/3$zeros" --decimal

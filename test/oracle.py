@@ -1,8 +1,10 @@
 #!/usr/bin/env python3
 """Checks what the built program prints against Python's own fractions, on random equations.
 
-Each is then run again as an inequality, and its lesson is compared with the equation's.
+Each is then run again as an inequality, and its lesson is compared with the equation's. Both are
+also run with --decimal.
 """
+import decimal
 import math
 import operator
 import os
@@ -278,6 +280,35 @@ def check_as_inequality(equation, sign):
     return check_inequality(typed, printed.stdout, plain.stdout)
 
 
+def check_as_decimal(typed):
+    """Compares the lessons with and without --decimal. Returns which kind of answer they have."""
+    plain, printed = run("--text", typed), run("--text", "--decimal", typed)
+    assert (printed.returncode, printed.stderr) == (plain.returncode, plain.stderr), printed.stderr
+    answer = "refused" if plain.returncode != 0 else solutions(typed)
+    if type(answer) is str or answer.denominator == 1:
+        assert printed.stdout == plain.stdout
+        return "no fraction"
+
+    exactly = decimal.Context(prec=1000, traps=[decimal.Inexact])
+    try:
+        digits = written(f"{exactly.divide(answer.numerator, answer.denominator):f}")
+    except decimal.Inexact:
+        assert printed.stdout == plain.stdout
+        return "endless"
+
+    solving, *checks, verdict = plain.stdout.split("\n\n")
+    *rows, closing = solving.split("\n")
+    fraction = written(answer)
+    step = f"  Write the answer as a decimal: {fraction} is {digits}."
+    line, closing, verdict = (t.replace(fraction, digits) for t in (rows[-1], closing, verdict))
+    solving = "\n".join([*rows, step, line, closing])
+    assert printed.stdout == "\n\n".join([solving, *checks, verdict]), printed.stdout
+
+    picture = ElementTree.fromstring(run("--decimal", typed).stdout)
+    assert picture.find(SVG + "desc").text == printed.stdout
+    return "decimal"
+
+
 def check(typed):
     """Returns which kind of equation it was."""
     printed = run(typed)
@@ -295,7 +326,7 @@ def check(typed):
     return expected if type(expected) is str else "one"
 
 
-kinds, inequality_kinds = set(), set()
+kinds, inequality_kinds, decimal_kinds = set(), set(), set()
 for _ in range(int(os.environ.get("EQUATIONS", 400))):
     left = random_sum(2, True)
     equation = f"{left}={left if rng.random() < 0.05 else random_sum(2, True)}"
@@ -303,10 +334,12 @@ for _ in range(int(os.environ.get("EQUATIONS", 400))):
     try:
         kinds.add(check(equation))
         inequality_kinds.add(check_as_inequality(equation, sign))
+        decimal_kinds.update(map(check_as_decimal, [equation, equation.replace("=", sign)]))
     except AssertionError as error:
         raise SystemExit(f"wrong output for {equation}, or for it with {sign}: {error}")
 
 assert kinds == {"one", "none", "every", "refused"}, kinds
 assert inequality_kinds == {*"<>≤≥", "none", "every", "refused"}, inequality_kinds
+assert decimal_kinds == {"no fraction", "endless", "decimal"}, decimal_kinds
 assert len(turning_headlines) == 3, turning_headlines
 assert len(headlines) == 15, f"some kind of step was never taken: {headlines}"
