@@ -131,6 +131,10 @@ pub fn has_to_be_on(letter: Char, ray: Ray, numeral: Str) -> Text {
 
 fn solving(working: Working, letter: Char, numeral: Str) -> Chapter {
   claim is_solving(result, working.solutions)
+  claim if working.solutions is :only(_) { result.closing.detail == has_to_be(letter, numeral) }
+  claim if working.solutions is :ray(ray) {
+    result.closing.detail == has_to_be_on(letter, ray, numeral)
+  }
 
   last = working.last().equation.text()
   goal = if working.first.equation.is_inequality() {

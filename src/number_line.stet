@@ -29,6 +29,7 @@ pub spec fn NumberLine.includes(self, x: Fraction) -> Bool {
 // `numeral` is the boundary as it's to be written, if there is one.
 pub fn NumberLine.of(solutions: Solutions, numeral: Str) -> NumberLine {
   claim every x: Fraction { result.includes(x) == solutions.has(x) }
+  claim if solutions is :only(_) | :ray(_) { result.label == numeral }
 
   zero = Fraction.from_int(0)
   match solutions {

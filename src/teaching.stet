@@ -106,7 +106,7 @@ spec fn gives_answer(lesson: Lesson, solutions: Solutions) -> Bool {
     :ray(ray) => lesson.answer == :line(last)
       and closing?.detail == has_to_be_on(letter, ray, numeral)
       and lesson.verdict == ray_of_solutions(letter, ray, numeral)
-      and lesson.number_line?.label == numeral
+      and if lesson.number_line is some(line) { line.label == numeral }
     :no_number =>
       lesson.answer == :words("No solution") and lesson.verdict == "There is no solution"
     :every_number =>
