@@ -12,6 +12,9 @@ Open the file in a web browser. It plays in a loop, and has no scripts. A viewer
     tmp/main '3(n - 2) = n + 8' --seconds 8 > tmp/slower.svg    # 8 seconds a step, not 5
     tmp/main --text '2(x + 1) = 2x + 5'                         # the steps as plain text
     tmp/main '5 - 2x >= 11' > tmp/inequality.svg                # or <, >, <=, ≤ or ≥
+    tmp/main --decimal '1.08p = 54.27' > tmp/money.svg          # ends at 50.25, not 201/4
+
+With `--decimal`, a solving that ends at a fraction gets one more step, which writes it as a decimal. The closing words, the verdict, the last scene and the number line then use that, and the checks keep their fractions. Nothing is rounded, so an answer such as 1/3, whose decimal never ends, stays a fraction.
 
 Put the equation in quotes. It can have one letter as its unknown, whole numbers and decimals, `+ - * /` or `− × · ÷`, and `( )` or `[ ]`. The times sign can be left out before a letter or a parenthesis. `1/2x` is half of x, and `6 ÷ 2x` is 3x. For an inequality, put `<`, `>`, `<=`, `>=`, `≤` or `≥` in place of `=`. If it isn't linear, divides by zero, has a second sign of comparison or is mistyped, the program points to the place and exits with 1. It exits with 2 for a wrong option, and 3 if it can't write its output.
 
@@ -23,7 +26,8 @@ The proofs start from the equation as it was read, and end at the lesson: its li
 - Adding, subtracting, multiplying and dividing fractions is exact at any size, and dividing by zero gives no result. Fractions are always in lowest terms, so two are equal just when they're the same number. (That their common factor leaves no remainder is checked on every call.)
 - The solutions that the program finds (one number, a ray, none, or every number) are exactly the fractions that make the equation true. They're found directly, apart from the steps. An equation that divides by zero never gets a lesson.
 - The lesson's first line has the same sign and the same two values as the equation, whatever the letter is.
-- The verdict is right. The lesson says "No solution" only if there's none, and "Every number" only if they all work. Otherwise its verdict is made from the one solution, or from the ray's sign and boundary. Finding the letter's name, and writing out the number and the interval, are only tested, as are the words of the other captions.
+- The verdict is right. The lesson says "No solution" only if there's none, and "Every number" only if they all work. Otherwise its verdict is made from the number in the solving's last line, which has just the equation's solutions, and from the ray's sign if there's a ray. Finding the letter's name, and writing out the number and the interval, are only tested, as are the words of the other captions.
+- The last scene's answer is the solving's last line. The closing words, the verdict and the number line's label are all made from that line's number as it's written there, whether it's a fraction or a decimal. The wording around it is only tested.
 - Every inequality has a number line, whose boundary, dot and shaded side stand for exactly its solutions. Drawing it and placing zero are only tested.
 - A single solution always gets a check. Its lines have the values that the original equation's two sides have there, and it's given `=` at the end if they're equal and `≠` if they aren't.
 - A ray is checked at its boundary, and then at the nearest whole number strictly beyond it on the solutions' side. Those lines have the values of the original's sides too. They ask the typed sign's question until the last, which is given whichever of <, = and > is true.
@@ -39,9 +43,11 @@ The proofs start from the equation as it was read, and end at the lesson: its li
   - Each number and letter comes from the line before and goes on to the next, unless it's struck out, or is the multiplier that clears the fractions. Only parentheses, fraction bars and plus signs can otherwise come from nowhere.
   - What's struck out really cancels. It's whole terms of one sum that add up to zero, or numbers of one product that multiply to one.
 - Trying numbers in the original equation agrees with the solutions.
+- A decimal is written with enough places to be exact. This check is only tested.
 
 **Only tested**
 - Reading the equation, and that the steps are sensible, always change the line and always reach the end. Generated equations are compared with a model, and with Python's fractions. An inequality's steps and captions are compared with those of the equation with the same sides.
 - The text. Python checks each printed line, and that each caption is true of the lines before and after it.
-- The picture. A small SVG viewer plays the film for examples and generated equations. Each line is read back from its shapes and compared with the lesson, as are the captions and the answer. Each number and letter is followed frame by frame to where it goes, never out of sight, with its highlight, trail or strike. Fraction bars and times dots are followed as they travel, and so is the sign of comparison as it turns or doesn't. The number line is read back from its shapes.
-- That viewer leaves out easing, and guesses the widths of text. So four films are also played in Chromium, if it's installed, where the symbols of each new line are compared with the text. No other browser is tested, and nor is whether the film looks good.
+- That `--decimal` adds its step just when the answer is a fraction whose decimal ends, with the right digits and no trailing zeros, and leaves the other steps and the checks alone. It's compared with Python's decimals.
+- The picture. A small SVG viewer plays the film for examples and generated equations. Each line is read back from its shapes and compared with the lesson, as are the captions and the answer. Each number and letter is followed frame by frame to where it goes, never out of sight, with its highlight, trail or strike. Fraction bars and times dots are followed as they travel, or as a bar stays with its struck denominator, and so is the sign of comparison as it turns or doesn't. The number line is read back from its shapes.
+- That viewer leaves out easing, and guesses the widths of text. So five films are also played in Chromium, if it's installed, where the symbols of each new line are compared with the text. No other browser is tested, and nor is whether the film looks good.
