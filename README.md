@@ -20,24 +20,29 @@ Put the equation in quotes. It can have one letter as its unknown, whole numbers
 
 ## How far to trust it
 
-The proofs start from the equation as it was read, and end at the lesson: its lines, checks, verdict and number line. Below, "equation" covers inequalities too. Reading what you typed, and turning the lesson into text or a picture, are only tested. The proofs cover runs that finish, so that every linear equation gets a lesson is only tested too. src/teaching.stet says what makes a lesson right.
+The proofs start from the equation as it was read, and end at the lesson: its lines, checks, verdict and number line. Below, "equation" covers inequalities too. src/teaching.stet says what makes a lesson right.
+
+The proofs leave three gaps:
+- Reading what you typed is only tested. The lesson's first line shows how it was read.
+- Writing and drawing the lesson are only tested. That includes the digits, the letter, the symbol for each sign, the interval, and the sentences of the captions and the verdict.
+- It isn't proved that every linear equation gets a lesson. The proofs are about the lessons that do come out.
 
 **Proved**
 - Adding, subtracting, multiplying and dividing fractions is exact at any size, and dividing by zero gives no result. Fractions are always in lowest terms, so two are equal just when they're the same number. (That their common factor leaves no remainder is checked on every call.)
-- The solutions that the program finds (one number, a ray, none, or every number) are exactly the fractions that make the equation true. They're found directly, apart from the steps. An equation that divides by zero never gets a lesson.
+- The solutions that the program finds (one number, a ray such as x < 3, none, or every number) are exactly the fractions that make the equation true. They're found directly, apart from the steps. An equation that divides by zero never gets a lesson.
 - The lesson's first line has the same sign and the same two values as the equation, whatever the letter is.
-- The verdict is right. The lesson says "No solution" only if there's none, and "Every number" only if they all work. Otherwise its verdict is made from the number in the solving's last line, which has just the equation's solutions, and from the ray's sign if there's a ray. Finding the letter's name, and writing out the number and the interval, are only tested, as are the words of the other captions.
-- The last scene's answer is the solving's last line. The closing words, the verdict and the number line's label are all made from that line's number as it's written there, whether it's a fraction or a decimal. The wording around it is only tested.
-- Every inequality has a number line, whose boundary, dot and shaded side stand for exactly its solutions. Drawing it and placing zero are only tested.
-- A single solution always gets a check. Its lines have the values that the original equation's two sides have there, and it's given `=` at the end if they're equal and `≠` if they aren't.
-- A ray is checked at its boundary, and then at the nearest whole number strictly beyond it on the solutions' side. Those lines have the values of the original's sides too. They ask the typed sign's question until the last, which is given whichever of <, = and > is true.
+- The lesson says "No solution" just when there's none, and "Every number" just when they all work.
+- Otherwise the last scene's answer is the solving's last line, which has just the equation's solutions. The closing words, the verdict and the number line's label all take their number from that line's right side, as it's written there. That number is the answer only if the letter stands alone on the left, which is checked on every run (see below).
+- Every inequality has a number line, whose boundary, dot and shaded side stand for exactly its solutions.
+- A single solution is always checked in the original equation. Each line of the check has the values that the original's two sides have at that number, and the last line has `=`.
+- A ray is checked in the same way at its boundary, and then at the nearest whole number strictly beyond it on the solutions' side. Each check asks whether the typed sign holds, and ends with whichever of <, = and > is true.
 - What the command hands over to be saved or printed is the text or the film of such a lesson, for the equation on its command line.
 
-**Checked on every run.** If a check failed, the program would stop before writing anything. It's proved that no lesson skips the first five. The rules that propose the lines are only tested.
+**Checked on every run.** The rules that choose the steps are only tested, so the program checks their work, and would stop before writing anything if a check failed. It's proved that no lesson skips the first five checks.
 - Every line of the solving has the equation's solutions, and none divides by zero. This check is proved to be right.
 - The sign changes only by turning round, in a step whose caption ends by saying so, as in "≥ turns into ≤". This check is only tested.
 - Every line of a check has the values of the original's two sides. This check is proved to be right too.
-- The solving ends at the letter and a plain number, or at two plain numbers. A check ends at two plain numbers. This check is only tested.
+- The solving ends with the letter alone on the left and a plain number on the right, or at two plain numbers. A check ends at two plain numbers. This check is only tested.
 - Every step accounts for its symbols. This check is only tested.
   - Each part of the step has a caption. A symbol that no part is about keeps its look, its side and its order, and isn't copied. The exception is multiplying out, which may flip such a sign, and drop parentheses and plus signs.
   - Each number and letter comes from the line before and goes on to the next, unless it's struck out, or is the multiplier that clears the fractions. Only parentheses, fraction bars and plus signs can otherwise come from nowhere.
