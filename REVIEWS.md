@@ -35,3 +35,24 @@ No wrong answer, wrong line or lost file was found. The three bugs are in how a 
 **For the owner to decide.** README.md or NOTES.md gives each of these as it is, so they aren't counted as bugs.
 - `--decimal '1.07p = 50'` ends at `p = 5000/107`, and the lesson doesn't say why there's no decimal. Many problems about money end this way. It's the open question in NOTES.md.
 - `1/2x = 4` gives 8, and `6 ÷ 2x = 3` gives 1. A teacher who meant to divide by 2x gets the answer to another problem, where `1/(2x) = 4` would be refused. The lesson's first line does show how it was read.
+
+## 2027-01-09, second review, of c6cbdc3
+One new bug was found: some ordinary equations can't be saved with `--out`. No wrong answer or lost file was found. The code hasn't changed since the review above, so its three bugs are still open.
+
+**Tried**
+- Equations that begin with a minus sign, with the options before and after them. Both `stet build` and `stet release` were used.
+- 300 random films of school-sized equations and inequalities, opened as files in Chromium and measured in 33,000 frames. Nothing left the picture, no line jumped between scenes, and no numbers or letters overlapped at rest. The same measure does find bug 1 above.
+- About 100 frames by eye, with opposite fractions, signs that spread, and both checks of an inequality.
+- A film played in real time for three loops, two films in `<img>` tags, two pasted into one page, and one with its animation taken out. A film with 200 fractions opens in under 2 seconds.
+- The captions of about 30 lessons, and where the caret points after `×`, `−`, `÷` and `≤`.
+
+**Bug**
+1. **`--out` fails with "access is denied" after an equation that begins like `-x` or `-(`.**
+   - Input: `tmp/main '-x + 2 = 4' --out tmp/lesson.svg`, in a folder that can be written. `'-(x + 1) < 4'`, `'-[x + 1] = 4'` and `'--x = 4'` do the same, and so does `-o` or `--out=FILE`, with or without `--text`.
+   - Right: it saves the lesson for x = −2, and exits with 0. README.md's first example has the arguments in this order, and NOTES.md makes an exception only for an equation that begins with `-o`.
+   - Seen: it prints `algebra: "tmp/lesson.svg": access is denied`, exits with 3 and saves nothing. An older file of that name stays as it was. The message sends a teacher to look at the file's permissions, which are fine. The release does the same.
+   - It happens for every letter but `o`, which gets its own message. The file is saved if `--out` comes before the equation, or if the equation begins with `-2x`, `- x` or `−x`.
+
+**For the owner to decide.** Neither breaks what README.md or NOTES.md says, so they aren't counted as bugs.
+- A fraction bar still runs through terms that aren't canceled, so they look crossed out. In `(x + 1)/2 = x/4`, step 2 turns `4 · (x + 1)/2` into `2(x + 1)`, and from 10.0 to 10.3 seconds the bar goes through all of `x + 1`. README.md's first example does it too. The last ticket asked to be rid of this look, but only named struck denominators, and NOTES.md has every other bar travel with its term.
+- Two films can't be pasted into one web page as `<svg>` elements. With `2x+1=7` and then `5-2x>=11`, the second starts again when the first does, at 52 seconds, while its own check is still playing. Two scenes are then printed over each other, and can't be read. Two films in `<img>` tags keep their own time, and README.md only says to open the file.
