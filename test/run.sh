@@ -9,3 +9,7 @@ code=0
 "$PROGRAM" 'x/0 = 1' 2> err || code=$?
 [ "$code" = 1 ]
 grep -qF 'this divides by zero' err
+
+# An equation that looks like an option is saved too.
+"$PROGRAM" '-x + 2 = 4' --out lesson.svg
+"$PROGRAM" '-x + 2 = 4' | cmp - lesson.svg
