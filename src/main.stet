@@ -36,6 +36,11 @@ fn main() -> u8 {
     }
   }
 
+  // It goes only to the file that --out names, or is printed if there's none.
+  claim before write(out, _) {
+    any cli.read<Options>(_, _, _, _, _) returned options { out == options.out }
+  }
+
   // Nothing else is saved, and success means that it was written.
   claim never uses files except [write]
   claim write.calls.size <= 1
@@ -62,7 +67,12 @@ fn main() -> u8 {
   0
 }
 
-fn write(out: cli.File?, output: Str) { io.save_or_print(out?.path(), add => add(output)) }
+fn write(out: cli.File?, output: Str) {
+  claim before io.save_or_print(path, _) { path == out?.path() }
+  claim never uses files except [io.save_or_print]
+
+  io.save_or_print(out?.path(), add => add(output))
+}
 
 fn pointing_at(mistake: scan.ParseError, typed: Str) -> Text {
   "algebra: {mistake.message}\n  {parser.on_one_line(typed)}\n  {"^".pad_start(mistake.column)}"
