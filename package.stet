@@ -2,4 +2,7 @@ stet 55 sha384:26ddffcae810c9e652173bd82c143449b901fbec22662ef3d37be99e9c436ea6b
 
 // All that this program may access. If its code needs more, stet check says what to add.
 limits src/main.stet
-  may edit $--out
+  // `$--out` finds no file after an equation that looks like an option, such as "-x + 2 = 4". The
+  // claims in src/main.stet say that no other file is written.
+  may edit args
+  only src/main may use files

@@ -38,3 +38,7 @@ expect_verdict "-2x <= $(repeat 7 60000)" \
 zeros=$(repeat 0 119997)
 expect_verdict "8${zeros}x = 1" "The only solution is x = 0.${zeros}125" --decimal
 expect_verdict "3${zeros}x = 1" "The only solution is x = 1/3$zeros" --decimal
+
+# The limits look at each argument as a file's name, even an equation that's far too long to be one.
+"$PROGRAM" "-x = $(repeat 7 60000)" --out long.svg
+"$PROGRAM" "-x = $(repeat 7 60000)" | cmp - long.svg
