@@ -321,3 +321,165 @@ test "no caption calls an inequality an equation, or asks for equal sides" (
   openings = lesson.chapters.map(chapter => chapter.opening.detail).join(" ")
   expect not (openings + lesson.text()).replace("inequality", "").contains("equa")
 }
+
+test "one step writes every decimal as a fraction, inside and outside parentheses" {
+  expect taught("1.08(p - 2.50) = 54.27") == """
+    Solve for p
+          1.08(p − 2.50) = 54.27
+      Write the decimals as fractions: 1.08 is 27/25; 2.50 is 5/2; 54.27 is 5427/100.
+          (27/25)(p − 5/2) = 5427/100
+      Clear the fractions: multiply every term on both sides by 100, the least common denominator.
+          100 · (27/25)(p − 5/2) = 100 · 5427/100
+      Multiply and divide: 100 · (27/25)(p − 5/2) makes 108(p − 5/2); 100 · 5427/100 makes 5427.
+          108(p − 5/2) = 5427
+      Multiply out the parentheses: 108 multiplies each term of p − 5/2.
+          108p − 108 · 5/2 = 5427
+      Multiply and divide: −108 · 5/2 makes −270.
+          108p − 270 = 5427
+      Move the number to the other side: add 270 to both sides, so −270 crosses over as +270.
+          108p = 5427 + 270
+      Combine like terms: 5427 and 270 make 5697.
+          108p = 5697
+      Divide to leave the unknown alone: divide both sides by 108.
+          108p/108 = 5697/108
+      Multiply and divide: 108p/108 makes p; 5697/108 makes 211/4.
+          p = 211/4
+      Solved: p has to be 211/4.
+
+    Check p = 211/4
+          1.08(p − 2.50) = 54.27
+      Put the number in: write 211/4 in place of p.
+          1.08(211/4 − 2.50) ≟ 54.27
+      Work out the insides first: 211/4 − 2.50 makes 201/4.
+          1.08(201/4) ≟ 54.27
+      Work out each term: 1.08(201/4) makes 5427/100; 54.27 makes 5427/100.
+          5427/100 = 5427/100
+      It checks out: both sides come to 5427/100.
+
+    The only solution is p = 211/4.
+
+    """
+}
+
+test "it lists them in reading order, however deep they are" {
+  expect taught("0.5(0.2(x + 0.5) + 1) < 1.5") == """
+    Solve for x
+          0.5(0.2(x + 0.5) + 1) < 1.5
+      Write the decimals as fractions: 0.5 is 1/2; 0.2 is 1/5; 0.5 is 1/2; 1.5 is 3/2.
+          (1/2)((1/5)(x + 1/2) + 1) < 3/2
+      Clear the fractions: multiply every term on both sides by 2, the least common denominator.
+          2 · (1/2)((1/5)(x + 1/2) + 1) < 2 · 3/2
+      Multiply and divide: 2 · (1/2)((1/5)(x + 1/2) + 1) makes (1/5)(x + 1/2) + 1; 2 · 3/2 makes 3.
+          (1/5)(x + 1/2) + 1 < 3
+      Clear the fractions: multiply every term on both sides by 5, the least common denominator.
+          5 · (1/5)(x + 1/2) + 5 · 1 < 5 · 3
+      Multiply and divide: 5 · (1/5)(x + 1/2) makes x + 1/2; 5 · 1 makes 5; 5 · 3 makes 15.
+          x + 1/2 + 5 < 15
+      Clear the fractions: multiply every term on both sides by 2, the least common denominator.
+          2x + 2 · 1/2 + 2 · 5 < 2 · 15
+      Multiply and divide: 2 · 1/2 makes 1; 2 · 5 makes 10; 2 · 15 makes 30.
+          2x + 1 + 10 < 30
+      Combine like terms: 1 and 10 make 11.
+          2x + 11 < 30
+      Move the number to the other side: subtract 11 from both sides, so it crosses over as −11.
+          2x < 30 − 11
+      Combine like terms: 30 and −11 make 19.
+          2x < 19
+      Divide to leave the unknown alone: divide both sides by 2.
+          2x/2 < 19/2
+      Multiply and divide: 2x/2 makes x.
+          x < 19/2
+      Solved: x has to be less than 19/2.
+
+    Check x = 19/2
+          0.5(0.2(x + 0.5) + 1) < 1.5
+      Put the number in: write 19/2 in place of x.
+          0.5(0.2(19/2 + 0.5) + 1) <? 1.5
+      Work out the insides first: 0.2(19/2 + 0.5) + 1 makes 3.
+          0.5(3) <? 1.5
+      Work out each term: 0.5(3) makes 3/2; 1.5 makes 3/2.
+          3/2 = 3/2
+      19/2 doesn't work: 3/2 < 3/2 is false.
+
+    Check x = 9
+          0.5(0.2(x + 0.5) + 1) < 1.5
+      Put the number in: write 9 in place of x.
+          0.5(0.2(9 + 0.5) + 1) <? 1.5
+      Work out the insides first: 0.2(9 + 0.5) + 1 makes 29/10.
+          0.5(29/10) <? 1.5
+      Work out each term: 0.5(29/10) makes 29/20; 1.5 makes 3/2.
+          29/20 < 3/2
+      9 works: 29/20 < 3/2 is true.
+
+    The solutions are x < 19/2, the interval (−∞, 19/2).
+
+    """
+}
+
+test "it lists a fraction's top before its bottom" {
+  expect taught("0.5(x + 1.5)/0.25 = 8") == """
+    Solve for x
+          0.5(x + 1.5)/0.25 = 8
+      Write the decimals as fractions: 0.5 is 1/2; 1.5 is 3/2; 0.25 is 1/4.
+          ((1/2)(x + 3/2))/(1/4) = 8
+      Multiply and divide: ((1/2)(x + 3/2))/(1/4) makes 2(x + 3/2).
+          2(x + 3/2) = 8
+      Multiply out the parentheses: 2 multiplies each term of x + 3/2.
+          2x + 2 · 3/2 = 8
+      Multiply and divide: 2 · 3/2 makes 3.
+          2x + 3 = 8
+      Move the number to the other side: subtract 3 from both sides, so it crosses over as −3.
+          2x = 8 − 3
+      Combine like terms: 8 and −3 make 5.
+          2x = 5
+      Divide to leave the unknown alone: divide both sides by 2.
+          2x/2 = 5/2
+      Multiply and divide: 2x/2 makes x.
+          x = 5/2
+      Solved: x has to be 5/2.
+
+    Check x = 5/2
+          0.5(x + 1.5)/0.25 = 8
+      Put the number in: write 5/2 in place of x.
+          0.5(5/2 + 1.5)/0.25 ≟ 8
+      Work out the insides first: 0.5(5/2 + 1.5) makes 2; 0.25 makes 1/4.
+          2/(1/4) ≟ 8
+      Work out each term: 2/(1/4) makes 8.
+          8 = 8
+      It checks out: both sides come to 8.
+
+    The only solution is x = 5/2.
+
+    """
+}
+
+test "one step cancels the opposites inside and outside parentheses" {
+  expect taught("2(x + 1 - 1) + 3 - 3 = 4") == """
+    Solve for x
+          2(x + 1 − 1) + 3 − 3 = 4
+      Cancel what adds up to zero: 1 and −1 are opposites; 3 and −3 are opposites.
+          2(x) = 4
+      Multiply and divide: 2(x) makes 2x.
+          2x = 4
+      Divide to leave the unknown alone: divide both sides by 2.
+          2x/2 = 4/2
+      Multiply and divide: 2x/2 makes x; 4/2 makes 2.
+          x = 2
+      Solved: x has to be 2.
+
+    Check x = 2
+          2(x + 1 − 1) + 3 − 3 = 4
+      Put the number in: write 2 in place of x.
+          2(2 + 1 − 1) + 3 − 3 ≟ 4
+      Work out the insides first: 2 + 1 − 1 makes 2.
+          2(2) + 3 − 3 ≟ 4
+      Work out each term: 2(2) makes 4.
+          4 + 3 − 3 ≟ 4
+      Add up each side: 4 + 3 − 3 makes 4.
+          4 = 4
+      It checks out: both sides come to 4.
+
+    The only solution is x = 2.
+
+    """
+}
