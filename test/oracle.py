@@ -11,6 +11,7 @@ import os
 import random
 import re
 import subprocess
+from collections import Counter
 from fractions import Fraction
 from xml.etree import ElementTree
 
@@ -131,6 +132,39 @@ def phrase_holds(headline, phrase, before, after, x):
     return False
 
 
+def sums_in(line):
+    """Returns the terms of each sum, however deep. A sum inside a term is written there as ?."""
+    sums = []
+
+    def take_out(inside):
+        terms = re.split(" (?=[+−] )", inside[1].strip())
+        if len(terms) == 1:
+            return f"[{inside[1]}]"
+        sums.append([term.replace("[", "(").replace("]", ")") for term in terms])
+        return "?"
+
+    text = "".join(f"({side})" for side in re.split(SIGN, line))
+    while "(" in text:
+        text = re.sub(r"\(([^()]*)\)", take_out, text)
+    return sums
+
+
+def count_zeros_and_pairs(terms):
+    counts = Counter((value(term, 0), value(term, 1)) for term in terms if "?" not in term)
+    zeros = counts.pop((0, 0), 0)
+    return zeros + sum(min(n, counts[-a, -b]) for (a, b), n in counts.items()) // 2
+
+
+def skips_nothing(headline, phrases, before, after):
+    """True unless this kind of step has to act everywhere in its line, and leaves a place out."""
+    if headline == "Write the decimals as fractions":
+        listed = [phrase.split(" is ")[0] for phrase in phrases]
+        return listed == re.findall(r"\d+\.\d+", before) and "." not in after
+    if headline == "Cancel what adds up to zero":
+        return len(phrases) == sum(map(count_zeros_and_pairs, sums_in(before)))
+    return True
+
+
 def check_captions(chapter):
     _, *rows, closing = chapter.split("\n")
     for before, caption, after in zip(rows[::2], rows[1::2], rows[2::2]):
@@ -139,6 +173,7 @@ def check_captions(chapter):
         assert re.split(SIGN, before) != re.split(SIGN, after), f"{after} is repeated"
         for phrase in phrases.split("; "):
             assert all(phrase_holds(headline, phrase, before, after, x) for x in (0, 1)), phrase
+        assert skips_nothing(headline, phrases.split("; "), before, after), f"{caption} skips some"
 
     return rows[-1].strip(), closing.strip()
 
