@@ -1,7 +1,7 @@
 # Notes
 
 ## Open questions about the spec
-- **What should `--decimal` do with an answer such as 1/3, whose decimal never ends?** It stays a fraction, and the lesson is the same as without the option. The ticket asks for a decimal whenever the solving ends at a fraction, but `x = 0.333` would break rules 1 and 2. A bar over the repeating digits would be exact, but the ticket has no such notation, and 1/9973 already repeats only after 554 digits.
+None.
 
 ## Rules that must always hold
 1. Every line of the solving has exactly the solutions of the equation or inequality that I typed. So do the verdict and the number line, boundary and all.
@@ -11,11 +11,15 @@
 5. No term appears or vanishes without a captioned step, and I can see where each one went. Nothing changes that the caption isn't about, and what's struck out really cancels.
 6. Every linear equation or inequality gets solved to the end.
 7. The solving never turns the sign without a caption that says so.
-8. Without `--decimal`, every text lesson is as it was before that option was added, and an equation's is as it was before inequalities were.
+8. Every answer, check and text lesson stays as it is, unless a ticket changes that very step.
 9. The solving's last line, its closing words, the verdict, the last scene and the number line all write the answer the same way.
+10. The program writes only the file that I name with `--out` or `-o`, and nothing if it refuses the equation.
 
 ## Other rules
-- Steps come in this order: decimals become fractions, products are worked out, opposites cancel, sums inside parentheses are combined, fractions are cleared, parentheses are multiplied out from the inside, like terms are combined, the unknown and then the number cross over, and both sides are divided. A step acts everywhere that it fits, with a color for each place. After five places, the colors repeat.
+- Steps come in this order: decimals become fractions, products are worked out, opposites cancel, sums inside parentheses are combined, fractions are cleared, parentheses are multiplied out from the inside, like terms are combined, the unknown and then the number cross over, and both sides are divided. Each place where a step acts has a color. After five places, the colors repeat.
+- One step writes every decimal as a fraction, however deep. Its caption lists them in reading order, with a fraction's top before its bottom.
+- A canceling step takes all the zeros and opposites of its line, inside and outside parentheses. Its caption lists them in reading order, with a pair at its second term. Opposites are numbers or multiples of the letter in one sum, as the line stands, so `(x + 1 - 1)/2 - x/2` cancels twice.
+- "Multiply and divide", "Combine like terms" and "Multiply out the parentheses" work from the inside out. Each acts everywhere that it fits, except on a term or a sum that it has just changed something inside. That waits for a later step. In a check, "Work out the insides first" takes each outermost parenthesis, top or bottom whole.
 - Fractions are cleared by the least common denominator. Parentheses that hide a fraction are multiplied out first, unless they have a fraction outside too. So `(x/3 + 1)/2` is cleared by 2 and then by 3. Nothing is cleared if only arithmetic is left, as in `x = 1/2 + 1/3`.
 - If both sides have the unknown, it's collected on the side where it stays positive. The sides are swapped at the end if that's the right.
 - An inequality has the steps and captions of the equation with the same sides. Just three kinds turn its sign: dividing by a negative number, multiplying by −1 and swapping the sides. No caption calls it an equation, or asks for equal sides.

@@ -1,4 +1,4 @@
-// Cancels and combines the like terms of one sum. Its terms have been worked out already.
+// Cancels and combines the like terms of a sum. Its terms have been worked out already.
 import ./equation { Letter, Mark, Number, Term }
 import ./fraction { Fraction }
 import ./product { Product, number_term }
@@ -11,35 +11,39 @@ fn simple_product(term: Term) -> Product? {
   if product.rest is some(:group(_)) { none } else { product }
 }
 
-// Removes zeros and pairs of opposites. If nothing else is left, they leave a zero behind.
+// Removes zeros and pairs of opposites, here and in every sum inside. If nothing else is left of a
+// sum, they leave a zero behind.
 pub fn cancel(terms: [Term], edit actions: List<Action>) -> List<Term> {
-  if terms.size == 1 { return copy terms }
+  if terms is [only] { return [cancel_inside(only, edit actions)] }
 
-  var is_canceled = List.filled(terms.size, false)
+  var kept = List.filled<Term?>(terms.size, none)
   var unpaired = Map<(Bool, Text), List<Size>>()  // positions, by the letter and the coefficient
   for index, term in terms {
-    product = simple_product(term) else continue
+    product = simple_product(term) else {
+      kept[index] = cancel_inside(term, edit actions)
+      continue
+    }
+
     has_letter = product.rest is not none
     if product.coefficient.is_zero() {
-      is_canceled[index] = true
       actions.push(canceling("adding 0 changes nothing", [term]))
     } else if unpaired.get_or_insert((has_letter, "{product.coefficient.negated()}"), []).pop()
         is some(other) {
-      is_canceled[other] = true
-      is_canceled[index] = true
+      kept[other] = none
       words = "{terms[other].text()} and {term.text()} are opposites"
       actions.push(canceling(words, [terms[other], term]))
     } else {
       unpaired.get_or_insert((has_letter, "{product.coefficient}"), []).push(index)
+      kept[index] = term
     }
   }
 
-  var kept = List<Term>()
-  for index, term in terms {
-    if not is_canceled[index] { kept.push(term) }
-  }
+  left = kept.filter_map(term => term)
+  if left.is_empty() { [zero_in_place_of(terms)] } else { left }
+}
 
-  if kept.is_empty() { [zero_in_place_of(terms)] } else { kept }
+fn cancel_inside(term: Term, edit actions: List<Action>) -> Term {
+  term.map_factors(factor => factor.map_sums(sum => cancel(sum, edit actions)))
 }
 
 fn canceling(words: Str, terms: [Term]) -> Action {

@@ -17,13 +17,24 @@ pub table Rule     | move: Move {
 // Applies the rule everywhere that it fits, or returns none if it fits nowhere.
 pub fn Rule.apply(self, equation: Equation) -> Change? {
   var actions = List<Action>()
-  left = @rewrite_sum(equation.left, edit actions, is_side: true)
-  right = @rewrite_sum(equation.right, edit actions, is_side: true)
+  left = @rewrite_side(equation.left, edit actions)
+  right = @rewrite_side(equation.right, edit actions)
   if actions.is_empty() { return none }
   Change {
     move: @move,
     actions,
     equation: Equation { left, comparison: equation.comparison, right },
+  }
+}
+
+// A decimal or a term that cancels has no sum of several terms inside it, so those two rules can
+// act at every depth at once.
+fn Rule.rewrite_side(self, side: [Term], edit actions: List<Action>) -> List<Term> {
+  match self {
+    :rewrite_decimals => rewrite_decimals(side, edit actions)
+    :cancel => like_terms.cancel(side, edit actions)
+    :work_out | :combine_inside | :combine | :distribute =>
+      @rewrite_sum(side, edit actions, is_side: true)
   }
 }
 
@@ -49,32 +60,30 @@ fn Rule.rewrite_sum(
 
   if actions.size > before_sum { return rewritten }
   match self {
-    :cancel => like_terms.cancel(terms, edit actions)
     :combine_inside if is_side => rewritten
     :combine_inside | :combine => like_terms.combine(terms, edit actions)
-    :rewrite_decimals | :work_out | :distribute => rewritten
+    :rewrite_decimals | :cancel | :work_out | :distribute => rewritten
   }
 }
 
 fn Rule.rewrite_term(self, term: Term, edit actions: List<Action>) -> List<Term>? {
   match self {
-    :rewrite_decimals => rewrite_decimals(term, edit actions)
     :work_out => work_out(term, edit actions)
     :distribute => distribute(term, edit actions)
-    :cancel | :combine_inside | :combine => none
+    :rewrite_decimals | :cancel | :combine_inside | :combine => none
   }
 }
 
-fn rewrite_decimals(take term: Term, edit actions: List<Action>) -> List<Term>? {
-  before = actions.size
-  for edit factor in term.factors {
-    :number(number) = copy factor else continue
-    if number.places == 0 { continue }
-    actions.push(Action { words: "{number.text()} is {number.value}", symbols: number.mark.ids })
-    factor = number_term(number.value, Mark {}, number.mark.ids).factors[0]
-  }
+fn rewrite_decimals(terms: [Term], edit actions: List<Action>) -> List<Term> {
+  terms.map(term => term.map_factors(factor => without_decimals(factor, edit actions)))
+}
 
-  if actions.size == before { none } else { [term] }
+fn without_decimals(factor: Factor, edit actions: List<Action>) -> Factor {
+  :number(number) = factor else return factor.map_sums(sum => rewrite_decimals(sum, edit actions))
+  if number.places == 0 { return factor }
+
+  actions.push(Action { words: "{number.text()} is {number.value}", symbols: number.mark.ids })
+  number_term(number.value, Mark {}, number.mark.ids).factors[0]
 }
 
 fn work_out(term: Term, edit actions: List<Action>) -> List<Term>? {

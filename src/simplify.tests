@@ -39,6 +39,17 @@ test "opposites and zeros cancel" {
   expect applied(:cancel, "2x - 2") == "nothing to do"
 }
 
+test "they cancel at every depth at once, and each pair is listed where it's completed" {
+  expect applied(:cancel, "3 - 3 + 2(x + 0 - (4 - 4)/(1 + 0)) + 0")
+    == "2(x − 0/1) | 3 and −3 are opposites; adding 0 changes nothing; 4 and −4 are opposites; adding 0 changes nothing; adding 0 changes nothing"
+  expect applied(:cancel, "3 + 2(x - x) - 3")
+    == "2(0) | x and −x are opposites; 3 and −3 are opposites"
+}
+
+test "terms that only become opposites in this step wait for another" {
+  expect applied(:cancel, "(x + 1 - 1)/2 - x/2") == "x/2 − x/2 | 1 and −1 are opposites"
+}
+
 test "like terms combine" {
   expect applied(:combine, "1 + x + 2(x + 1) + x - 4")
     == "−3 + 2x + 2(x + 1) | 1 and −4 make −3; x and x make 2x"
