@@ -24,6 +24,16 @@ OPTIONS = [
     "--dump-dom",
 ]
 
+HELPERS = """
+function opacityOf(shape) {
+  let opacity = 1;
+  for (let at = shape; !at.matches("svg"); at = at.parentNode) {
+    opacity *= getComputedStyle(at).opacity;
+  }
+  return opacity;
+}
+"""
+
 # Lists the symbols that are painted on the lower line when each step comes to rest, for two loops.
 WATCH = """
 const svg = document.querySelector("svg");
@@ -32,9 +42,7 @@ const seconds = (element, name) => element.getAttribute(name).match(/(\\d+)ms/)[
 function isPainted(shape) {
   const style = getComputedStyle(shape);
   const paint = shape.matches(".stroke") ? style.stroke : style.fill;
-  let opacity = 1;
-  for (let at = shape; at != svg; at = at.parentNode) opacity *= getComputedStyle(at).opacity;
-  return paint == "rgb(31, 41, 55)" && opacity > 0.99 && style.visibility == "visible";
+  return paint == "rgb(31, 41, 55)" && opacityOf(shape) > 0.99 && style.visibility == "visible";
 }
 
 function symbol(shape) {
@@ -63,7 +71,26 @@ const steps = [...svg.querySelectorAll(":scope > g > set")]
   .filter(set => /Step \\d+ of/.test(set.parentNode.textContent));
 const seen = [0, seconds(svg.getElementById("clock"), "dur")].flatMap(loop =>
   steps.map(set => lowerLine(loop + seconds(set, "begin") + 0.85 * seconds(set, "dur"))));
-document.body.textContent = JSON.stringify(seen);
+return seen;
+"""
+
+# Lists the words that each film shows at each of `times`, with their places and opacities.
+SNAPSHOTS = """
+function snapshot(svg) {
+  const corner = svg.getBoundingClientRect();
+  return [...svg.querySelectorAll("text")].filter(text => text.getClientRects().length).map(text => {
+    const { left, top } = text.getBoundingClientRect();
+    return [text.textContent, left - corner.left, top - corner.top, 100 * opacityOf(text)];
+  });
+}
+
+const films = [...document.querySelectorAll("svg")];
+films.forEach(svg => svg.pauseAnimations());
+const seen = times.map(time => {
+  films.forEach(svg => svg.setCurrentTime(time));
+  return films.map(snapshot);
+});
+return films.map((_, film) => seen.map(snapshots => snapshots[film]));
 """
 
 # Parentheses are left out, since a stacked fraction needs fewer than a typed one.
@@ -82,11 +109,18 @@ def output(*command):
     return subprocess.run(command, capture_output=True, text=True, check=True, timeout=120).stdout
 
 
-def watch(svg):
+def film(*arguments):
+    return output(os.environ["PROGRAM"], *arguments)
+
+
+def play(svgs, script):
+    """Pastes the films into one page, and returns what the script does."""
+    report = f"document.body.textContent = JSON.stringify((() => {{{script}}})())"
     with open("page.html", "w", encoding="utf-8") as page:
         page.write('<!doctype html><meta charset="utf-8"><body style="margin: 0; width: 1280px">')
+        page.write("".join(svgs))
         # An SVG's clock doesn't start until just after the page has loaded.
-        page.write(f"{svg}<script>onload = () => setTimeout(() => {{{WATCH}}}, 100)</script>")
+        page.write(f"<script>{HELPERS} onload = () => setTimeout(() => {report}, 100)</script>")
 
     dom = output(chromium, *OPTIONS, "page.html")
     return json.loads(html.unescape(re.search("<body.*?>(.*)</body>", dom, re.S)[1]))
@@ -94,6 +128,17 @@ def watch(svg):
 
 def symbols(line):
     return [name for t in re.findall(r"[\d.]+|[^ ()]", line) for name in NAMES.get(t, [t])]
+
+
+def snapshots(svgs, times):
+    return play(svgs, f"const times = {times}; {SNAPSHOTS}")
+
+
+def expect_alike(seen, expected, what):
+    for index, (words, others) in enumerate(zip(seen, expected, strict=True)):
+        assert words and [word[0] for word in words] == [word[0] for word in others], (what, index)
+        for word, other in zip(words, others):
+            assert all(abs(a - b) < 0.1 for a, b in zip(word[1:], other[1:])), (what, word, other)
 
 
 chromium = shutil.which("chromium")
@@ -105,7 +150,11 @@ if not chromium:
 for arguments in RUNS:
     text = output(os.environ["PROGRAM"], "--text", *arguments)
     lines = re.findall(r"^  \S.*\n      (.*)", text, re.M)
-    seen = watch(output(os.environ["PROGRAM"], *arguments))
+    seen = play([film(*arguments)], WATCH)
     assert lines and len(seen) == 2 * len(lines), (arguments, seen)
     for line, painted in zip(2 * lines, seen):
         assert sorted(painted) == sorted(symbols(line)), f"{line} is shown as {painted}"
+
+# The first film starts again at 52 seconds, while the second is still at its check.
+first, second = film("2x+1=7"), film("5-2x>=11")
+expect_alike(snapshots([first, second], [54])[1], snapshots([second], [54])[0], "the second film")
