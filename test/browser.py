@@ -74,7 +74,8 @@ const seen = [0, seconds(svg.getElementById("clock"), "dur")].flatMap(loop =>
 return seen;
 """
 
-# Lists the words that each film shows at each of `times`, with their places and opacities.
+# Lists the words that each film shows at each of `times`, with their places and opacities. The
+# films play together, or else each in turn while the others stand still.
 SNAPSHOTS = """
 function snapshot(svg) {
   const corner = svg.getBoundingClientRect();
@@ -86,6 +87,13 @@ function snapshot(svg) {
 
 const films = [...document.querySelectorAll("svg")];
 films.forEach(svg => svg.pauseAnimations());
+if (!together) {
+  return films.map(svg => times.map(time => {
+    svg.setCurrentTime(time);
+    return snapshot(svg);
+  }));
+}
+
 const seen = times.map(time => {
   films.forEach(svg => svg.setCurrentTime(time));
   return films.map(snapshot);
@@ -130,8 +138,8 @@ def symbols(line):
     return [name for t in re.findall(r"[\d.]+|[^ ()]", line) for name in NAMES.get(t, [t])]
 
 
-def snapshots(svgs, times):
-    return play(svgs, f"const times = {times}; {SNAPSHOTS}")
+def snapshots(svgs, times, together=True):
+    return play(svgs, f"const [times, together] = {json.dumps([times, together])}; {SNAPSHOTS}")
 
 
 def expect_alike(seen, expected, what):
@@ -158,3 +166,17 @@ for arguments in RUNS:
 # The first film starts again at 52 seconds, while the second is still at its check.
 first, second = film("2x+1=7"), film("5-2x>=11")
 expect_alike(snapshots([first, second], [54])[1], snapshots([second], [54])[0], "the second film")
+
+# Whatever else is in the page, and however far that has got, a film shows what it does alone.
+times = [0.7 * tick for tick in range(300)]
+films = [first, second, first, film("2x+1=7", "--seconds", "2"), film("2x+1=9"), second]
+alone = {svg: snapshots([svg], times)[0] for svg in set(films)}
+for together in [True, False]:
+    for place, seen in enumerate(snapshots(films, times, together)):
+        expect_alike(seen, alone[films[place]], f"film {place}")
+
+# Every loop is like the first, even at the very moment when one scene gives way to the next.
+times = [0.5 * tick for tick in range(104)]
+[seen] = snapshots([first], [52 * loop + time for loop in (0, 1, 1000) for time in times])
+expect_alike(seen[len(times):], 2 * seen[: len(times)], "a later loop")
+assert all([word[0] for word in words].count("Solve for x") <= 1 for words in seen)
