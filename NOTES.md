@@ -35,6 +35,7 @@ None.
 - Whether something is linear goes by how it's written, so `x(x - x) = 0` and `x/x = 1` are refused.
 - There's no limit on size. The film grows with the square of the depth of the parentheses, and the time with its cube, so 1,000 deep is impractical. About 100,000 opening parentheses overflow the stack, which exits with 101.
 - `-o` is short for `--out`, so an equation that begins with `-o` has to come after `--`.
+- Films that are pasted into one web page each play and loop as they do alone, even if one is there twice. The same command always gives the same bytes.
 - In the film, a sign that turns is highlighted in its caption's color, and turns over. In the other solving steps it keeps its direction.
 - An inequality's last scene has a number line, and an equation's has none. It isn't to scale. The boundary is in the middle, with its exact value and a dot that's filled if it's included, and zero is a fixed distance away on its proper side. "Every number" shades the whole line, and "no solution" none of it.
 - A traveling term keeps its fraction bars and times dots until it merges. But a bar stays behind if all the numbers under it are struck out, and so does a dot between two struck numbers. Opposite terms are struck out whole, and take their bars and dots along as they meet and fade.

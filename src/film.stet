@@ -11,18 +11,18 @@ import ./typeset { Bounds, Point, Row, origin, typeset }
 
 pub fn film(lesson: Lesson, step_time: Duration) -> Text {
   original = Line.of(lesson.original.equation)
-  var reel = Reel { step_ms: step_time.ms() }
+  var reel = Reel.new(lesson, step_time)
   for chapter in lesson.chapters { reel.add_chapter(chapter, original) }
 
-  ending = reel.next_scene(100)
-  progress = Scene { start: 0, length: ending.end() }.fill("width", 1280)
+  ending = reel.next_scene(:verdict)
+  progress = timeline.fill("width", 1280, reel.period)
   reminder = drawing.fitted(original.picture(), original.row.bounds, reminder_space, 0.32)
   svg: Html = """
     <svg xmlns="http://www.w3.org/2000/svg" viewBox="0 0 1280 720" role="img">
     <title>{lesson.original.equation.text()}</title>
     <desc>{lesson.text()}</desc>
     {drawing.style}
-    <rect width="1280" height="720" fill="{drawing.paper}">{timeline.clock(ending.end())}</rect>
+    <rect width="1280" height="720" fill="{drawing.paper}"/>
     <rect y="564" width="1280" height="156" fill="#f5f2ea"/>
     <rect y="714" width="1280" height="6" fill="{drawing.blue.strong}">{progress}</rect>
     <g opacity="0.6">{reminder}</g>
@@ -35,11 +35,29 @@ pub fn film(lesson: Lesson, step_time: Duration) -> Text {
 const reminder_space = Bounds { left: 340, top: 14, right: 940, bottom: 86 }
 const entering = Span { from: 0, to: 6 }
 
-type Reel { step_ms: Int, elapsed_ms: Int = 0, scenes: List<Html> = [] }
+// `share` is a scene's length, as a percentage of a step's.
+table SceneKind | share: Int {
+  opening       | 50
+  step          | 100
+  closing       | 70
+  verdict       | 100
+}
 
-// `share` is the scene's length, as a percentage of a step's.
-fn Reel.next_scene(edit self, share: Int) -> Scene {
-  scene = Scene { start: @elapsed_ms, length: @step_ms * share / 100 }
+fn SceneKind.length(self, step_ms: Int) -> Int { step_ms * @share / 100 }
+
+type Reel { step_ms: Int, period: Int, elapsed_ms: Int = 0, scenes: List<Html> = [] }
+
+// Each scene has to know how long the whole film is.
+fn Reel.new(lesson: Lesson, step_time: Duration) -> Reel {
+  step_ms = step_time.ms()
+  framing = SceneKind.opening.length(step_ms) + SceneKind.closing.length(step_ms)
+  chapters =
+    lesson.chapters.sum(chapter => framing + chapter.steps.size * SceneKind.step.length(step_ms))
+  Reel { step_ms, period: chapters + SceneKind.verdict.length(step_ms) }
+}
+
+fn Reel.next_scene(edit self, kind: SceneKind) -> Scene {
+  scene = Scene { start: @elapsed_ms, length: kind.length(@step_ms), period: @period }
   @elapsed_ms = scene.end()
   scene
 }
@@ -55,7 +73,7 @@ fn Reel.add_chapter(edit self, chapter: Chapter, original: Line) {
   @add_opening(chapter, board, lines[0])
   for index, step in chapter.steps {
     (before, after) = (lines[index], lines[index + 1])
-    scene = @next_scene(100)
+    scene = @next_scene(:step)
     motion = Motion.plan(before.row, step, after.row, board.pitch)
     is_last = index == chapter.steps.size - 1
     resting_place = if is_last { board.center_stage(after.row) } else { origin }
@@ -83,7 +101,7 @@ fn Reel.add_chapter(edit self, chapter: Chapter, original: Line) {
 }
 
 fn Reel.add_opening(edit self, chapter: Chapter, board: Board, line: Line) {
-  scene = @next_scene(50)
+  scene = @next_scene(:opening)
   center = board.center_stage(line.row)
   shift = if chapter.steps.is_empty() { origin } else { origin.minus(center) }
 
@@ -94,7 +112,7 @@ fn Reel.add_opening(edit self, chapter: Chapter, board: Board, line: Line) {
 }
 
 fn Reel.add_closing(edit self, chapter: Chapter, board: Board, line: Line) {
-  scene = @next_scene(70)
+  scene = @next_scene(:closing)
   accent = if chapter.holds { drawing.green } else { drawing.orange }
   framing = Span { from: 0, to: 12 }
   frame = scene.fade_in(framing, drawing.frame(line.row.bounds, accent))

@@ -22,11 +22,16 @@ const examples: List<Text> = [
 
 // The start and length of each scene that has to be switched on, in milliseconds.
 fn scene_times(svg: Str) -> List<(Int, Int)> {
-  marker = "to='inline' begin='clock.begin+"
-  svg.lines().filter_map(line => {
-    (start, rest) = (try line.cut_text(marker).1).cut_text("ms' dur='")
-    (try start.to_int(), try (try rest).cut('m').0.to_int())
-  })
+  svg.lines().filter_map(line => display_time(line, "inline;none"))
+}
+
+// Returns when the display with these values begins, and how long it keeps the first of them.
+fn display_time(svg: Str, values: Str) -> (Int, Int)? {
+  keys = try svg.cut_text("values='{values}' keyTimes='0;").1
+  start = try (try keys.cut_text("begin='").1).cut('m').0.to_int()
+  period = try (try keys.cut_text("dur='").1).cut('m').0.to_float()
+  share = try keys.cut('\'').0.to_float()
+  (start, try (share * period).round().to_int())
 }
 
 test "scenes follow each other with no gap, and then the verdict fills out the loop" {
@@ -41,8 +46,8 @@ test "scenes follow each other with no gap, and then the verdict fills out the l
     elapsed += length
   }
 
-  expect svg.contains("to='none' begin='clock.begin+0ms' dur='{elapsed}ms'")
-  expect svg.contains("begin='0s;clock.end' dur='{elapsed + 2000}ms'")
+  expect display_time(svg, "none;inline") == some((0, elapsed))
+  expect svg.count(" dur='{elapsed + 2000}ms' repeatCount='indefinite'") == svg.count("<animate")
 }
 
 test "each step's scene has its caption" {

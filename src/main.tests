@@ -1,5 +1,6 @@
 // These tests run the real main on a simulated machine.
 import server/scenarios { CommandResult, read_file, run_command }
+import ./viewer { Movie }
 
 fn with_tool(scene: fn()) { scenarios.run(main, autostart: false, scene) }
 
@@ -90,8 +91,10 @@ test "the output can be saved" with scenarios {
 test "the animation is the default, and its pace can be set" with scenarios {
   with_tool(() => {
     expect run_command("2x=2").stdout.starts_with("<svg xmlns=")
-    expect run_command("2x=2").stdout.contains("dur='5000ms'")
-    expect run_command("2x=2 --seconds 8").stdout.contains("dur='8000ms'")
+
+    // The first step is the second scene.
+    expect Movie.new(run_command("2x=2").stdout).cuts[1..3] == [2500, 7500]
+    expect Movie.new(run_command("2x=2 --seconds 8").stdout).cuts[1..3] == [4000, 12_000]
     expect run_command("2x=2 --seconds 0").exit_code == 2
   })
 }

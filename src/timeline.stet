@@ -1,39 +1,45 @@
 // Timing for SVG's own animation elements, which need no script. The film is a loop of scenes.
-// Each scene has all its own shapes, and each change lasts the whole scene, so none carries over.
+// Each scene has all its own shapes, so no change carries over to the next.
+//
+// Every animation repeats by itself, once in each loop. None is timed from another, since that
+// takes an id, and the same film can be in a web page twice.
 import markup
 import ./typeset { Point, origin }
 
-// Both are in milliseconds.
-pub data Scene { start: Int, length: Int }
+// All are in milliseconds. `period` is the length of the whole film.
+pub data Scene { start: Int, length: Int, period: Int } where 0 <= start < start + length <= period
 
 pub fn Scene.end(self) -> Int { @start + @length }
 
 // Part of a scene, in percent.
 pub data Span { from: Int, to: Int } where 0 <= from < to <= 100
 
-// Everything is timed from this, and it starts again when it ends.
-pub fn clock(length: Int) -> Html {
-  timed("set", "id='clock' attributeName='visibility' to='visible'", "0s;clock.end", length)
-}
-
 // Html allows no values in the attributes of an animation, so they're written here without it. They
 // only ever hold numbers and this module's own words.
-fn timed(element: Literal, attributes: Str, begin: Str, length: Int) -> Html {
-  markup.any_html("<{element} {attributes} begin='{begin}' dur='{length}ms'/>")
+fn Scene.animation(self, element: Literal, attributes: Str) -> Html {
+  timing = "begin='{@start}ms' dur='{@period}ms' repeatCount='indefinite'"
+  markup.any_html("<{element} {attributes} {timing}/>")
 }
 
-fn Scene.animation(self, element: Literal, attributes: Str) -> Html {
-  timed(element, attributes, "clock.begin+{@start}ms", @length)
+// Returns the share of a loop that this much of the scene takes.
+fn Scene.key_time(self, percent: Int) -> F64 { F64(@length * percent) / F64(@period * 100) }
+
+// The key time isn't rounded, or this scene could overlap the next.
+fn Scene.display(self, during: Literal, otherwise: Literal) -> Html {
+  keys = "values='{during};{otherwise}' keyTimes='0;{@key_time(100)}' calcMode='discrete'"
+  @animation("animate", "attributeName='display' {keys}")
 }
 
 pub fn Scene.show(self, content: Html) -> Html {
-  "<g display='none'>{@animation("set", "attributeName='display' to='inline'")}{content}</g>\n"
+  "<g display='none'>{@display("inline", "none")}{content}</g>\n"
 }
 
 // The last scene is hidden until its turn, so a viewer that can't animate shows just that one.
 pub fn Scene.show_last(self, content: Html) -> Html {
-  waiting = Scene { start: 0, length: @start }
-  "<g>{waiting.animation("set", "attributeName='display' to='none'")}{content}</g>\n"
+  require @end() == @period
+
+  waiting = Scene { start: 0, length: @start, period: @period }
+  "<g>{waiting.display("none", "inline")}{content}</g>\n"
 }
 
 pub fn Scene.fade_in(self, span: Span, content: Html) -> Html {
@@ -47,17 +53,18 @@ pub fn Scene.fade_out(self, span: Span, content: Html) -> Html {
 // Holds `from`, eases to `to` during the span, and holds that.
 pub fn Scene.change(self, attribute: Literal, from: Int, to: Int, span: Span) -> Html {
   values = "{from};{from};{to};{to}"
-  @animation("animate", "attributeName='{attribute}' values='{values}' {span.easing()}")
+  @animation("animate", "attributeName='{attribute}' values='{values}' {@easing(span)}")
 }
 
 // The same for a path's shape. Both paths need the same commands, in the same order.
 pub fn Scene.reshape(self, from: Literal, to: Literal, span: Span) -> Html {
-  @animation("animate", "attributeName='d' values='{from};{from};{to};{to}' {span.easing()}")
+  @animation("animate", "attributeName='d' values='{from};{from};{to};{to}' {@easing(span)}")
 }
 
-// Rises steadily from 0 to `to`, over the whole scene.
-pub fn Scene.fill(self, attribute: Literal, to: Int) -> Html {
-  @animation("animate", "attributeName='{attribute}' from='0' to='{to}'")
+// Rises steadily from 0 to `to`, over the whole film.
+pub fn fill(attribute: Literal, to: Int, period: Int) -> Html {
+  film = Scene { start: 0, length: period, period }
+  film.animation("animate", "attributeName='{attribute}' from='0' to='{to}'")
 }
 
 // Moves `content` from where it's drawn, by `shift`.
@@ -70,7 +77,7 @@ pub fn Scene.move(
 ) -> Html {
   if shift == origin { return content }
 
-  attributes = "path='{route.path(origin, shift)}' keyPoints='0;0;1;1' {span.easing()}"
+  attributes = "path='{route.path(origin, shift)}' keyPoints='0;0;1;1' {@easing(span)}"
   "<g>{@animation("animateMotion", attributes)}{content}</g>"
 }
 
@@ -87,7 +94,7 @@ pub fn Route.path(self, from: Point, to: Point) -> Text {
   "M{from.x} {from.y}C{controls} {to.x} {to.y}"
 }
 
-fn Span.easing(self) -> Text {
-  times = "0;{F64(@from) / 100.0};{F64(@to) / 100.0};1"
+fn Scene.easing(self, span: Span) -> Text {
+  times = "0;{@key_time(span.from).to_fixed(9)};{@key_time(span.to).to_fixed(9)};1"
   "keyTimes='{times}' calcMode='spline' keySplines='0 0 1 1;.45 0 .4 1;0 0 1 1'"
 }

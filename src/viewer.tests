@@ -110,13 +110,14 @@ const inherited: List<Text> = [
   "fill", "stroke", "stroke-width", "color", "font-size", "text-anchor",
 ]
 
+// A film has no `id`, which another film in the same page might have too.
 const known_names = Set.of(
   """
-    svg title desc style g rect path circle text tspan set animate animatemotion
-    xmlns viewbox role id class x y width height rx cx cy r d transform display opacity color fill
+    svg title desc style g rect path circle text tspan animate animatemotion
+    xmlns viewbox role class x y width height rx cx cy r d transform display opacity color fill
     stroke stroke-width stroke-linecap stroke-linejoin stroke-opacity stroke-dasharray pathlength
     font font-family font-size font-style font-weight text-anchor
-    attributename begin dur from to values path keypoints keytimes keysplines calcmode
+    attributename begin dur repeatcount from to values path keypoints keytimes keysplines calcmode
     """.words()
     .map(word => "{word}")
 )
@@ -130,7 +131,8 @@ fn known(name: Str) -> Text {
 type Loader {
   tokens: List<html.Token>,
   rules: List<StyleRule> = [],
-  cuts: Set<Int> = Set(),
+  cuts: Set<Int> = Set.of([0]),
+  period: Int? = none,
   count: Size = 0,
 }
 
@@ -193,15 +195,22 @@ fn style_rules(sheet: Str) -> List<StyleRule> {
 
 fn Loader.animation(edit self, tag: html.Tag) -> Animation {
   properties = Map.of(tag.attributes, ((name, value)) => (known(name), copy value))
-  is_clock = tag.get("id") == "clock" and tag.get("begin") == "0s;clock.end"
-  begin = if is_clock {
-    0
-  } else {
-    milliseconds(text_of(properties, "begin").trim_prefix("clock.begin+"))
+  (begin, length) =
+    (milliseconds(text_of(properties, "begin")), milliseconds(text_of(properties, "dur")))
+  if tag.get("repeatcount") != "indefinite" or length != (@period else length) {
+    panic("the animations don't all loop together")
   }
 
-  length = milliseconds(text_of(properties, "dur"))
-  if known(tag.name) == "set" { @cuts.extend([begin, begin + length]) }
+  @period = length
+  if tag.get("calcmode") == "discrete" {
+    for key in numbers(text_of(properties, "keytimes")) {
+      @cuts.add(begin + ((key * F64(length)).round().to_int() else panic("not a key time")))
+    }
+
+    @cuts.add(length)
+  }
+
+  _ = known(tag.name)
   Animation { begin: F64(begin), length: F64(length), properties }
 }
 
@@ -217,10 +226,21 @@ fn numbers(list: Str) -> List<F64> {
   list.replace(";", " ").words().map(word => word.to_float() else panic("not a number: {word}"))
 }
 
+fn Animation.progress(self, time: F64) -> F64 {
+  loops = (time - @begin) / @length
+  loops - loops.floor()
+}
+
+// Returns the word of its values that it has last jumped to.
+fn Animation.word(self, time: F64) -> Text {
+  passed = numbers(text_of(@properties, "keytimes")).count(key => key <= @progress(time))
+  text_of(@properties, "values").split(';').get(passed - 1) else panic("the key times are wrong")
+}
+
 // Returns how far it has got through `values`, which it passes at its key times.
 fn Animation.value(self, values: [F64], time: F64) -> F64 {
   keys = numbers(@properties.get("keytimes") else "0;1")
-  progress = (time - @begin) / @length
+  progress = @progress(time)
   if keys.size != values.size or not keys.is_sorted() { panic("the key times are wrong") }
   next = keys.find_where(key => key > progress) else panic("the key times end early")
   share = (progress - keys[next - 1]) / (keys[next] - keys[next - 1])
@@ -267,14 +287,16 @@ fn View.transform(edit self, list: Str) {
 fn Element.paint(self, time: F64, take view: View, edit shapes: List<Painted>) {
   var now = Properties()  // the properties that are being animated
   for animation in @animations {
-    if not (animation.begin <= time < animation.begin + animation.length) { continue }
+    if time < animation.begin { continue }
     given = animation.properties
     if given.get("path") is some(path) {
       spot = along(subpaths(path)[0], animation.value(numbers(text_of(given, "keypoints")), time))
       view.shift = view.place(spot.x, spot.y)
     } else if text_of(given, "attributename") == "d" {
       now["d"] = animation.path(time)
-    } else if given.has("from") or given.has("values") {
+    } else if given.get("calcmode") == "discrete" {
+      now[text_of(given, "attributename")] = animation.word(time)
+    } else {
       values = if given.get("values") is some(list) {
         "{list}"
       } else {
@@ -282,8 +304,6 @@ fn Element.paint(self, time: F64, take view: View, edit shapes: List<Painted>) {
       }
 
       now[text_of(given, "attributename")] = "{animation.value(numbers(values), time)}"
-    } else {
-      now[text_of(given, "attributename")] = text_of(given, "to")
     }
   }
 
@@ -436,21 +456,22 @@ fn Spot.toward(self, other: Spot, share: F64) -> Spot {
 
 const sample = `
   <svg><style>.a { color: #112233 } .a text { font: 10px serif; fill: currentColor }</style>
-  <rect fill='none'><set id='clock' attributeName='visibility' to='visible'
-    begin='0s;clock.end' dur='3000ms'/></rect>
   <g class='a' display='none' transform='translate(100 0) scale(2)'>
-    <set attributeName='display' to='inline' begin='clock.begin+1000ms' dur='2000ms'/>
-    <animate attributeName='opacity' values='1;1;0' keyTimes='0;0.5;1'
-      begin='clock.begin+1000ms' dur='2000ms'/>
-    <g><animateMotion path='M0 0C0 0 30 0 30 0' keyPoints='0;1;1' keyTimes='0;0.5;1'
-      begin='clock.begin+1000ms' dur='2000ms'/><text x='5' y='50'>12</text></g>
+    <animate attributeName='display' values='inline;none' keyTimes='0;0.5' calcMode='discrete'
+      begin='1000ms' dur='4000ms' repeatCount='indefinite'/>
+    <animate attributeName='opacity' values='1;1;0;0' keyTimes='0;0.25;0.5;1'
+      begin='1000ms' dur='4000ms' repeatCount='indefinite'/>
+    <g><animateMotion path='M0 0C0 0 30 0 30 0' keyPoints='0;1;1' keyTimes='0;0.25;1'
+      begin='1000ms' dur='4000ms' repeatCount='indefinite'/><text x='5' y='50'>12</text></g>
   </g></svg>
   `
 
 test "the viewer shows, styles, moves and fades a shape" {
   movie = Movie.new(sample)
-  expect movie.cuts == [0, 1000, 3000]
-  expect movie.frame(0, 50.0).is_empty() and movie.still().is_empty()
+  expect movie.cuts == [0, 1000, 3000, 4000]
+  expect movie.frame(0, 50.0).is_empty()
+    and movie.frame(2, 50.0).is_empty()
+    and movie.still().is_empty()
   expect movie.frame(1, 0.0) is [first]
     and first.box.left == 110.0
     and first.box.bottom == 100.0

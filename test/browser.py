@@ -35,6 +35,7 @@ function opacityOf(shape) {
 """
 
 # Lists the symbols that are painted on the lower line when each step comes to rest, for two loops.
+# A step takes 5 seconds.
 WATCH = """
 const svg = document.querySelector("svg");
 const seconds = (element, name) => element.getAttribute(name).match(/(\\d+)ms/)[1] / 1000;
@@ -67,10 +68,10 @@ function lowerLine(time) {
 }
 
 svg.pauseAnimations();
-const steps = [...svg.querySelectorAll(":scope > g > set")]
-  .filter(set => /Step \\d+ of/.test(set.parentNode.textContent));
-const seen = [0, seconds(svg.getElementById("clock"), "dur")].flatMap(loop =>
-  steps.map(set => lowerLine(loop + seconds(set, "begin") + 0.85 * seconds(set, "dur"))));
+const steps = [...svg.querySelectorAll(":scope > g > [attributeName=display]")]
+  .filter(display => /Step \\d+ of/.test(display.parentNode.textContent));
+const seen = [0, seconds(steps[0], "dur")].flatMap(loop =>
+  steps.map(display => lowerLine(loop + seconds(display, "begin") + 0.85 * 5)));
 return seen;
 """
 
@@ -179,4 +180,6 @@ for together in [True, False]:
 times = [0.5 * tick for tick in range(104)]
 [seen] = snapshots([first], [52 * loop + time for loop in (0, 1, 1000) for time in times])
 expect_alike(seen[len(times):], 2 * seen[: len(times)], "a later loop")
-assert all([word[0] for word in words].count("Solve for x") <= 1 for words in seen)
+for words in seen:
+    titles = [text for text, left, top, _ in words if left < 50 and top < 50]
+    assert len(titles) == 1, titles
