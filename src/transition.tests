@@ -327,3 +327,11 @@ test "two numbers don't vanish before their total appears" {
   // Two of them are in the old line.
   expect numbers.count(number => number.opacity > 0.4) > 2
 }
+
+test "two pairs of opposites don't rest on one spot" {
+  (typed, scene) = each(("3x + 5 - (5 + 3x) = x", 2), ("x + 3 - 3 - x = 0", 1))
+  movie = Movie.new(film(Lesson.new(parser.parse(typed)), 5s))
+  met = Band.between_lines.ink(movie.frame(scene, 64.0))
+    .filter(shape => shape.figure is :words(_, _))
+  expect met.size >= 4 and met.all(shape => met.count(other => other.box.overlaps(shape.box)) == 1)
+}

@@ -21,6 +21,10 @@ pub fn Box.holds(self, other: Box) -> Bool {
   @left <= other.left and other.right <= @right and @top <= other.top and other.bottom <= @bottom
 }
 
+pub fn Box.overlaps(self, other: Box) -> Bool {
+  @left < other.right and other.left < @right and @top < other.bottom and other.top < @bottom
+}
+
 fn box_around(spots: [Spot]) -> Box {
   (xs, ys) =
     (spots.map(spot => spot.x).sorted_by(x => x), spots.map(spot => spot.y).sorted_by(y => y))

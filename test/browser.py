@@ -181,5 +181,5 @@ times = [0.5 * tick for tick in range(104)]
 [seen] = snapshots([first], [52 * loop + time for loop in (0, 1, 1000) for time in times])
 expect_alike(seen[len(times):], 2 * seen[: len(times)], "a later loop")
 for words in seen:
-    titles = [text for text, left, top, _ in words if left < 50 and top < 50]
+    titles = [text for text, left, top, _ in words if text and left < 50 and top < 50]
     assert len(titles) == 1, titles
