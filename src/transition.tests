@@ -6,9 +6,9 @@ import ./lesson { Lesson }
 import ./parser
 import ./reader { Joint, Reading, comparison_in, looks_like }
 import ./samples { Expression }
-import ./screen { Band, arrived }
+import ./screen { Band, arrived, screen }
 import ./step { Move, Stage, Step }
-import ./viewer { Movie, Painted, Spot, visible }
+import ./viewer { Box, Movie, Painted, Spot, visible }
 
 // One shape in each frame of a step, with an opacity of 0 where it's covered.
 type Track = List<Painted>
@@ -196,6 +196,41 @@ fn expect_followed(footage: Footage, step: Step) {
   }
 }
 
+// The frame in which opposites have met, and haven't begun to fade.
+const meeting_frame = 38
+
+// Each pair or zero comes to rest on highlights of its own color, with nothing else on them and
+// nothing of another pair between them. It's all on the board, and fades where it is.
+fn expect_clear_meetings(footage: Footage, step: Step) {
+  frame = footage.frames[meeting_frame]
+  staying = Set.of(footage.last().map(shape => shape.element))
+  chips = frame.filter(shape => shape.figure is :panel and not staying.has(shape.element))
+  words = frame.filter(shape => shape.figure is :words(_, _))
+  lines = Band.board.ink(footage.last())
+  var places = List<Box>()
+  for index, action in step.actions {
+    tracks = action.canceled
+      .filter_map(id => footage.old_line.get(id))
+      .flat_map(
+        shape => footage.tracks.filter(
+          track => looks_like(track[0], shape) and not under_way(track).is_empty()
+        )
+      )
+    met = tracks.map(track => track[meeting_frame])
+    expect met.all(shape => shape.opacity > 0.99)
+    expect tracks.all(track => looks_like(track[meeting_frame], track[frame_count]))
+
+    own = chips.filter(chip => met.any(shape => chip.box.holds(shape.box)))
+    expect not own.is_empty() and own.all(chip => chip.color == drawing.accent_of(index).pale)
+    place = viewer.box_of(own)
+    expect screen.holds(place) and not places.any(other => other.overlaps(place))
+    expect not lines.any(shape => shape.box.overlaps(place))
+    expect words.count(shape => shape.box.overlaps(place)) == met.size
+    expect met.all(shape => met.count(other => other.box.overlaps(shape.box)) == 1)
+    places.push(place)
+  }
+}
+
 // Each bar and dot travels when the first of what it joins does. It's in full view until they
 // begin to merge. But a bar stays put if its denominator is struck out and left behind.
 fn expect_joints_kept(footage: Footage) {
@@ -269,6 +304,7 @@ fn follow(typed: Str) {
       expect_captioned(footage, step)
       expect_followed(footage, step)
       expect_joints_kept(footage)
+      if step.move is :cancel { expect_clear_meetings(footage, step) }
       if chapter.outcome is none {
         expect_sign_followed(footage, before.equation.comparison, step.after.equation.comparison)
       }
@@ -334,4 +370,59 @@ test "two pairs of opposites don't rest on one spot" {
   met = Band.between_lines.ink(movie.frame(scene, 64.0))
     .filter(shape => shape.figure is :words(_, _))
   expect met.size >= 4 and met.all(shape => met.count(other => other.box.overlaps(shape.box)) == 1)
+}
+
+// Follows just the first step that cancels.
+fn follow_canceling(typed: Str) {
+  lesson = Lesson.new(parser.parse(typed))
+  steps = lesson.chapters[0].steps
+  index = steps.find_where(step => step.move is :cancel) else panic("something cancels")
+  before = if index == 0 { lesson.original } else { steps[index - 1].after }
+  footage = Footage.new(Movie.new(film(lesson, 5s)), 1 + index, before, steps[index])
+  expect_followed(footage, steps[index])
+  expect_clear_meetings(footage, steps[index])
+}
+
+test "each pair and each zero meets in a clear place" {
+  follow_canceling(
+    each(
+      "3x + 5 - (5 + 3x) = x",
+      "x + 3 + 0 - 3 = 1",
+      "1/2 + x/3 - 1/2 = 1",  // taller than the usual space between the lines
+      "1 + 2 + 3 + 4 + 5 + 6 + 7 + x - 7 - 6 - 5 - 4 - 3 - 2 - 1 = 0 + 0",
+      // wider than the line, once they're side by side
+      "(x + 1 - 1 + 2 - 2 + 3 - 3 + 4 - 4)/(1 + 5 - 5 + 6 - 6 + 7 - 7 + 8 - 8) = 1",
+    )
+  )
+}
+
+table Opposite   | typed: Str {
+  zero           | "0"
+  whole          | "3"
+  long           | "1000000"
+  letter         | "x"
+  multiple       | "12x"
+  fraction       | "1/2"
+  part_of_letter | "2x/3"
+}
+
+type Spread = Int where 0 <= it <= 4
+
+// A term and its opposite go into one of the line's sums, each at a position among its terms.
+data Pair { term: Opposite, sum: Spread, first: Spread, second: Spread }
+
+type Pairs = List<Pair> where 1 <= it.size <= 8
+
+test "so do those that are scattered through any of a line's sums" (pairs: Pairs) {
+  set_time_limit(120s)
+  var sums = List.filled<List<Text>>(5, ["+ 5"])
+  for pair in pairs {
+    // The last sum is a denominator, which can't have the letter.
+    edit sum = sums[if pair.term.typed.contains("x") { pair.sum % 4 } else { pair.sum }]
+    sum.insert(pair.first % (sum.size + 1), "+ {pair.term.typed}")
+    sum.insert(pair.second % (sum.size + 1), "- {pair.term.typed}")
+  }
+
+  typed = sums.map(sum => sum.join(" "))
+  follow_canceling("{typed[0]} + 2(x {typed[1]}) = {typed[2]} + (x {typed[3]})/(1 {typed[4]})")
 }

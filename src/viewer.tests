@@ -31,6 +31,12 @@ fn box_around(spots: [Spot]) -> Box {
   Box { left: xs[0], top: ys[0], right: xs[xs.size - 1], bottom: ys[ys.size - 1] }
 }
 
+pub fn box_of(shapes: [Painted]) -> Box {
+  box_around(
+    shapes.flat_map(shape => [Spot { x: shape.box.left, y: shape.box.top }, Spot { x: shape.box.right, y: shape.box.bottom }])
+  )
+}
+
 // A curve is given as a few points along it.
 pub type Figure =
   | words(Text, size: F64)
