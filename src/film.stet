@@ -4,7 +4,7 @@ import ./axis { axis }
 import ./caption { Phrase, caption }
 import ./drawing
 import ./lesson { Caption, Chapter, Lesson }
-import ./motion { Motion }
+import ./motion { Motion, meeting_room }
 import ./timeline { Scene, Span }
 import ./transition { Line, transition }
 import ./typeset { Bounds, Point, Row, origin, typeset }
@@ -64,12 +64,13 @@ fn Reel.next_scene(edit self, kind: SceneKind) -> Scene {
 
 // Each scene ends with its last line just where the next scene first shows it.
 fn Reel.add_chapter(edit self, chapter: Chapter, original: Line) {
-  var lines: List<Line> = [original]
+  var lines: List<Line> = [original], meetings = List<Bounds>()
   for index, step in chapter.steps {
+    if meeting_room(lines[index].row, step) is some(room) { meetings.push(room) }
     lines.push(Line { row: typeset(step.after.equation), relation: chapter.relation_after(index) })
   }
 
-  board = Board.holding(lines.map(line => line.row.bounds))
+  board = Board.holding(lines.map(line => line.row.bounds), meetings)
   @add_opening(chapter, board, lines[0])
   for index, step in chapter.steps {
     (before, after) = (lines[index], lines[index + 1])
@@ -180,14 +181,20 @@ const largest_scale = 0.76
 const board_width = 1160.0
 const upper_line_y = 205.0
 const line_distance = 250.0
-const line_reach = 98.0  // how far a line may extend above or below its sign
+const line_reach = 98.0    // how far a line may extend above or below its sign
+const meeting_margin = 16  // above and below opposites that meet, in the typesetter's units
 
-fn Board.holding(lines: [Bounds]) -> Board {
+// `meetings` have to fit between two of the lines.
+fn Board.holding(lines: [Bounds], meetings: [Bounds] = []) -> Board {
   var extent = lines[0]
-  for bounds in lines { extent = extent.union(bounds) }
+  for bounds in lines + meetings { extent = extent.union(bounds) }
 
   reach = max(-extent.top, extent.bottom)
-  scale = min(largest_scale, min(board_width / F64(extent.width()), line_reach / F64(reach)))
+  var scale = min(largest_scale, min(board_width / F64(extent.width()), line_reach / F64(reach)))
+  for room in meetings {
+    scale = min(scale, line_distance / F64(room.height() + 2 * (meeting_margin + reach)))
+  }
+
   pitch = (line_distance / scale).to_int() else panic("the scale is positive")
   Board { scale, middle: extent.center().x, pitch }
 }

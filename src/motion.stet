@@ -36,7 +36,7 @@ pub fn Motion.plan(before: Row, step: Step, after: Row, pitch: Int) -> Motion {
   motion.turns_sign = after.comparison != before.comparison
   for index in 0..after.glyphs.size { motion.flights += cast.flights_to(after, index) }
 
-  old_runs = runs(cast.old_line, glyph => cast.role_in_old(glyph))
+  old_runs = old_runs_of(cast.old_line, cast.action_of)
   motion.chips = old_runs.map(run => run.chip)
   var run_of = Map<SymbolId, Size>()
   for index, run in old_runs {
@@ -54,9 +54,7 @@ pub fn Motion.plan(before: Row, step: Step, after: Row, pitch: Int) -> Motion {
 
   if step.move is :cancel {
     motion.struck = motion.chips.map(chip => chip.bounds)
-    for _, group in old_runs.group_by(run => run.chip.action) {
-      motion.bring_together(group, pitch)
-    }
+    for meeting in meetings(old_runs, before.bounds) { motion.bring_together(meeting, pitch) }
   } else {
     motion.struck = cast.old_line
       .filter(glyph => glyph.id is some(id) and cast.canceled.has(id))
@@ -88,13 +86,63 @@ fn Motion.take_joints_along(edit self, before: Row, cast: Cast) {
   }
 }
 
-// Opposites slide side by side between the lines, and fade there.
-fn Motion.bring_together(edit self, group: [Run], pitch: Int) {
-  middle = group.sum(run => run.chip.bounds.center().x) / group.size
-  var left = middle - group.sum(run => run.chip.bounds.width() + meeting_space) / 2
-  for run in group {
+// A pair of opposites or a zero, and the left end of the place where it comes to rest.
+type Meeting { runs: List<Run>, left: Int }
+
+const meeting_space = 20  // between two opposites
+const meeting_gap = 48    // between one meeting and the next
+
+fn Meeting.width(self) -> Int { @runs.sum(run => run.chip.bounds.width() + meeting_space) }
+
+// Returns the meetings from left to right. Each is under the middle of its terms if that's free.
+// They stay under the line, unless they're wider than it, and then they stick out to its left.
+fn meetings(canceled: [Run], line: Bounds) -> List<Meeting> {
+  var row = List<Meeting>()
+  for _, group in canceled.group_by(run => run.chip.action) {
+    middle = group.sum(run => run.chip.bounds.center().x) / group.size
+    var meeting = Meeting { runs: group, left: middle }
+    meeting.left -= meeting.width() / 2
+    row.push(meeting)
+  }
+
+  row.sort_by(meeting => meeting.left + meeting.width() / 2)
+  var edge = line.left
+  for edit meeting in row {
+    meeting.left = max(meeting.left, edge)
+    edge = meeting.left + meeting.width() + meeting_gap
+  }
+
+  edge = line.right
+  for edit meeting in reverse row {
+    meeting.left = min(meeting.left, edge - meeting.width())
+    edge = meeting.left - meeting_gap
+  }
+
+  row
+}
+
+// Returns the room that this step's opposites need between the lines, centered on y = 0.
+pub fn meeting_room(before: Row, step: Step) -> Bounds? {
+  if step.move is not :cancel { return none }
+
+  canceled = old_runs_of(before.glyphs, actions_by_symbol(step))
+  row = meetings(canceled, before.bounds)
+  height = try canceled.map(run => run.chip.bounds.height()).max()
+  last = try row.last()
+  Bounds {
+    left: row[0].left,
+    top: -height / 2,
+    right: last.left + last.width(),
+    bottom: height / 2,
+  }
+}
+
+// Opposites slide side by side, halfway between the lines, and fade there.
+fn Motion.bring_together(edit self, meeting: Meeting, pitch: Int) {
+  var left = meeting.left
+  for run in meeting.runs {
     bounds = run.chip.bounds
-    shift = Point { x: left + meeting_space / 2 - bounds.left, y: pitch / 2 }
+    shift = Point { x: left + meeting_space / 2 - bounds.left, y: pitch / 2 - bounds.center().y }
     left += bounds.width() + meeting_space
     @trails.push(Trail {
       from: run.chip,
@@ -115,14 +163,12 @@ fn Motion.bring_together(edit self, group: [Run], pitch: Int) {
   }
 }
 
-const meeting_space = 20
-
 // The glyphs of both lines, and what the step says about them.
 type Cast {
   old_line: List<Glyph>,  // in the order of their ids, with any newcomer last
   new_line: List<Glyph>,
   sources: List<List<SymbolId>>,  // by an id in the new line
-  action_of: Map<SymbolId, Size> = Map(),
+  action_of: Map<SymbolId, Size>,
   dot_before: Map<SymbolId, Glyph> = Map(),  // in the old line, by the factor after it
   canceled: Set<SymbolId>,
   spent: Set<SymbolId>,  // what doesn't go on to the new line
@@ -137,12 +183,9 @@ fn Cast.new(before: Row, step: Step, after: Row, pitch: Int) -> Cast {
     old_line: before.glyphs.filter(glyph => glyph.id is not none),
     new_line: after.glyphs.map(glyph => Glyph { ..glyph, center: glyph.center.plus(down) }),
     sources: step.after.symbols.map(symbol => symbol.sources.filter(id => not spent.has(id))),
+    action_of: actions_by_symbol(step),
     canceled,
     spent,
-  }
-
-  for index, action in step.actions {
-    for id in action.symbols { cast.action_of[id] = index }
   }
 
   for index, glyph in before.glyphs {
@@ -169,6 +212,15 @@ fn Cast.new(before: Row, step: Step, after: Row, pitch: Int) -> Cast {
   }
 
   cast
+}
+
+fn actions_by_symbol(step: Step) -> Map<SymbolId, Size> {
+  var action_of = Map<SymbolId, Size>()
+  for index, action in step.actions {
+    for id in action.symbols { action_of[id] = index }
+  }
+
+  action_of
 }
 
 // Returns the bars whose denominators are struck out. Each stays with its denominator, since it
@@ -279,12 +331,12 @@ fn Cast.sole_source(self, ids: [SymbolId]) -> Glyph? {
 // Punctuation comes from nowhere, and goes along with whatever is around it.
 type Role = actor(Size) | bystander | punctuation
 
-fn Cast.role_in_old(self, glyph: Glyph) -> Role {
-  if glyph.id is some(id) and @action_of.get(id) is some(action) {
+fn old_runs_of(old_line: [Glyph], action_of: Map<SymbolId, Size>) -> List<Run> {
+  runs(old_line, glyph => if glyph.id is some(id) and action_of.get(id) is some(action) {
     :actor(action)
   } else {
     :bystander
-  }
+  })
 }
 
 fn Cast.role_in_new(self, glyph: Glyph) -> Role {

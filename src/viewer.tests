@@ -32,9 +32,10 @@ fn box_around(spots: [Spot]) -> Box {
 }
 
 pub fn box_of(shapes: [Painted]) -> Box {
-  box_around(
-    shapes.flat_map(shape => [Spot { x: shape.box.left, y: shape.box.top }, Spot { x: shape.box.right, y: shape.box.bottom }])
-  )
+  box_around(shapes.flat_map(shape => [
+    Spot { x: shape.box.left, y: shape.box.top },
+    Spot { x: shape.box.right, y: shape.box.bottom },
+  ]))
 }
 
 // A curve is given as a few points along it.
