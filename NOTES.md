@@ -17,7 +17,7 @@ None.
 11. I can read each pair of opposites where it meets.
 
 ## Other rules
-- Steps come in this order: decimals become fractions, products are worked out, opposites cancel, sums inside parentheses are combined, fractions are cleared, parentheses are multiplied out from the inside, like terms are combined, the unknown and then the number cross over, and both sides are divided. Each place where a step acts has a color. After five places, the colors repeat.
+- Steps come in this order: decimals become fractions, products are worked out, opposites cancel, sums inside parentheses are combined, fractions are cleared, parentheses are multiplied out from the inside, like terms are combined, the unknown and then the number cross over, and both sides are divided. Each place where a step acts has a color. After five places the colors repeat, but in a canceling step they only do so after 245.
 - One step writes every decimal as a fraction, however deep. Its caption lists them in reading order, with a fraction's top before its bottom.
 - A canceling step takes all the zeros and opposites of its line, inside and outside parentheses. Its caption lists them in reading order, with a pair at its second term. Opposites are numbers or multiples of the letter in one sum, as the line stands, so `(x + 1 - 1)/2 - x/2` cancels twice.
 - "Multiply and divide", "Combine like terms" and "Multiply out the parentheses" work from the inside out. Each acts everywhere that it fits, except on a term or a sum that it has just changed something inside. That waits for a later step. In a check, "Work out the insides first" takes each outermost parenthesis, top or bottom whole.

@@ -4,6 +4,7 @@ import markup
 import ./comparison { Comparison }
 import ./lesson { Relation }
 import ./motion { Chip }
+import ./step { Move }
 import ./typeset { Bounds, Look, Point, Row }
 
 pub const ink = "#1f2937"
@@ -20,7 +21,28 @@ const purple = Accent { strong: "#8a35cc", pale: "#eedcff" }
 const pink = Accent { strong: "#c81e67", pale: "#ffdbe9" }
 const accents: List<Accent> = [blue, orange, green, purple, pink]
 
-pub fn accent_of(action: Size) -> read Accent { accents[action % accents.size] }
+// Pairs of opposites end up side by side, so each has a color of its own. In other steps, the
+// first five colors repeat.
+pub fn accent_of(move: Move, action: Size) -> Accent {
+  if move is not :cancel or action < accents.size { return accents[action % accents.size] }
+
+  // This stride comes to every hue, and keeps each far from the last few.
+  hue = (123 + 91 * (action - accents.size)) % hue_count
+  Accent { strong: tint(hue, darkest: 16, slope: 3), pale: tint(hue, darkest: 200, slope: 1) }
+}
+
+const hue_count = 240
+
+// Red, green and blue are each brightest around their own third of the color wheel.
+fn tint(hue: Int, darkest: Int, slope: Int) -> Text {
+  sixth = hue_count / 6
+  channels = [0, 2 * sixth, 4 * sixth].map(peak => {
+    distance = min((hue - peak).abs(), hue_count - (hue - peak).abs())
+    (darkest + slope * (2 * sixth - distance).clamp(0, sixth)).hex(2)
+  })
+
+  "#{channels.join("")}"
+}
 
 pub const style: Html = """
   <style>
@@ -90,7 +112,7 @@ pub fn turning_sign(comparison: Comparison, changes: Html) -> Html {
 
 // Goes behind a sign that turns, which is the doing of the step's first action.
 pub fn sign_chip() -> Html {
-  accent = accent_of(0)
+  accent = accents[0]
   "<rect x='-46' y='-50' width='92' height='100' rx='16' fill='{accent.pale}' stroke='{accent.strong}' stroke-width='4'/>"
 }
 
@@ -102,9 +124,9 @@ pub fn row(line: Row, kind: Relation) -> Html {
 const chip_margin = 4
 
 // `changes` animates the chip.
-pub fn chip(shown: Chip, changes: Html = "") -> Html {
+pub fn chip(shown: Chip, move: Move, changes: Html = "") -> Html {
   box = chip_box(shown)
-  accent = accent_of(shown.action)
+  accent = accent_of(move, shown.action)
   "<rect x='{box.left}' y='{box.top}' width='{box.width()}' height='{box.height()}' rx='16' fill='{accent.pale}'>{changes}</rect>"
 }
 

@@ -46,3 +46,10 @@ test "a picture is centered, and shrunk only if it has to be" {
     .contains("translate(50 50) scale(0.25) translate(-100 -10)")
   expect fitted("", space, space, 0.5).text().contains("scale(0.5)")
 }
+
+test "245 pairs of opposites have different colors, and other steps have five" {
+  pairs = List.filled_by(245, action => accent_of(:cancel, action))
+  expect Set.of(pairs.flat_map(accent => [accent.strong, accent.pale])).size == 2 * 245
+  expect pairs[5] == Accent { strong: "#107f88", pale: "#c8edf0" }
+  expect accent_of(:work_out, 5) == blue and accent_of(:cancel, 0) == blue
+}

@@ -87,7 +87,10 @@ fn Reel.add_chapter(edit self, chapter: Chapter, original: Line) {
 
     var phrases = List<Phrase>()
     for position, action in step.actions {
-      phrases.push(Phrase { words: action.words, color: drawing.accent_of(position).strong })
+      phrases.push(Phrase {
+        words: action.words,
+        color: drawing.accent_of(step.move, position).strong,
+      })
     }
 
     words = scene.fade_in(

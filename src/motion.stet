@@ -1,6 +1,6 @@
 // Plans how one line turns into the next: which glyphs fly where, and what's highlighted.
 import ./equation { SymbolId }
-import ./step { Step }
+import ./step { Move, Step }
 import ./typeset { Bounds, Glyph, Look, Point, Row }
 
 // How a glyph shows during its flight.
@@ -22,6 +22,7 @@ pub data Trail { from: Chip, to: Chip, fades: Bool = false }
 
 // The old line is at the origin, and the new one is below it.
 pub data Motion {
+  move: Move,
   flights: List<Flight> = [],
   chips: List<Chip> = [],  // in the old line
   trails: List<Trail> = [],
@@ -32,7 +33,8 @@ pub data Motion {
 
 // `pitch` is the distance between the two lines.
 pub fn Motion.plan(before: Row, step: Step, after: Row, pitch: Int) -> Motion {
-  var cast = Cast.new(before, step, after, pitch), motion = Motion { newcomer: cast.newcomer() }
+  var cast = Cast.new(before, step, after, pitch)
+  var motion = Motion { move: step.move, newcomer: cast.newcomer() }
   motion.turns_sign = after.comparison != before.comparison
   for index in 0..after.glyphs.size { motion.flights += cast.flights_to(after, index) }
 

@@ -6,6 +6,7 @@ import ./drawing
 import ./equation { Equation }
 import ./lesson { Relation }
 import ./motion { Flight, Motion, Showing, Trail }
+import ./step { Move }
 import ./timeline { Route, Scene, Span }
 import ./typeset { Point, Row, typeset }
 
@@ -30,9 +31,9 @@ pub fn Line.picture(self) -> Html { drawing.row(@row, @relation) }
 // but the new line is cleared away.
 pub fn transition(scene: Scene, before: Line, after: Line, motion: Motion, pitch: Int) -> Html {
   route: Route = if motion.newcomer is none { :from_a_line } else { :from_between_lines }
-  chips: List<Html> = motion.chips.map(chip => drawing.chip(chip))
-  trails: List<Html> = motion.trails.map(each => trail(scene, each, route))
-  flying_chips: List<Html> = motion.trails.map(each => flying_chip(scene, each, route))
+  chips: List<Html> = motion.chips.map(chip => drawing.chip(chip, motion.move))
+  trails: List<Html> = motion.trails.map(each => trail(scene, each, motion.move, route))
+  flying_chips: List<Html> = motion.trails.map(each => flying_chip(scene, each, motion.move, route))
   strikes: List<Html> = motion.struck.map(drawing.strike)
   old_line = before.picture()
   down = Point { x: 0, y: pitch }
@@ -123,16 +124,16 @@ fn flights(scene: Scene, all: [Flight], span: Span, route: Route) -> Html {
   scene.fade_in(setting_off, Html.join(layers))
 }
 
-fn trail(scene: Scene, shown: Trail, route: Route) -> Html {
+fn trail(scene: Scene, shown: Trail, move: Move, route: Route) -> Html {
   path = route.path(shown.from.bounds.center(), shown.to.bounds.center())
-  color = drawing.accent_of(shown.from.action).strong
+  color = drawing.accent_of(move, shown.from.action).strong
   growing = scene.change("stroke-dashoffset", 100, 0, flying)
   line: Html = "<path d='{path}' pathLength='100' stroke-dasharray='100 200' fill='none' stroke='{color}' stroke-width='4' stroke-opacity='0.6'>{growing}</path>"
   if shown.fades { scene.fade_out(fading_away, line) } else { line }
 }
 
 // The chip changes size about its center as it moves.
-fn flying_chip(scene: Scene, shown: Trail, route: Route) -> Html {
+fn flying_chip(scene: Scene, shown: Trail, move: Move, route: Route) -> Html {
   shift = shown.to.bounds.center().minus(shown.from.bounds.center())
   from = drawing.chip_box(shown.from)
   to = drawing.chip_box(shown.to).moved(Point { x: -shift.x, y: -shift.y })
@@ -147,6 +148,6 @@ fn flying_chip(scene: Scene, shown: Trail, route: Route) -> Html {
     ])
   }
 
-  chip = scene.move(flying, shift, drawing.chip(shown.from, resizing), route)
+  chip = scene.move(flying, shift, drawing.chip(shown.from, move, resizing), route)
   if shown.fades { scene.fade_out(fading_away, chip) } else { chip }
 }

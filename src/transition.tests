@@ -15,6 +15,7 @@ type Track = List<Painted>
 
 // A step as it's seen, up to the moment when both lines are at rest.
 type Footage {
+  move: Move,
   frames: List<List<Painted>>,
   tracks: List<Track>,               // of the numbers and letters
   old_line: Map<SymbolId, Painted>,  // the same
@@ -47,6 +48,7 @@ fn Footage.new(movie: Movie, scene: Size, before: Stage, step: Step) -> Footage 
   upper_line = Band.upper_line.line(frames[frame_count])
   new_line = by_id(step.after, Band.lower_line.line(frames[frame_count]))
   Footage {
+    move: step.move,
     frames,
     tracks: tracks.values().filter(track => track[0].figure is :words(_, _)),
     old_line: by_id(before, upper_line),
@@ -108,7 +110,7 @@ fn Footage.last(self) -> read List<Painted> { @frames[frame_count] }
 fn Footage.chips_behind(self, shape: Painted, action: Size) -> List<Painted> {
   @last().filter(
     chip => chip.figure is :panel
-      and chip.color == drawing.accent_of(action).pale
+      and chip.color == drawing.accent_of(@move, action).pale
       and chip.box.has(shape.box.center())
   )
 }
@@ -117,7 +119,7 @@ fn Footage.has_trail(self, from: Painted, to: Painted, action: Size) -> Bool {
   (starts, ends) = (@chips_behind(from, action), @chips_behind(to, action))
   @last().any(
     trail => trail.figure is :strokes([spots])
-      and trail.color == drawing.accent_of(action).strong
+      and trail.color == drawing.accent_of(@move, action).strong
       and trail.opacity > 0.5
       and starts.any(chip => chip.box.has(spots[0]))
       and ends.any(chip => chip.box.has(spots[spots.size - 1]))
@@ -147,7 +149,7 @@ fn expect_captioned(footage: Footage, step: Step) {
   // Each action's words have the color of its highlights.
   var colors: List<Text> = step.move.headline.words().map(_ => copy drawing.ink)
   for index, action in step.actions {
-    colors += action.words.words().map(_ => copy drawing.accent_of(index).strong)
+    colors += action.words.words().map(_ => copy drawing.accent_of(step.move, index).strong)
     for shape in action.symbols.filter_map(id => footage.old_line.get(id)) {
       expect not footage.chips_behind(shape, index).is_empty()
     }
@@ -207,7 +209,7 @@ fn expect_clear_meetings(footage: Footage, step: Step) {
   chips = frame.filter(shape => shape.figure is :panel and not staying.has(shape.element))
   words = frame.filter(shape => shape.figure is :words(_, _))
   lines = Band.board.ink(footage.last())
-  var places = List<Box>()
+  var places = List<Box>(), colors = Set<Text>()
   for index, action in step.actions {
     tracks = action.canceled
       .filter_map(id => footage.old_line.get(id))
@@ -221,14 +223,18 @@ fn expect_clear_meetings(footage: Footage, step: Step) {
     expect tracks.all(track => looks_like(track[meeting_frame], track[frame_count]))
 
     own = chips.filter(chip => met.any(shape => chip.box.holds(shape.box)))
-    expect not own.is_empty() and own.all(chip => chip.color == drawing.accent_of(index).pale)
+    expect not own.is_empty()
+      and own.all(chip => chip.color == drawing.accent_of(step.move, index).pale)
     place = viewer.box_of(own)
     expect screen.holds(place) and not places.any(other => other.overlaps(place))
     expect not lines.any(shape => shape.box.overlaps(place))
     expect words.count(shape => shape.box.overlaps(place)) == met.size
     expect met.all(shape => met.count(other => other.box.overlaps(shape.box)) == 1)
     places.push(place)
+    colors.add(own[0].color)
   }
+
+  expect colors.size == step.actions.size
 }
 
 // Each bar and dot travels when the first of what it joins does. It's in full view until they
@@ -264,7 +270,7 @@ fn Footage.sign(self) -> Track {
 
 fn is_highlighted(sign: Painted, frame: [Painted]) -> Bool {
   frame.any(
-    chip => chip.color == drawing.accent_of(0).pale
+    chip => chip.color == drawing.blue.pale
       and chip.opacity > 0.99
       and chip.box.holds(sign.box)
       and chip.box.center().distance(sign.box.center()) < 0.01
@@ -379,6 +385,7 @@ fn follow_canceling(typed: Str) {
   index = steps.find_where(step => step.move is :cancel) else panic("something cancels")
   before = if index == 0 { lesson.original } else { steps[index - 1].after }
   footage = Footage.new(Movie.new(film(lesson, 5s)), 1 + index, before, steps[index])
+  expect_captioned(footage, steps[index])
   expect_followed(footage, steps[index])
   expect_clear_meetings(footage, steps[index])
 }
