@@ -433,3 +433,11 @@ test "so do those that are scattered through any of a line's sums" (pairs: Pairs
   typed = sums.map(sum => sum.join(" "))
   follow_canceling("{typed[0]} + 2(x {typed[1]}) = {typed[2]} + (x {typed[3]})/(1 {typed[4]})")
 }
+
+test "the bar of (x + 1)/2 doesn't cross out x as it's multiplied by 4" {
+  movie = Movie.new(film(Lesson.new(parser.parse("(x + 1)/2 = x/4")), 5s))
+  shapes = Band.board.ink(movie.frame(2, F64(each(50..=56))))
+  bars = shapes.filter(shape => shape.figure is :strokes([[_, _]]))
+  letters = shapes.filter(shape => shape.figure is :words("x", _))
+  expect not bars.any(bar => letters.any(letter => bar.box.overlaps(letter.box)))
+}
