@@ -71,12 +71,13 @@ fn by_id(stage: Stage, seen: Reading) -> Map<SymbolId, Painted> {
 
 fn is_at(shape: Painted, spot: Spot) -> Bool { shape.box.center().distance(spot) < 0.01 }
 
-// Returns the frames in which it has set off and not yet arrived.
+// Returns the frames in which it has set off and not yet arrived. The last of them may be very
+// close, since a flight eases to its end.
 fn under_way(track: Track) -> List<Int> {
   (from, to) = (track[0].box.center(), track[frame_count].box.center())
   List
     .filled_by(track.size, i => i)
-    .filter(i => not is_at(track[i], from) and not is_at(track[i], to))
+    .filter(i => track[i].box.center() != from and track[i].box.center() != to)
 }
 
 // It's at full strength soon after it sets off, and can still be seen halfway. After that it may
@@ -84,9 +85,13 @@ fn under_way(track: Track) -> List<Int> {
 fn can_be_followed(track: Track, stays_itself: Bool) -> Bool {
   opacities = under_way(track).map(i => track[i].opacity)
   count = opacities.size
+  (from, to) = (track[0].box.center(), track[frame_count].box.center())
+  halfway =
+    track.last_where(shape => shape.box.center().distance(from) < shape.box.center().distance(to))
   count >= 6
     and opacities[1..if stays_itself { count } else { count / 3 }].all(opacity => opacity > 0.99)
-    and opacities[count / 2 - 1] > 0.4
+    and halfway is some(shape)
+    and shape.opacity > 0.4
 }
 
 fn Footage.flies(self, from: Painted, to: Painted, stays_itself: Bool) -> Bool {

@@ -1,6 +1,5 @@
 // Plays an SVG as a browser would, and shares no code with the program. It stops at any element or
-// attribute that it doesn't know, since that might hide or move something. It leaves out easing, so
-// it's exact for what's at rest, and only has the right route and timing for what's moving.
+// attribute that it doesn't know, since that might hide or move something.
 import html
 
 pub data Spot { x: F64, y: F64 }
@@ -254,8 +253,30 @@ fn Animation.value(self, values: [F64], time: F64) -> F64 {
   progress = @progress(time)
   if keys.size != values.size or not keys.is_sorted() { panic("the key times are wrong") }
   next = keys.find_where(key => key > progress) else panic("the key times end early")
-  share = (progress - keys[next - 1]) / (keys[next] - keys[next - 1])
+  var share = (progress - keys[next - 1]) / (keys[next] - keys[next - 1])
+  if values[next] != values[next - 1] and @properties.get("calcmode") == "spline" {
+    share = eased(numbers(text_of(@properties, "keysplines"))[4 * (next - 1)..4 * next], share)
+  }
+
   values[next - 1] + share * (values[next] - values[next - 1])
+}
+
+// Returns the height of the spline with these two control points, at this share of its width.
+fn eased(controls: [F64], share: F64) -> F64 {
+  spline = [
+    Spot { x: 0.0, y: 0.0 },
+    Spot { x: controls[0], y: controls[1] },
+    Spot { x: controls[2], y: controls[3] },
+    Spot { x: 1.0, y: 1.0 },
+  ]
+
+  var low = 0.0, high = 1.0
+  for _ in 0..30 {
+    middle = (low + high) / 2.0
+    if on_curve(spline, middle).x <= share { low = middle } else { high = middle }
+  }
+
+  on_curve(spline, low).y
 }
 
 // Each point moves by itself. A browser would jump between paths whose commands differ.
@@ -264,7 +285,7 @@ fn Animation.path(self, time: F64) -> Text {
   commands = keys.map(key => key.char_list().filter(c => c is 'a'..='z' | 'A'..='Z'))
   if not commands.all(each => each == commands[0]) { panic("the paths' commands differ") }
 
-  paths = keys.map(subpaths)
+  paths = keys.map(key => subpaths(key))
   var path = ""
   for part, spots in paths[0] {
     for index in 0..spots.size {
@@ -301,7 +322,7 @@ fn Element.paint(self, time: F64, take view: View, edit shapes: List<Painted>) {
     if time < animation.begin { continue }
     given = animation.properties
     if given.get("path") is some(path) {
-      spot = along(subpaths(path)[0], animation.value(numbers(text_of(given, "keypoints")), time))
+      spot = along(path, animation.value(numbers(text_of(given, "keypoints")), time))
       view.shift = view.place(spot.x, spot.y)
     } else if text_of(given, "attributename") == "d" {
       now["d"] = animation.path(time)
@@ -416,7 +437,8 @@ fn Element.paint_text(self, view: View, edit shapes: List<Painted>) {
   }
 }
 
-fn subpaths(path: Str) -> List<List<Spot>> {
+// Each curve is made of this many straight `pieces`.
+fn subpaths(path: Str, pieces: Size = 4) -> List<List<Spot>> {
   var spaced = ""
   for c in path.chars {
     spaced.add(if c is 'a'..='z' | 'A'..='Z' { "|{c}" } else { "{c}" })
@@ -428,8 +450,9 @@ fn subpaths(path: Str) -> List<List<Spot>> {
     pairs = given.chunks(2).filter_map(pair => Spot { x: pair[0], y: try pair.get(1) })
     spots: List<Spot> = match (command[..1], given.size) {
       ("M" | "L", 2) | ("z", 0) => pairs
-      ("C", 6) => flattened(pen, pairs)
-      ("c", 6) => flattened(pen, pairs.map(step => Spot { x: pen.x + step.x, y: pen.y + step.y }))
+      ("C", 6) => flattened(pen, pairs, pieces)
+      ("c", 6) =>
+        flattened(pen, pairs.map(step => Spot { x: pen.x + step.x, y: pen.y + step.y }), pieces)
       ("h", 1) => [Spot { ..pen, x: pen.x + given[0] }]
       ("v", 1) => [Spot { ..pen, y: pen.y + given[0] }]
       else => panic("the viewer doesn't know {command}")
@@ -443,22 +466,28 @@ fn subpaths(path: Str) -> List<List<Spot>> {
   paths
 }
 
-fn flattened(start: Spot, controls: [Spot]) -> List<Spot> {
-  [0.25, 0.5, 0.75, 1.0].map(share => {
-    var spots: List<Spot> = [start] + controls
-    while spots.size > 1 {
-      spots = List.filled_by(spots.size - 1, i => spots[i].toward(spots[i + 1], share))
-    }
-
-    spots[0]
-  })
+fn flattened(start: Spot, controls: [Spot], pieces: Size) -> List<Spot> {
+  curve = [start, controls[0], controls[1], controls[2]]
+  List.filled_by(pieces, i => on_curve(curve, F64(i + 1) / F64(pieces)))
 }
 
-// Returns the point that's this share of the way through the path's points.
-fn along(path: [Spot], share: F64) -> Spot {
-  position = share * F64(path.size - 1)
-  piece = position.floor().to_int_clamped(0, path.size - 2)
-  path[piece].toward(path[piece + 1], position - F64(piece))
+fn on_curve(curve: [Spot; 4], share: F64) -> Spot {
+  middle = curve[1].toward(curve[2], share)
+  first = curve[0].toward(curve[1], share).toward(middle, share)
+  first.toward(middle.toward(curve[2].toward(curve[3], share), share), share)
+}
+
+// Returns the point that's this share of the path's length along it.
+fn along(path: Str, share: F64) -> Spot {
+  spots = subpaths(path, pieces: if 0.0 < share < 1.0 { 50 } else { 1 })[0]
+  lengths = List.filled_by(spots.size - 1, i => spots[i].distance(spots[i + 1]))
+  var left = share * lengths.sum()
+  for i, length in lengths {
+    if left < length { return spots[i].toward(spots[i + 1], left / length) }
+    left -= length
+  }
+
+  spots[spots.size - 1]
 }
 
 fn Spot.toward(self, other: Spot, share: F64) -> Spot {
@@ -490,6 +519,13 @@ test "the viewer shows, styles, moves and fades a shape" {
     and first.figure == :words("12", 20.0)
   expect movie.frame(1, 75.0) is [later] and later.box.left == 170.0 and later.opacity == 0.5
   expect movie.frame(1, 100.0).is_empty()
+}
+
+test "a shape moves along a curve by its length, and eases" {
+  expect along("M0 0C0 0 0 0 80 0", 0.5).distance(Spot { x: 40.0, y: 0.0 }) < 0.001
+
+  // This is CSS's ease-in.
+  expect (eased([0.42, 0.0, 1.0, 1.0], 0.5) - 0.3154).abs() < 0.001
 }
 
 test "a panel hides only what's behind it" {
