@@ -4,7 +4,7 @@ import ./equation { Equation, Factor, Group, Quotient, Term }
 import ./lesson { Relation }
 import ./parser
 import ./step { Stage }
-import ./viewer { Painted, Spot }
+import ./viewer { Box, Painted, Spot }
 
 // `quantities` are the shapes of the numbers and letters, in reading order.
 pub data Reading {
@@ -12,6 +12,7 @@ pub data Reading {
   relation: Relation,
   quantities: List<Painted>,
   joints: List<Joint>,
+  groups: List<Box>,  // around each pair of parentheses
 }
 
 // A fraction bar with the numbers and letters above and below it, or a dot with its two neighbors.
@@ -108,11 +109,17 @@ pub fn read_line(shapes: [Painted]) -> Reading {
     relation,
     quantities: reader.quantities,
     joints: reader.joints,
+    groups: reader.groups,
   }
 }
 
 // `slack` is how far out of place a shape may be.
-type Reader { slack: F64, quantities: List<Painted> = [], joints: List<Joint> = [] }
+type Reader {
+  slack: F64,
+  quantities: List<Painted> = [],
+  joints: List<Joint> = [],
+  groups: List<Box> = [],
+}
 
 // A shape, with what's stacked on it if it's a fraction bar.
 data Item { shape: Painted, above: List<Painted>, below: List<Painted> }
@@ -220,7 +227,8 @@ fn Reader.factor(edit self, edit items: List<Item>) -> Factor {
     }
     :open => {
       terms = @sum(edit items)
-      if items.pop() is none { fail Unreadable { why: "a parenthesis isn't closed" } }
+      close = items.pop() else fail Unreadable { why: "a parenthesis isn't closed" }
+      @groups.push(viewer.box_of([item.shape, close.shape]))
       :group(Group { terms })
     }
     else => fail Unreadable { why: "a symbol is out of place" }

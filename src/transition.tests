@@ -22,6 +22,9 @@ type Footage {
   new_line: Map<SymbolId, Painted>,
   joints: List<Joint>,        // in the old line
   joint_tracks: List<Track>,  // of whatever may be a bar or a dot
+  parentheses: List<Track>,
+  new_joints: List<Joint>,
+  new_groups: List<Box>,
 }
 
 const frame_count = 50
@@ -33,7 +36,7 @@ fn Footage.new(movie: Movie, scene: Size, before: Stage, step: Step) -> Footage 
     frame = visible(shapes)
     seen = Set.of(frame.map(shape => shape.element))
     for shape in shapes {
-      if shape.figure is not :words(_, _) | :disc | :strokes([[_, _]])
+      if shape.figure is not :words(_, _) | :disc | :strokes([[_, _]]) | :outline(_)
           or shape.color != drawing.ink {
         continue
       }
@@ -46,15 +49,18 @@ fn Footage.new(movie: Movie, scene: Size, before: Stage, step: Step) -> Footage 
   }
 
   upper_line = Band.upper_line.line(frames[frame_count])
-  new_line = by_id(step.after, Band.lower_line.line(frames[frame_count]))
+  lower_line = Band.lower_line.line(frames[frame_count])
   Footage {
     move: step.move,
     frames,
     tracks: tracks.values().filter(track => track[0].figure is :words(_, _)),
     old_line: by_id(before, upper_line),
-    new_line,
+    new_line: by_id(step.after, lower_line),
     joints: upper_line.joints,
-    joint_tracks: tracks.values().filter(track => track[0].figure is not :words(_, _)),
+    joint_tracks: tracks.values().filter(track => track[0].figure is :disc | :strokes(_)),
+    parentheses: tracks.values().filter(track => track[0].figure is :outline(_)),
+    new_joints: lower_line.joints,
+    new_groups: lower_line.groups,
   }
 }
 
@@ -266,6 +272,54 @@ fn expect_joints_kept(footage: Footage) {
   }
 }
 
+fn is_letter(shape: Painted) -> Bool { shape.figure is :words(word, _) and word[0].is_letter() }
+
+fn ends_in(track: Track, group: Box) -> Bool { group.has(track[frame_count].box.center()) }
+
+// Returns the places that tell which parentheses a fraction bar belongs in, or none if the track
+// isn't a bar's. A bar that merges away belongs wherever its denominator ends up.
+fn Footage.homes_of(self, bar: Track) -> List<Track>? {
+  if @new_joints.any(
+    joint => not joint.denominator.is_empty() and looks_like(joint.shape, bar[frame_count])
+  ) {
+    return [bar]
+  }
+
+  joint = try @joints.first_where(
+    joint => not joint.denominator.is_empty() and looks_like(joint.shape, bar[0])
+  )
+  @tracks.filter(track => joint.denominator.any(part => looks_like(part, track[0])))
+}
+
+// Returns what this would seem to cross out if it's a bar: every letter, and the numbers and
+// parentheses of each sum that it isn't inside.
+fn Footage.in_danger_from(self, bar: Track) -> List<Track> {
+  homes = @homes_of(bar) else return []
+  others = @new_groups.filter(group => not homes.any(home => ends_in(home, group)))
+  (@tracks + @parentheses).filter(
+    track => is_letter(track[0]) or others.any(group => ends_in(track, group))
+  )
+}
+
+// A glyph's ink falls short of its box, by about as much as a bar is thick.
+fn runs_through(bar: Painted, shape: Painted) -> Bool {
+  shape.opacity > 0.0 and bar.box.overlaps(shape.box.grown(-bar.thickness))
+}
+
+// A bar may be run over while it stands in a line. But it never shows on a letter or a
+// parenthesized sum while it's traveling or fading in.
+fn expect_nothing_crossed_out(footage: Footage) {
+  for bar in footage.joint_tracks {
+    endangered = footage.in_danger_from(bar)
+    moving = under_way(bar)
+    for i, shape in bar {
+      if shape.opacity > 0.0 and (moving.has(i) or shape.opacity < 1.0) {
+        expect not endangered.any(track => runs_through(shape, track[i]))
+      }
+    }
+  }
+}
+
 // The sign that ends up in the new line, in each frame.
 fn Footage.sign(self) -> Track {
   [sign] = Band.lower_line.ink(@last()).filter(shape => comparison_in(shape) is not none)
@@ -315,6 +369,7 @@ fn follow(typed: Str) {
       expect_captioned(footage, step)
       expect_followed(footage, step)
       expect_joints_kept(footage)
+      expect_nothing_crossed_out(footage)
       if step.move is :cancel { expect_clear_meetings(footage, step) }
       if chapter.outcome is none {
         expect_sign_followed(footage, before.equation.comparison, step.after.equation.comparison)
@@ -393,6 +448,7 @@ fn follow_canceling(typed: Str) {
   expect_captioned(footage, steps[index])
   expect_followed(footage, steps[index])
   expect_clear_meetings(footage, steps[index])
+  expect_nothing_crossed_out(footage)
 }
 
 test "each pair and each zero meets in a clear place" {
@@ -445,4 +501,21 @@ test "the bar of (x + 1)/2 doesn't cross out x as it's multiplied by 4" {
   bars = shapes.filter(shape => shape.figure is :strokes([[_, _]]))
   letters = shapes.filter(shape => shape.figure is :words("x", _))
   expect not bars.any(bar => letters.any(letter => bar.box.overlaps(letter.box)))
+}
+
+test "no bar crosses out a letter or a parenthesized sum" {
+  follow(
+    each(
+      "(x + 1)/2 = x/4",
+      "2(x + 1)/3 - x/4 = 1/2 - (x - 2)",
+      "x/(1/2) = (x/2)/3",
+      "(2/3)x * 2 = 1/2(x + 1) * 3",  // a bar beside them turns into one under them
+      "((1 + 2 + 3)/2)x = 1",  // a bar gets narrower as the letter closes in
+      "(x + 1 + 2 + 3 + 4 + 5)/2 = 1",  // the letter goes further than its bar
+      "2(x - 0.2x) = 1",  // another term's letter comes past the bar
+      "7 = 3x",  // the sides pass each other, and then the letter turns into a fraction
+      "x = 10000000/5000000",  // the bar is far wider than what it merges into
+      "0 * (x + 1)/2 = x",
+    )
+  )
 }

@@ -24,6 +24,10 @@ pub fn Box.overlaps(self, other: Box) -> Bool {
   @left < other.right and other.left < @right and @top < other.bottom and other.top < @bottom
 }
 
+pub fn Box.grown(self, margin: F64) -> Box {
+  Box { left: @left - margin, top: @top - margin, right: @right + margin, bottom: @bottom + margin }
+}
+
 fn box_around(spots: [Spot]) -> Box {
   (xs, ys) =
     (spots.map(spot => spot.x).sorted_by(x => x), spots.map(spot => spot.y).sorted_by(y => y))
