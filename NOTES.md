@@ -14,7 +14,7 @@ None.
 8. Every answer, check and text lesson stays as it is, unless a ticket changes that very step.
 9. The solving's last line, its closing words, the verdict, the last scene and the number line all write the answer the same way.
 10. The program writes only the file that I name with `--out` or `-o`, and nothing if it refuses the equation.
-11. I can read each pair of opposites where it meets.
+11. I can read each pair of opposites where it meets, and no letter looks crossed out unless it cancels.
 
 ## Other rules
 - Steps come in this order: decimals become fractions, products are worked out, opposites cancel, sums inside parentheses are combined, fractions are cleared, parentheses are multiplied out from the inside, like terms are combined, the unknown and then the number cross over, and both sides are divided. Each place where a step acts has a color. After five places the colors repeat, but in a canceling step they only do so after 245.
@@ -40,5 +40,6 @@ None.
 - In the film, a sign that turns is highlighted in its caption's color, and turns over. In the other solving steps it keeps its direction.
 - An inequality's last scene has a number line, and an equation's has none. It isn't to scale. The boundary is in the middle, with its exact value and a dot that's filled if it's included, and zero is a fixed distance away on its proper side. "Every number" shades the whole line, and "no solution" none of it.
 - A traveling term keeps its fraction bars and times dots until it merges. But a bar stays behind if all the numbers under it are struck out, and so does a dot between two struck numbers. Opposite terms are struck out whole, and take their bars and dots along as they meet and fade.
+- A traveling bar never shows on a letter, or on a parenthesized sum that it isn't inside. A top or a bottom of several terms counts as such a sum. The bar keeps its place by its own letter or sum if it would run into that. Otherwise it fades just before it would touch, and comes back afterward if the new line has it. It may cross numbers that are merging, and a numerator still drops past the bar that stays in the old line.
 - Each pair of opposites, and each zero that's struck out, comes to rest in a place of its own between the lines, and fades there. If they need more room, all the lines of the solving are drawn smaller.
 - A long line, caption or label is shrunk to fit the picture, however small that makes it.

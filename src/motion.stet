@@ -13,7 +13,18 @@ pub type Showing =
   | once_there      // it's what they merge into, or is new punctuation
 
 // Glyphs that the step isn't about just make way, and do that first.
-pub data Flight { look: Look, from: Point, to: Point, showing: Showing, is_active: Bool }
+pub data Flight {
+  look: Look,
+  from: Point,
+  to: Point,
+  showing: Showing,
+  is_active: Bool,
+  lands_on: Size? = none,  // the glyph of the new line that it becomes or merges into
+}
+
+pub fn Flight.shift(self) -> Point { @to.minus(@from) }
+
+pub fn Flight.start(self) -> Bounds { @look.bounds_at(@from) }
 
 // A highlight behind neighboring glyphs that take part in the same action.
 pub data Chip { bounds: Bounds, action: Size }
@@ -68,22 +79,24 @@ pub fn Motion.plan(before: Row, step: Step, after: Row, pitch: Int) -> Motion {
 }
 
 // A bar or a dot that the new line does without still goes along with what it joins, until that
-// merges. It heads for the middle of where they land, which keeps it between them.
+// merges. It heads for the middle of where they land, unless clearance.stet has to steer it.
 fn Motion.take_joints_along(edit self, before: Row, cast: Cast) {
   landings = cast.landings()
   has_flight = Set.of(@flights.map(flight => (flight.from, flight.look)))
   for index, glyph in before.glyphs {
     if has_flight.has((glyph.center, glyph.look)) { continue }
     if glyph.id is some(id) and cast.spent.has(id) { continue }
-    places = before.joined_by(index).filter_map(id => landings.get(id))
-    var area = copy places.first() else continue
-    for place in places { area = area.union(place) }
+    places = before.joined_by(index).filter_map(id => landings.get(id)).flat_map(each => each)
+    last = places.last() else continue  // for a bar, where its denominator goes
+    var area = cast.new_line[last].bounds()
+    for place in places { area = area.union(cast.new_line[place].bounds()) }
     @flights.push(Flight {
       look: glyph.look,
       from: glyph.center,
       to: area.center(),
       showing: :until_met,
       is_active: true,
+      lands_on: last,
     })
   }
 }
@@ -248,14 +261,11 @@ fn Cast.sources_of(self, glyph: Glyph) -> List<SymbolId> {
   if glyph.id is some(id) { @sources[id] } else { [] }
 }
 
-// Returns the part of the new line that each symbol of the old one goes to.
-fn Cast.landings(self) -> Map<SymbolId, Bounds> {
-  var landings = Map<SymbolId, Bounds>()
-  for glyph in @new_line {
-    for id in @sources_of(glyph) {
-      edit area = landings.get_or_insert(id, glyph.bounds())
-      area = area.union(glyph.bounds())
-    }
+// Returns the glyphs of the new line that each symbol of the old one goes to.
+fn Cast.landings(self) -> Map<SymbolId, List<Size>> {
+  var landings = Map<SymbolId, List<Size>>()
+  for index, glyph in @new_line {
+    for id in @sources_of(glyph) { landings.get_or_insert(id, []).push(index) }
   }
 
   landings
@@ -286,7 +296,15 @@ fn Cast.flights_to(self, after: Row, index: Size) -> List<Flight> {
     or (not joined.is_empty()
       and joined.all(id => @sources[id].any(source => @action_of.has(source))))
   to = glyph.center
-  arrival = Flight { look: glyph.look, from: to, to, showing: :once_there, is_active }
+  arrival = Flight {
+    look: glyph.look,
+    from: to,
+    to,
+    showing: :once_there,
+    is_active,
+    lands_on: index,
+  }
+
   if sources.is_empty() and glyph.look.shape is :bar and @sole_source(joined) is some(whole) {
     // When 0.5 turns into 1/2 on the way, the bar comes with the digits.
     return [Flight { ..arrival, from: whole.center, showing: :second_half }]
@@ -308,7 +326,7 @@ fn Cast.flights_to(self, after: Row, index: Size) -> List<Flight> {
       :first_half
     }
 
-    flights.push(Flight { look: source.look, from: source.center, to, showing, is_active })
+    flights.push(Flight { ..arrival, look: source.look, from: source.center, showing })
   }
 
   if glyph.is_visible() and origin.look != glyph.look {

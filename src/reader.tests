@@ -12,7 +12,7 @@ pub data Reading {
   relation: Relation,
   quantities: List<Painted>,
   joints: List<Joint>,
-  groups: List<Box>,  // around each pair of parentheses
+  groups: List<Box>,  // around each pair of parentheses, and each top or bottom of several terms
 }
 
 // A fraction bar with the numbers and letters above and below it, or a dot with its two neighbors.
@@ -217,6 +217,8 @@ fn Reader.factor(edit self, edit items: List<Item>) -> Factor {
       top = @row(item.above, none)
       middle = @quantities.size
       bottom = @row(item.below, none)
+      if top.size > 1 { @groups.push(viewer.box_of(item.above)) }
+      if bottom.size > 1 { @groups.push(viewer.box_of(item.below)) }
       @joints.push(Joint {
         shape: item.shape,
         joins: @quantities[start..],

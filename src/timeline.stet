@@ -81,20 +81,78 @@ pub fn Scene.move(
   "<g>{@animation("animateMotion", attributes)}{content}</g>"
 }
 
-// Both routes keep their sideways travel between the lines, and arrive straight down.
-pub type Route = from_a_line | from_between_lines
+// The two curves keep their sideways travel between the lines, and arrive straight down.
+pub type Route = from_a_line | from_between_lines | straight
+
+fn Route.controls(self, from: Point, to: Point) -> (Point, Point) {
+  drop = (to.y - from.y) * 2 / 3
+  match self {
+    :from_a_line => (Point { x: from.x, y: from.y + drop }, Point { x: to.x, y: to.y - drop })
+    :from_between_lines => (Point { x: to.x, y: from.y }, Point { x: to.x, y: from.y })
+    :straight => (from, to)
+  }
+}
 
 pub fn Route.path(self, from: Point, to: Point) -> Text {
-  drop = (to.y - from.y) * 2 / 3
-  controls = match self {
-    :from_a_line => "{from.x} {from.y + drop} {to.x} {to.y - drop}"
-    :from_between_lines => "{to.x} {from.y} {to.x} {from.y}"
+  (first, second) = @controls(from, to)
+  "M{from.x} {from.y}C{first.x} {first.y} {second.x} {second.y} {to.x} {to.y}"
+}
+
+const curve_pieces = 32
+
+// Returns the points at these shares of the way from the origin. A viewer measures that by length.
+pub fn Route.points(self, to: Point, shares: [F64]) -> List<Point> {
+  if to == origin { return List.filled(shares.size, origin) }
+
+  (first, second) = @controls(origin, to)
+  xs = [origin, first, second, to].map(point => F64(point.x))
+  ys = [origin, first, second, to].map(point => F64(point.y))
+  var lengths: List<F64> = [0.0]
+  for piece in 0..curve_pieces {
+    (start, end) = (F64(piece) / F64(curve_pieces), F64(piece + 1) / F64(curve_pieces))
+    (across, down) = (cubic(xs, end) - cubic(xs, start), cubic(ys, end) - cubic(ys, start))
+    lengths.push(lengths[piece] + (across * across + down * down).sqrt())
   }
 
-  "M{from.x} {from.y}C{controls} {to.x} {to.y}"
+  shares.map(share => {
+    along = inverse(lengths, share * lengths[curve_pieces])
+    Point { x: nearest(cubic(xs, along)), y: nearest(cubic(ys, along)) }
+  })
+}
+
+fn nearest(value: F64) -> Int { value.round().to_int() else panic("a route is finite") }
+
+// One coordinate of a Bézier curve, whose parameter goes from 0 to 1.
+fn cubic(controls: [F64], at: F64) -> F64 {
+  rest = 1.0 - at
+  rest * rest * (rest * controls[0] + 3.0 * at * controls[1])
+    + at * at * (3.0 * rest * controls[2] + at * controls[3])
+}
+
+// `rising` has a function's values at even steps from 0 to 1. Returns where it has this value.
+fn inverse(rising: [F64], value: F64) -> F64 {
+  next = rising.partition_point(each => each <= value)
+  if next == 0 { return 0.0 }
+  if next == rising.size { return 1.0 }
+  share = (value - rising[next - 1]) / (rising[next] - rising[next - 1])
+  (F64(next - 1) + share) / F64(rising.size - 1)
+}
+
+// The spline by which everything eases, as time against progress.
+const ease_time = [0.0, 0.45, 0.4, 1.0]
+const ease_progress = [0.0, 0.0, 1.0, 1.0]
+const ease_spline = "{ease_time[1]} {ease_progress[1]} {ease_time[2]} {ease_progress[2]}"
+const ease_times = List.filled_by(101, i => cubic(ease_time, F64(i) / 100.0))
+
+// Returns how far a change in this span has got at each whole percent of `during`, from 0 to 1.
+pub fn Span.progress(self, during: Span) -> List<F64> {
+  List.filled_by(during.to - during.from + 1, i => {
+    elapsed = F64(during.from + i - @from) / F64(@to - @from)
+    cubic(ease_progress, inverse(ease_times, elapsed))
+  })
 }
 
 fn Scene.easing(self, span: Span) -> Text {
   times = "0;{@key_time(span.from).to_fixed(9)};{@key_time(span.to).to_fixed(9)};1"
-  "keyTimes='{times}' calcMode='spline' keySplines='0 0 1 1;.45 0 .4 1;0 0 1 1'"
+  "keyTimes='{times}' calcMode='spline' keySplines='0 0 1 1;{ease_spline};0 0 1 1'"
 }

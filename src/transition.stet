@@ -1,20 +1,21 @@
 // Animates one step. Its terms are highlighted in the old line, the rest of the line drops into
 // place below, and then the highlighted terms fly down to join it, leaving trails.
 import markup
+import ./clearance { keep_bars_clear }
 import ./comparison { Comparison }
 import ./drawing
 import ./equation { Equation }
 import ./lesson { Relation }
-import ./motion { Flight, Motion, Showing, Trail }
+import ./motion { Motion, Trail }
 import ./step { Move }
 import ./timeline { Route, Scene, Span }
+import ./trip { Trip, fading_away }
 import ./typeset { Point, Row, typeset }
 
 const highlighting = Span { from: 3, to: 11 }
 const making_way = Span { from: 14, to: 31 }
 const striking = Span { from: 28, to: 34 }
 const flying = Span { from: 35, to: 63 }
-const fading_away = Span { from: 66, to: 78 }
 pub const clearing = Span { from: 89, to: 94 }
 pub const scrolling = Span { from: 90, to: 100 }
 
@@ -60,11 +61,18 @@ pub fn transition(scene: Scene, before: Line, after: Line, motion: Motion, pitch
     Html.join([scene.fade_in(highlighting, highlights), old_line])
   }
 
+  planned = motion.flights.map(flight => if flight.is_active {
+    Trip.new(flight, flying, route)
+  } else {
+    Trip.new(flight, making_way, :from_a_line)
+  })
+
+  trips = keep_bars_clear(planned, before.row, after.row)
   Html.join([
     scene.fade_out(clearing, "{backdrop}{scene.fade_in(striking, Html.join(strikes))}"),
     scene.move(making_way, down, sign),
-    flights(scene, motion.flights.filter(flight => not flight.is_active), making_way, :from_a_line),
-    flights(scene, motion.flights.filter(flight => flight.is_active), flying, route),
+    flights(scene, trips, making_way),
+    flights(scene, trips, flying),
   ])
 }
 
@@ -91,37 +99,24 @@ fn relation(scene: Scene, before: Relation, after: Relation) -> Html {
   }
 }
 
-// The glyphs that show in the same way share one fade. What they turn into fades in as they fade
-// out, so that there's always something to follow.
-fn flights(scene: Scene, all: [Flight], span: Span, route: Route) -> Html {
-  length = span.to - span.from
-  setting_off = Span { from: span.from, to: span.from + 1 }
-  midway = Span { from: span.from + length * 2 / 5, to: span.from + length * 3 / 5 }
-  meeting = Span { from: span.from + length * 2 / 3, to: span.to - length / 10 }
-
+// Draws the trips of this span. The glyphs that show in the same way share their fades.
+fn flights(scene: Scene, trips: [Trip], span: Span) -> Html {
   var layers = List<Html>()
-  for showing, group in all.group_by(flight => flight.showing) {
-    glyphs = Html.join(
-      group.map(
-        flight => scene.move(
-          span,
-          flight.to.minus(flight.from),
-          drawing.glyph(flight.look, flight.from),
-          route,
-        )
-      )
-    )
-    layers.push(match showing {
-      :throughout => glyphs
-      :first_half => scene.fade_out(midway, glyphs)
-      :second_half => scene.fade_in(midway, glyphs)
-      :until_met => scene.fade_out(meeting, glyphs)
-      :until_canceled => scene.fade_out(fading_away, glyphs)
-      :once_there => scene.fade_in(meeting, glyphs)
-    })
+  for fades, group in trips.filter(each => each.span == span).group_by(each => each.fades) {
+    var layer = Html.join(group.map(each => flight(scene, each)))
+    if fades.coming is some(coming) { layer = scene.fade_in(coming, layer) }
+    if fades.going is some(going) { layer = scene.fade_out(going, layer) }
+    layers.push(layer)
   }
 
+  setting_off = Span { from: span.from, to: span.from + 1 }
   scene.fade_in(setting_off, Html.join(layers))
+}
+
+fn flight(scene: Scene, shown: Trip) -> Html {
+  glyph = drawing.glyph(shown.flight.look, shown.flight.from)
+  sliding = scene.move(shown.span, shown.slide(), glyph, :straight)
+  scene.move(shown.span, shown.carried, sliding, shown.route)
 }
 
 fn trail(scene: Scene, shown: Trail, move: Move, route: Route) -> Html {

@@ -22,7 +22,7 @@ type Footage {
   new_line: Map<SymbolId, Painted>,
   joints: List<Joint>,        // in the old line
   joint_tracks: List<Track>,  // of whatever may be a bar or a dot
-  parentheses: List<Track>,
+  punctuation: List<Track>,   // of the parentheses, and the signs with more than one stroke
   new_joints: List<Joint>,
   new_groups: List<Box>,
 }
@@ -36,10 +36,7 @@ fn Footage.new(movie: Movie, scene: Size, before: Stage, step: Step) -> Footage 
     frame = visible(shapes)
     seen = Set.of(frame.map(shape => shape.element))
     for shape in shapes {
-      if shape.figure is not :words(_, _) | :disc | :strokes([[_, _]]) | :outline(_)
-          or shape.color != drawing.ink {
-        continue
-      }
+      if shape.color != drawing.ink { continue }
 
       opacity = if seen.has(shape.element) { shape.opacity } else { 0.0 }
       tracks.get_or_insert(shape.element, []).push(Painted { ..shape, opacity })
@@ -57,8 +54,8 @@ fn Footage.new(movie: Movie, scene: Size, before: Stage, step: Step) -> Footage 
     old_line: by_id(before, upper_line),
     new_line: by_id(step.after, lower_line),
     joints: upper_line.joints,
-    joint_tracks: tracks.values().filter(track => track[0].figure is :disc | :strokes(_)),
-    parentheses: tracks.values().filter(track => track[0].figure is :outline(_)),
+    joint_tracks: tracks.values().filter(track => track[0].figure is :disc | :strokes([[_, _]])),
+    punctuation: tracks.values().filter(track => track[0].figure is :outline(_) | :strokes([_, _])),
     new_joints: lower_line.joints,
     new_groups: lower_line.groups,
   }
@@ -249,12 +246,17 @@ fn expect_clear_meetings(footage: Footage, step: Step) {
 }
 
 // Each bar and dot travels when the first of what it joins does. It's in full view until they
-// begin to merge. But a bar stays put if its denominator is struck out and left behind.
+// begin to merge, unless a bar has to give way. But a bar stays put if its denominator is struck
+// out and left behind.
 fn expect_joints_kept(footage: Footage) {
   for joint in footage.joints {
     if not joint.denominator.is_empty()
         and joint.denominator.all(part => footage.leaves_behind(part)) {
-      copies = footage.joint_tracks.filter(track => looks_like(track[0], joint.shape))
+      // The new line's bar may start from the same place unseen, and fade in on the way.
+      copies = footage.joint_tracks.filter(
+        track => looks_like(track[0], joint.shape)
+          and not (under_way(track).first() is some(i) and track[i].opacity == 0.0)
+      )
       expect copies is [track] and under_way(track).is_empty() and track[frame_count].opacity > 0.99
       continue
     }
@@ -267,7 +269,7 @@ fn expect_joints_kept(footage: Footage) {
     expect footage.joint_tracks.any(
       track => looks_like(track[0], joint.shape)
         and under_way(track) == under_way(first)
-        and can_be_followed(track, stays_itself: false)
+        and (can_be_followed(track, stays_itself: false) or footage.gives_way(track))
     )
   }
 }
@@ -291,12 +293,13 @@ fn Footage.homes_of(self, bar: Track) -> List<Track>? {
   @tracks.filter(track => joint.denominator.any(part => looks_like(part, track[0])))
 }
 
-// Returns what this would seem to cross out if it's a bar: every letter, and the numbers and
-// parentheses of each sum that it isn't inside.
+// Returns what this would seem to cross out if it's a bar: every letter, and the numbers,
+// signs and parentheses of each sum that it isn't inside.
 fn Footage.in_danger_from(self, bar: Track) -> List<Track> {
   homes = @homes_of(bar) else return []
   others = @new_groups.filter(group => not homes.any(home => ends_in(home, group)))
-  (@tracks + @parentheses).filter(
+  minuses = @joint_tracks.filter(track => track[0].figure is not :disc and @homes_of(track) is none)
+  (@tracks + @punctuation + minuses).filter(
     track => is_letter(track[0]) or others.any(group => ends_in(track, group))
   )
 }
@@ -304,6 +307,23 @@ fn Footage.in_danger_from(self, bar: Track) -> List<Track> {
 // A glyph's ink falls short of its box, by about as much as a bar is thick.
 fn runs_through(bar: Painted, shape: Painted) -> Bool {
   shape.opacity > 0.0 and bar.box.overlaps(shape.box.grown(-bar.thickness))
+}
+
+// True of a bar that sets off in plain sight, and would go on to touch a letter or a sum.
+fn Footage.gives_way(self, bar: Track) -> Bool {
+  moving = under_way(bar)
+  bar[moving[0]].opacity > 0.5
+    and @in_danger_from(bar).any(other => moving.any(i => brushes(bar, other, i)))
+}
+
+// True if the bar comes close to the other shape, between the frames on either side of this one.
+fn brushes(bar: Track, other: Track, frame: Size) -> Bool {
+  gaps = [frame - 1, frame, frame + 1].map(i => {
+    (a, b) = (bar[i].box, other[i].box)
+    [b.left - a.right, a.left - b.right, (b.top - a.bottom) / 3.0, (a.top - b.bottom) / 3.0]
+  })
+
+  every side in 0..4 { gaps.any(gap => gap[side] < bar[frame].thickness) }
 }
 
 // A bar may be run over while it stands in a line. But it never shows on a letter or a
@@ -516,6 +536,28 @@ test "no bar crosses out a letter or a parenthesized sum" {
       "7 = 3x",  // the sides pass each other, and then the letter turns into a fraction
       "x = 10000000/5000000",  // the bar is far wider than what it merges into
       "0 * (x + 1)/2 = x",
+      "1/2(1 + x)/3 = (x + 1)/2 * 2/3",  // the sums end up on top of a bar, with no parentheses
+      "x >= 0.1 + (x(4 - 0) - (x + x)) ÷ 1/1",  // in the check, a long numerator spreads out
     )
   )
+}
+
+test "a bar keeps in step with its own letter or sum, and so needn't give way" {
+  typed = each(
+    "4 * (x + 1)/2 = 4 * x/2",
+    "12 * 2(x + 1)/3 - 12 * x/4 = 12 * 1/2",
+    "x/(1/2) = (x/2)/3",
+    "(2/3)x * 2 = 1/2(x + 1) * 4",
+    "((1 + 2 + 3)/2)x = 1",
+  )
+
+  lesson = Lesson.new(parser.parse(typed))
+  footage =
+    Footage.new(Movie.new(film(lesson, 5s)), 1, lesson.original, lesson.chapters[0].steps[0])
+  expect_nothing_crossed_out(footage)
+  for joint in footage.joints {
+    expect footage.joint_tracks.any(
+      track => looks_like(track[0], joint.shape) and can_be_followed(track, stays_itself: false)
+    )
+  }
 }

@@ -39,9 +39,11 @@ fn Glyph.is_quantity(self) -> Bool { @look.shape is :digits(_) | :letter(_) }
 
 pub data Bounds { left: Int, top: Int, right: Int, bottom: Int }
 
-pub fn Glyph.bounds(self) -> Bounds {
-  (left, top) = (@center.x - @look.width / 2, @center.y - @look.height / 2)
-  Bounds { left, top, right: left + @look.width, bottom: top + @look.height }
+pub fn Glyph.bounds(self) -> Bounds { @look.bounds_at(@center) }
+
+pub fn Look.bounds_at(self, center: Point) -> Bounds {
+  (left, top) = (center.x - @width / 2, center.y - @height / 2)
+  Bounds { left, top, right: left + @width, bottom: top + @height }
 }
 
 pub fn Bounds.union(self, other: Bounds) -> Bounds {
@@ -76,6 +78,10 @@ pub fn Bounds.width(self) -> Int { @right - @left }
 pub fn Bounds.height(self) -> Int { @bottom - @top }
 
 pub fn Bounds.center(self) -> Point { Point { x: (@left + @right) / 2, y: (@top + @bottom) / 2 } }
+
+pub fn Bounds.overlaps(self, other: Bounds) -> Bool {
+  @left < other.right and other.left < @right and @top < other.bottom and other.top < @bottom
+}
 
 // Its glyphs are in reading order.
 pub data Row { glyphs: List<Glyph>, comparison: Comparison, bounds: Bounds }
@@ -114,6 +120,41 @@ fn quantities_among(glyphs: [Glyph]) -> List<SymbolId> {
 pub fn Row.factor_after(self, index: Size) -> SymbolId {
   next = @glyphs[index + 1..].first_where(glyph => glyph.depth == @glyphs[index].depth)
   next?.id else panic("a dot comes before a number or a fraction")
+}
+
+// The positions of the first and last glyphs of a sum that would be typed in parentheses. It's
+// either drawn with them, or is a fraction's top or bottom and has several terms.
+pub type Enclosure = (Size, Size)
+
+// What a glyph is part of: a term of one side, by the position of its sign, and the innermost
+// enclosed sum.
+pub data Surroundings { term: Size, enclosure: Enclosure? = none }
+
+pub fn Row.surroundings(self) -> List<Surroundings> {
+  var found = List<Surroundings>(), term: Size = 0
+  for index, glyph in @glyphs {
+    if glyph.is_sign() and glyph.depth == 0 { term = index }
+    found.push(Surroundings { term })
+  }
+
+  for start in 1..@glyphs.size {
+    (first, last) = @enclosure_from(start) else continue
+    for edit each in found[first..last + 1] { each.enclosure = (first, last) }
+  }
+
+  found
+}
+
+// Returns the enclosed sum whose first sign is at `start`, if there is one.
+fn Row.enclosure_from(self, start: Size) -> Enclosure? {
+  (before, depth) = (@glyphs[start - 1], @glyphs[start].depth)
+  if before.depth >= depth { return none }
+
+  end = start
+    + (@glyphs[start..].find_where(glyph => glyph.depth < depth) else @glyphs.size - start)
+  if before.look.shape is :open { return (start - 1, end) }
+  terms = @glyphs[start..end].count(glyph => glyph.is_sign() and glyph.depth == depth)
+  if terms > 1 { (start, end - 1) } else { none }
 }
 
 const text_height = 92

@@ -2,7 +2,7 @@ import ./parser
 import ./samples { Expression }
 import ./step { Stage }
 
-fn Bounds.overlaps(self, other: Bounds) -> Bool {
+fn Bounds.collides(self, other: Bounds) -> Bool {
   @left < other.right and other.left < @right and @top < other.bottom and other.top < @bottom
 }
 
@@ -33,6 +33,21 @@ test "every symbol is set once, in order, inside the row and clear of the others
   boxes = row.glyphs.filter(glyph => glyph.is_visible()).map(glyph => glyph.bounds())
   for index, box in boxes {
     expect row.bounds.union(box) == row.bounds
-    expect not boxes[..index].any(other => other.overlaps(box))
+    expect not boxes[..index].any(other => other.collides(box))
   }
+}
+
+test "each glyph knows its term, and the innermost sum that would be typed in parentheses" {
+  // The glyphs are + 2 ( + + x + 1 bar + 3 − 0 ) + + 1 bar + 2, and then + 0.
+  found = typeset(Stage.new(parser.parse("2((x + 1)/3 - 0) + 1/2 = 0")).equation).surroundings()
+  expect [1, 2, 5, 8, 10, 13, 16, 21].map(index => found[index]) == [
+    Surroundings { term: 0 },
+    Surroundings { term: 0, enclosure: (2, 13) },
+    Surroundings { term: 0, enclosure: (4, 7) },
+    Surroundings { term: 0, enclosure: (2, 13) },
+    Surroundings { term: 0, enclosure: (2, 13) },
+    Surroundings { term: 0, enclosure: (2, 13) },
+    Surroundings { term: 14 },
+    Surroundings { term: 20 },
+  ]
 }
