@@ -80,7 +80,7 @@ return seen;
 SNAPSHOTS = """
 function snapshot(svg) {
   const corner = svg.getBoundingClientRect();
-  return [...svg.querySelectorAll("text")].filter(text => text.getClientRects().length).map(text => {
+  return [...svg.querySelectorAll("text")].filter(t => t.getClientRects().length).map(text => {
     const { left, top } = text.getBoundingClientRect();
     return [text.textContent, left - corner.left, top - corner.top, 100 * opacityOf(text)];
   });
@@ -100,6 +100,46 @@ const seen = times.map(time => {
   return films.map(snapshot);
 });
 return films.map((_, film) => seen.map(snapshots => snapshots[film]));
+"""
+
+# Lists the moments at which a bar is moving, can be seen, and is on a letter that can be seen. The
+# program works out where each one flies, so this checks that a browser agrees.
+CROSSINGS = """
+const svg = document.querySelector("svg");
+
+// A letter is taken to reach from its baseline to the top of an x.
+function ink(shape) {
+  const { x, y, width } = shape.getBBox();
+  const baseline = +shape.getAttribute("y");
+  const [top, bottom] = shape.matches("text") ? [baseline - 45, baseline] : [y, y];
+  const [a, b] = [[x + 3, top], [x + width - 3, bottom]].map(
+    point => new DOMPoint(...point).matrixTransform(shape.getCTM()));
+  return { left: a.x, top: a.y, right: b.x, bottom: b.y };
+}
+
+svg.pauseAnimations();
+const crossings = [];
+let flying = 0;
+for (const display of svg.querySelectorAll(":scope > g > [attributeName=display]")) {
+  const [scene, start] = [display.parentNode, parseInt(display.getAttribute("begin")) / 1000];
+  if (!/Step \\d+ of/.test(scene.textContent)) continue;
+  const bars = [...scene.querySelectorAll(".stroke")].filter(
+    path => /^M\\S+ [-\\d]+h\\d+$/.test(path.getAttribute("d")) && path.getTotalLength() > 50);
+  const heights = new Map();
+  for (let time = start + 0.5; time < start + 3.5; time += 0.02) {
+    svg.setCurrentTime(time);
+    const letters = [...scene.querySelectorAll(".letter")].filter(opacityOf).map(ink);
+    for (const bar of bars) {
+      const { left, right, top } = ink(bar);
+      const isFlying = top != (heights.get(bar) ?? top) && opacityOf(bar) > 0;
+      heights.set(bar, top);
+      flying += isFlying;
+      const isOn = box => box.left < right && left < box.right && box.top < top && top < box.bottom;
+      if (isFlying && letters.some(isOn)) crossings.push(time);
+    }
+  }
+}
+return [flying, crossings];
 """
 
 # Parentheses are left out, since a stacked fraction needs fewer than a typed one.
@@ -163,6 +203,15 @@ for arguments in RUNS:
     assert lines and len(seen) == 2 * len(lines), (arguments, seen)
     for line, painted in zip(2 * lines, seen):
         assert sorted(painted) == sorted(symbols(line)), f"{line} is shown as {painted}"
+
+for typed in [
+    "(x + 1)/2 = x/4",
+    "2(x + 1)/3 - x/4 = 1/2 - (x - 2)",
+    "7 = 2(x - 0.2x)",
+    "(x + 1 + 2 + 3 + 4 + 5)/2 = (2/3)x * 2",
+]:
+    flying, crossings = play([film(typed)], CROSSINGS)
+    assert flying and not crossings, f"a bar crosses out x in {typed}, at {crossings}"
 
 # The first film starts again at 52 seconds, while the second is still at its check.
 first, second = film("2x+1=7"), film("5-2x>=11")

@@ -19,6 +19,9 @@ expect_answer "$(repeat 9 60000)x = $(repeat 7 60000)" 7/9
 # A thousand terms, each with parentheses and a fraction.
 expect_answer "$(repeat '2(x - 1)/3 + ' 1000)0 = 2000" 4
 
+# Thousands of opposites, whose bars pass thousands of letters on their way to meet.
+expect_answer "x$(repeat ' + x/2' 3000)$(repeat ' - x/2' 3000) = 1" 1
+
 # Parentheses a hundred deep. The left side is 2^100 (x + 2) - 2.
 expect_answer "$(repeat '2(' 100)x$(repeat ' + 1)' 100) = 1267650600228229401496703205374" −1
 
