@@ -7,7 +7,7 @@ Solves a linear equation or inequality step by step, and writes an animated SVG 
     stet build
     tmp/main '2(x + 1)/3 - x/4 = 1/2 - (x - 2)' --out tmp/lesson.svg
 
-Open the file in a web browser. It plays in a loop, and has no scripts. A viewer that can't animate shows the equation and its answer, with an inequality's number line.
+Open the file in a web browser. It plays in a loop, and has no scripts. Several films can be pasted into one page as `<svg>` elements, and each keeps its own time. A viewer that can't animate shows the equation and its answer, with an inequality's number line.
 
     tmp/main '3(n - 2) = n + 8' --seconds 8 > tmp/slower.svg    # 8 seconds a step, not 5
     tmp/main --text '2(x + 1) = 2x + 5'                         # the steps as plain text
@@ -36,7 +36,8 @@ The proofs leave three gaps:
 - Every inequality has a number line, whose boundary, dot and shaded side stand for exactly its solutions.
 - A single solution is always checked in the original equation. Each line of the check has the values that the original's two sides have at that number, and the last line has `=`.
 - A ray is checked in the same way at its boundary, and then at the nearest whole number strictly beyond it on the solutions' side. Each check asks whether the typed sign holds, and ends with whichever of <, = and > is true.
-- What the command hands over to be saved or printed is the text or the film of such a lesson, for the equation on its command line.
+- What the command hands over to be saved or printed is the text or the film of such a lesson, for the equation on its command line. So nothing is saved for an equation that it refuses.
+- The only file that it asks to save is the one that `--out` or `-o` names. (The limits in package.stet are wider, and allow any file that the command line names.)
 
 **Checked on every run.** The rules that choose the steps are only tested, so the program checks their work, and would stop before writing anything if a check failed. It's proved that no lesson skips the first five checks.
 - Every line of the solving has the equation's solutions, and none divides by zero. This check is proved to be right.
@@ -52,7 +53,8 @@ The proofs leave three gaps:
 
 **Only tested**
 - Reading the equation, and that the steps are sensible, always change the line and always reach the end. Generated equations are compared with a model, and with Python's fractions. An inequality's steps and captions are compared with those of the equation with the same sides.
-- The text. Python checks each printed line, and that each caption is true of the lines before and after it.
+- The text. Python checks each printed line, and that each caption is true of the lines before and after it. It also checks that no step skips a decimal, a zero or a pair of opposites that it should take.
+- That the file does get saved, however the equation begins and the options are ordered.
 - That `--decimal` adds its step just when the answer is a fraction whose decimal ends, with the right digits and no trailing zeros, and leaves the other steps and the checks alone. It's compared with Python's decimals.
-- The picture. A small SVG viewer plays the film for examples and generated equations. Each line is read back from its shapes and compared with the lesson, as are the captions and the answer. Each number and letter is followed frame by frame to where it goes, never out of sight, with its highlight, trail or strike. Fraction bars and times dots are followed as they travel, or as a bar stays with its struck denominator, and so is the sign of comparison as it turns or doesn't. The number line is read back from its shapes.
-- That viewer leaves out easing, and guesses the widths of text. So five films are also played in Chromium, if it's installed, where the symbols of each new line are compared with the text. No other browser is tested, and nor is whether the film looks good.
+- The picture. A small SVG viewer plays the film for examples and generated equations. Each line is read back from its shapes and compared with the lesson, as are the captions and the answer. Each number and letter is followed frame by frame to where it goes, never out of sight, with its highlight, trail or strike. Fraction bars and times dots are followed as they travel, or as a bar stays with its struck denominator, and so is the sign of comparison as it turns or doesn't. The number line is read back from its shapes. Each pair of opposites has to meet in a clear place and a color of its own, and no traveling bar may show on a letter or a parenthesized sum.
+- That viewer guesses the widths of text. So some films are also played in Chromium, if it's installed. The symbols of each new line are compared with the text, moving bars are checked against the letters, and films that share a page are compared with each one alone. No other browser is tested, and nor is whether the film looks good.
