@@ -1,7 +1,7 @@
 # Notes
 
 ## Open questions about the spec
-None.
+- **May a letter on top of a fraction drop past the bar that stays in the old line?** It does, for about a tenth of a second as it sets off, since the old line stays in view and the new one is below it. Rule 11 is taken to be about bars that travel, as in the last ticket.
 
 ## Rules that must always hold
 1. Every line of the solving has exactly the solutions of the equation or inequality that I typed. So do the verdict and the number line, boundary and all.
@@ -40,6 +40,6 @@ None.
 - In the film, a sign that turns is highlighted in its caption's color, and turns over. In the other solving steps it keeps its direction.
 - An inequality's last scene has a number line, and an equation's has none. It isn't to scale. The boundary is in the middle, with its exact value and a dot that's filled if it's included, and zero is a fixed distance away on its proper side. "Every number" shades the whole line, and "no solution" none of it.
 - A traveling term keeps its fraction bars and times dots until it merges. But a bar stays behind if all the numbers under it are struck out, and so does a dot between two struck numbers. Opposite terms are struck out whole, and take their bars and dots along as they meet and fade.
-- A traveling bar never shows on a letter, or on a parenthesized sum that it isn't inside. A top or a bottom of several terms counts as such a sum. The bar keeps its place by its own letter or sum if it would run into that. Otherwise it fades just before it would touch, and comes back afterward if the new line has it. It may cross numbers that are merging, and a numerator still drops past the bar that stays in the old line.
+- A traveling bar never shows on a letter, or on a parenthesized sum that it isn't inside. A top or a bottom of several terms counts as such a sum. The bar keeps its place by its own letter or sum if it would run into that. Otherwise it fades just before it would touch, and comes back afterward if the new line has it. It may cross other numbers, such as those that are merging.
 - Each pair of opposites, and each zero that's struck out, comes to rest in a place of its own between the lines, and fades there. If they need more room, all the lines of the solving are drawn smaller.
 - A long line, caption or label is shrunk to fit the picture, however small that makes it.

@@ -20,7 +20,7 @@ pub fn keep_bars_clear(take planned: List<Trip>, before: Row, after: Row) -> Lis
   fragile.sort_by(
     each => (each.enclosure else (0, 0), each.trip.span.from, each.trip.flight.from.x)
   )
-  by_term = fragile.group_by(each => term_of(each.trip, surroundings))
+  left_to_right = fragile.sorted_by(each => each.trip.flight.from.x)
   var obstacles = Map<Span, Obstacle>(), cleared = List<Trip>()
   for each in trips {
     if not is_bar(each) {
@@ -29,11 +29,10 @@ pub fn keep_bars_clear(take planned: List<Trip>, before: Row, after: Row) -> Lis
     }
 
     obstacle = obstacles.get_or_insert_by(each.span, () => Obstacle.new(fragile, each.span))
-    var steered: List<Trip> = [each]
-    if term_of(each, surroundings) is some(term)
-        and by_term.get(term) is some(own_term)
-        and obstacle.clash(each) is not none {
-      steered = keep_in_step(each, own_term)
+    steered: List<Trip> = if companion_of(each, left_to_right, surroundings) is some(companion) {
+      keep_in_step(each, companion)
+    } else {
+      [each]
     }
 
     for bar in steered {
@@ -78,14 +77,34 @@ fn hold_together(trips: [Trip], surroundings: [Surroundings]) -> List<Trip> {
   })
 }
 
-// If the bar would run into a letter or a sum that it sets off next to, it goes along with that
-// instead. It keeps the place by it that it has in the old line, or takes its place in the new one.
-fn keep_in_step(bar: Trip, own_term: [Fragile]) -> List<Trip> {
-  companion = own_term.first_where(
-    each => is_companion(each, bar) and Obstacle.new([each], bar.span).clash(bar) is not none
-  ) else return [bar]
+const next_to = 12  // more than the space between a bar and its top, and less than a dot or a sign
+const widest_neighbor = 100  // of the letters and parentheses that can stand beside a bar
 
-  shift = companion.trip.flight.shift()
+// Returns a letter or part of a sum in the bar's own term, which sets off next to the bar and which
+// the bar would run into. To go along with something further off, it would have to part from its
+// own numbers, and would look like a minus sign.
+fn companion_of(bar: Trip, left_to_right: [Fragile], surroundings: [Surroundings]) -> Trip? {
+  near = bar.flight.start().grown(next_to)
+  first =
+    left_to_right.partition_point(each => each.trip.flight.from.x < near.left - widest_neighbor)
+  end = left_to_right.partition_point(
+    each => each.trip.flight.from.x < near.right + widest_neighbor
+  )
+  companion = try left_to_right[first..end].first_where(
+    each => each.trip.span == bar.span
+      and each.trip.flight.showing is :throughout | :until_met
+      and each.trip.flight.start().overlaps(near)
+      and term_of(each.trip, surroundings) == term_of(bar, surroundings)
+      and Obstacle.new([each], bar.span).clash(bar) is not none
+  )
+
+  companion.trip
+}
+
+// The bar keeps the place by its companion that it has in the old line, or takes its place in the
+// new one.
+fn keep_in_step(bar: Trip, companion: Trip) -> List<Trip> {
+  shift = companion.flight.shift()
   leaving = Flight { ..bar.flight, to: bar.flight.from.plus(shift) }
   arriving = Flight { ..bar.flight, from: bar.flight.to.minus(shift) }
   flights: List<Flight> = match bar.flight.showing {
@@ -99,19 +118,8 @@ fn keep_in_step(bar: Trip, own_term: [Fragile]) -> List<Trip> {
 
   flights.map(flight => Trip {
     ..Trip.new(flight, bar.span, bar.route),
-    carried: companion.trip.carried,
+    carried: companion.carried,
   })
-}
-
-const next_to = 12  // more than the space between a bar and its top, and less than a dot or a sign
-
-// A bar that went along with something further off would part from its own numbers, and look like
-// a minus sign.
-fn is_companion(glyph: Fragile, bar: Trip) -> Bool {
-  glyph.trip.span == bar.span
-    and glyph.trip.flight.showing is :throughout | :until_met
-    and glyph.concerns(bar)
-    and glyph.trip.flight.start().overlaps(bar.flight.start().grown(next_to))
 }
 
 const blink = 2  // how long a bar takes to fade out of the way, or back, in percent of the scene

@@ -8,8 +8,6 @@ import ./typeset { Bounds, Enclosure, Look, Point, origin }
 // `enclosure` is the sum that the glyph lands in, or none for a letter, which no bar may cross.
 pub data Fragile { trip: Trip, enclosure: Enclosure? }
 
-pub fn Fragile.concerns(self, bar: Trip) -> Bool { not is_inside(bar, @enclosure) }
-
 fn is_inside(bar: Trip, enclosure: Enclosure?) -> Bool {
   enclosure is some((first, last)) and bar.flight.lands_on is some(index) and first <= index <= last
 }

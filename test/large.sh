@@ -22,6 +22,9 @@ expect_answer "$(repeat '2(x - 1)/3 + ' 1000)0 = 2000" 4
 # Thousands of opposites, whose bars pass thousands of letters on their way to meet.
 expect_answer "x$(repeat ' + x/2' 3000)$(repeat ' - x/2' 3000) = 1" 1
 
+# Thousands of fractions that all slide together inside one pair of parentheses.
+expect_answer "2($(repeat 'x/2 + ' 5000)0) = 5000" 1
+
 # Parentheses a hundred deep. The left side is 2^100 (x + 2) - 2.
 expect_answer "$(repeat '2(' 100)x$(repeat ' + 1)' 100) = 1267650600228229401496703205374" −1
 
