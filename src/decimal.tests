@@ -306,3 +306,34 @@ test "nor does an equation with no solution" {
 
     """
 }
+
+test "a boundary whose decimal never ends stays a fraction" {
+  expect taught("3x <= 1") == """
+    Solve for x
+          3x ≤ 1
+      Divide to leave the unknown alone: divide both sides by 3.
+          3x/3 ≤ 1/3
+      Multiply and divide: 3x/3 makes x.
+          x ≤ 1/3
+      Solved: x has to be at most 1/3.
+
+    Check x = 1/3
+          3x ≤ 1
+      Put the number in: write 1/3 in place of x.
+          3 · 1/3 ≤? 1
+      Work out each term: 3 · 1/3 makes 1.
+          1 = 1
+      1/3 works: 1 ≤ 1 is true.
+
+    Check x = 0
+          3x ≤ 1
+      Put the number in: write 0 in place of x.
+          3 · 0 ≤? 1
+      Work out each term: 3 · 0 makes 0.
+          0 < 1
+      0 works: 0 ≤ 1 is true.
+
+    The solutions are x ≤ 1/3, the interval (−∞, 1/3].
+
+    """
+}

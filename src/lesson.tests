@@ -483,3 +483,150 @@ test "one step cancels the opposites inside and outside parentheses" {
 
     """
 }
+
+test "nested parentheses are multiplied out from the inside" {
+  expect taught("2(1 - (x - 2)) = 8") == """
+    Solve for x
+          2(1 − (x − 2)) = 8
+      Multiply out the parentheses: the minus sign changes each sign in x − 2.
+          2(1 − x + 2) = 8
+      Combine like terms: 1 and 2 make 3.
+          2(3 − x) = 8
+      Multiply out the parentheses: 2 multiplies each term of 3 − x.
+          2 · 3 − 2x = 8
+      Multiply and divide: 2 · 3 makes 6.
+          6 − 2x = 8
+      Move the number to the other side: subtract 6 from both sides, so it crosses over as −6.
+          −2x = 8 − 6
+      Combine like terms: 8 and −6 make 2.
+          −2x = 2
+      Divide to leave the unknown alone: divide both sides by −2.
+          (−2x)/(−2) = 2/(−2)
+      Multiply and divide: (−2x)/(−2) makes x; 2/(−2) makes −1.
+          x = −1
+      Solved: x has to be −1.
+
+    Check x = −1
+          2(1 − (x − 2)) = 8
+      Put the number in: write −1 in place of x.
+          2(1 − ((−1) − 2)) ≟ 8
+      Work out the insides first: 1 − ((−1) − 2) makes 4.
+          2(4) ≟ 8
+      Work out each term: 2(4) makes 8.
+          8 = 8
+      It checks out: both sides come to 8.
+
+    The only solution is x = −1.
+
+    """
+}
+
+test "a fraction over a fraction is cleared in two steps" {
+  expect taught("(x/3 + 1)/2 = 1") == """
+    Solve for x
+          (x/3 + 1)/2 = 1
+      Clear the fractions: multiply every term on both sides by 2, the least common denominator.
+          2 · (x/3 + 1)/2 = 2 · 1
+      Multiply and divide: 2 · (x/3 + 1)/2 makes x/3 + 1; 2 · 1 makes 2.
+          x/3 + 1 = 2
+      Clear the fractions: multiply every term on both sides by 3, the least common denominator.
+          3 · x/3 + 3 · 1 = 3 · 2
+      Multiply and divide: 3 · x/3 makes x; 3 · 1 makes 3; 3 · 2 makes 6.
+          x + 3 = 6
+      Move the number to the other side: subtract 3 from both sides, so it crosses over as −3.
+          x = 6 − 3
+      Combine like terms: 6 and −3 make 3.
+          x = 3
+      Solved: x has to be 3.
+
+    Check x = 3
+          (x/3 + 1)/2 = 1
+      Put the number in: write 3 in place of x.
+          (3/3 + 1)/2 ≟ 1
+      Work out the insides first: 3/3 + 1 makes 2.
+          2/2 ≟ 1
+      Work out each term: 2/2 makes 1.
+          1 = 1
+      It checks out: both sides come to 1.
+
+    The only solution is x = 3.
+
+    """
+}
+
+test "÷ divides by a whole fraction" {
+  expect taught("x ÷ 2/3 = 6") == """
+    Solve for x
+          x/(2/3) = 6
+      Multiply and divide: x/(2/3) makes 3x/2.
+          3x/2 = 6
+      Clear the fractions: multiply every term on both sides by 2, the least common denominator.
+          2 · 3x/2 = 2 · 6
+      Multiply and divide: 2 · 3x/2 makes 3x; 2 · 6 makes 12.
+          3x = 12
+      Divide to leave the unknown alone: divide both sides by 3.
+          3x/3 = 12/3
+      Multiply and divide: 3x/3 makes x; 12/3 makes 4.
+          x = 4
+      Solved: x has to be 4.
+
+    Check x = 4
+          x/(2/3) = 6
+      Put the number in: write 4 in place of x.
+          4/(2/3) ≟ 6
+      Work out each term: 4/(2/3) makes 6.
+          6 = 6
+      It checks out: both sides come to 6.
+
+    The only solution is x = 4.
+
+    """
+}
+
+test "terms that become opposites cancel in a second step, and every number works" {
+  expect taught("(x + 1 - 1)/2 - x/2 = 0") == """
+    Solve for x
+          (x + 1 − 1)/2 − x/2 = 0
+      Cancel what adds up to zero: 1 and −1 are opposites.
+          x/2 − x/2 = 0
+      Cancel what adds up to zero: x/2 and −x/2 are opposites.
+          0 = 0
+      Every number works: 0 = 0 is true, whatever x is.
+
+    Check x = 1
+          (x + 1 − 1)/2 − x/2 = 0
+      Put the number in: write 1 in place of x.
+          (1 + 1 − 1)/2 − 1/2 ≟ 0
+      Work out the insides first: 1 + 1 − 1 makes 1.
+          1/2 − 1/2 ≟ 0
+      Add up each side: 1/2 − 1/2 makes 0.
+          0 = 0
+      1 works: both sides come to 0.
+
+    Check x = 2
+          (x + 1 − 1)/2 − x/2 = 0
+      Put the number in: write 2 in place of x.
+          (2 + 1 − 1)/2 − 2/2 ≟ 0
+      Work out the insides first: 2 + 1 − 1 makes 2.
+          2/2 − 2/2 ≟ 0
+      Work out each term: 2/2 makes 1; −2/2 makes −1.
+          1 − 1 ≟ 0
+      Add up each side: 1 − 1 makes 0.
+          0 = 0
+      2 works too: both sides come to 0, and in a linear equation, a gap that's the same twice never changes.
+
+    Every number is a solution.
+
+    """
+}
+
+test "an equation with no letter gets a verdict and no check" {
+  expect taught("1 = 2") == """
+    Solve for x
+          1 = 2
+      No solution: 1 = 2 is false, whatever x is.
+
+    There is no solution.
+
+    """
+}

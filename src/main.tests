@@ -76,6 +76,10 @@ test "a mistake is pointed out, and nothing is saved" with scenarios {
     stderr = "algebra: this divides by zero\n  x/(2-2)=1\n    ^\n"
     expect run_command("x/(2-2)=1 -o out") == CommandResult { exit_code: 1, stderr }
     expect read_file("out") is none
+
+    spaced = run_command("'x/(2 - 2) = 1' --out lesson.svg")
+    expect spaced.exit_code == 1 and spaced.stdout.is_empty() and spaced.stderr.contains("zero")
+    expect read_file("lesson.svg") is none
   })
 }
 
@@ -103,5 +107,28 @@ test "no step prints the line before it again" with scenarios {
   with_tool(() => {
     expect run_command("--text x/2=-2").stdout.count("(−4)/2 ≟ −2") == 1
     expect run_command("--text ((-x))/2=1").stdout.count("  (−x)/2 = 1") == 1
+  })
+}
+
+test "an equation that begins with -o can come after --" with scenarios {
+  with_tool(() => {
+    expect run_command("--text -- '-o = 4'").stdout == """
+      Solve for o
+            −o = 4
+        Change the signs: multiply both sides by −1.
+            o = −4
+        Solved: o has to be −4.
+
+      Check o = −4
+            −o = 4
+        Put the number in: write −4 in place of o.
+            −(−4) ≟ 4
+        Work out each term: −(−4) makes 4.
+            4 = 4
+        It checks out: both sides come to 4.
+
+      The only solution is o = −4.
+
+      """
   })
 }
