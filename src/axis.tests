@@ -1,12 +1,11 @@
 // These tests read the number line off the film's last scene.
 import ./comparison { Comparison }
-import ./film { film }
-import ./lesson { Lesson }
+import ./fixtures { filmed }
 import ./parser
 import ./samples { Expression }
 import ./screen { Band, screen }
 import ./solutions { solutions_of }
-import ./viewer { Box, Movie, Painted }
+import ./viewer { Box, Painted }
 
 fn label_at(shapes: [Painted], x: F64) -> Text {
   labels =
@@ -65,7 +64,7 @@ fn stretch(rays: [Painted], from: F64, to: F64) -> Text {
 
 // A viewer that can't animate shows the same.
 fn shown(typed: Str, as_decimal: Bool = false) -> Text {
-  movie = Movie.new(film(Lesson.new(parser.parse(typed), as_decimal), 5s))
+  movie = filmed(typed, as_decimal).movie
   seen = read_axis(movie.still())
   expect read_axis(movie.frame(movie.cuts.size - 2, 50.0)) == seen
   seen

@@ -1,4 +1,4 @@
-import ./lesson { Lesson }
+import ./fixtures { ratio, taught }
 import ./parser
 
 fn rewritten(typed: Str) -> Text {
@@ -28,13 +28,8 @@ test "a fraction has as many places as long division takes, if that ends" {
       places += 1
     }
 
-    value = Fraction.from_int(1).over(Fraction.from_int(bottom)) else panic("no bottom is zero")
-    expect places_of(value) == if remainder == 0 { some(places) } else { none }
+    expect places_of(ratio(1, bottom)) == if remainder == 0 { some(places) } else { none }
   }
-}
-
-fn taught(typed: Str, as_decimal: Bool = true) -> Text {
-  Lesson.new(parser.parse(typed), as_decimal).text()
 }
 
 test "a decimal that never ends isn't rounded, and the other verdicts don't change either" {
@@ -48,11 +43,11 @@ test "a decimal that never ends isn't rounded, and the other verdicts don't chan
     "x < x + 0.5",
     "1 = 1/2",
   )
-  expect taught(typed) == taught(typed, as_decimal: false)
+  expect taught(typed, as_decimal: true) == taught(typed)
 }
 
 test "an amount of money ends as a decimal, and is checked as a fraction" {
-  expect taught("1.08p = 54.27") == """
+  expect taught("1.08p = 54.27", as_decimal: true) == """
     Solve for p
           1.08p = 54.27
       Write the decimals as fractions: 1.08 is 27/25; 54.27 is 5427/100.
@@ -83,7 +78,7 @@ test "an amount of money ends as a decimal, and is checked as a fraction" {
 }
 
 test "typed decimals still become fractions first" {
-  expect taught("0.2x + 0.5 = 1.25") == """
+  expect taught("0.2x + 0.5 = 1.25", as_decimal: true) == """
     Solve for x
           0.2x + 0.5 = 1.25
       Write the decimals as fractions: 0.2 is 1/5; 0.5 is 1/2; 1.25 is 5/4.
@@ -120,7 +115,7 @@ test "typed decimals still become fractions first" {
 }
 
 test "a negative decimal has a digit before its point" {
-  expect taught("8x + 3 = 0") == """
+  expect taught("8x + 3 = 0", as_decimal: true) == """
     Solve for x
           8x + 3 = 0
       Move the number to the other side: subtract 3 from both sides, so it crosses over as −3.
@@ -151,7 +146,7 @@ test "a negative decimal has a digit before its point" {
 }
 
 test "a ray's closing words, verdict and interval have the decimal" {
-  expect taught("3 - 4x >= 13") == """
+  expect taught("3 - 4x >= 13", as_decimal: true) == """
     Solve for x
           3 − 4x ≥ 13
       Move the number to the other side: subtract 3 from both sides, so it crosses over as −3.
@@ -192,7 +187,7 @@ test "a ray's closing words, verdict and interval have the decimal" {
 }
 
 test "the decimal can be the only step" {
-  expect taught("x > 1/20") == """
+  expect taught("x > 1/20", as_decimal: true) == """
     Solve for x
           x > 1/20
       Write the answer as a decimal: 1/20 is 0.05.
@@ -217,7 +212,7 @@ test "the decimal can be the only step" {
 }
 
 test "a long decimal keeps all its digits" {
-  expect taught("1024x = 1") == """
+  expect taught("1024x = 1", as_decimal: true) == """
     Solve for x
           1024x = 1
       Divide to leave the unknown alone: divide both sides by 1024.
@@ -242,7 +237,7 @@ test "a long decimal keeps all its digits" {
 }
 
 test "a whole number gets no decimal" {
-  expect taught("0.5x = 10") == """
+  expect taught("0.5x = 10", as_decimal: true) == """
     Solve for x
           0.5x = 10
       Write the decimals as fractions: 0.5 is 1/2.
@@ -267,7 +262,7 @@ test "a whole number gets no decimal" {
 }
 
 test "nor does an equation with no solution" {
-  expect taught("x + 0.5 = x") == """
+  expect taught("x + 0.5 = x", as_decimal: true) == """
     Solve for x
           x + 0.5 = x
       Write the decimals as fractions: 0.5 is 1/2.
@@ -308,7 +303,7 @@ test "nor does an equation with no solution" {
 }
 
 test "a boundary whose decimal never ends stays a fraction" {
-  expect taught("3x <= 1") == """
+  expect taught("3x <= 1", as_decimal: true) == """
     Solve for x
           3x ≤ 1
       Divide to leave the unknown alone: divide both sides by 3.

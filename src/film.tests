@@ -1,7 +1,7 @@
 import ./comparison { Comparison }
 import ./equation { Equation }
+import ./fixtures { Filmed, filmed }
 import ./lesson { Relation }
-import ./parser
 import ./reader { Reading, ink_between, looks_like, read_line }
 import ./samples { Expression }
 import ./screen { Band, arrived }
@@ -20,39 +20,29 @@ const examples: List<Text> = [
   "1 > 2",
 ]
 
-// The start and length of each scene that has to be switched on, in milliseconds.
-fn scene_times(svg: Str) -> List<(Int, Int)> {
-  svg.lines().filter_map(line => display_time(line, "inline;none"))
-}
-
-// Returns when the display with these values begins, and how long it keeps the first of them.
-fn display_time(svg: Str, values: Str) -> (Int, Int)? {
-  keys = try svg.cut_text("values='{values}' keyTimes='0;").1
-  start = try (try keys.cut_text("begin='").1).cut('m').0.to_int()
-  period = try (try keys.cut_text("dur='").1).cut('m').0.to_float()
-  share = try keys.cut('\'').0.to_float()
-  (start, try (share * period).round().to_int())
-}
-
 test "scenes follow each other with no gap, and then the verdict fills out the loop" {
-  lesson = Lesson.new(parser.parse(each(examples)))
-  svg = film(lesson, 2s)
-  times = scene_times(svg)
-  expect times.size == lesson.chapters.sum(chapter => chapter.steps.size + 2)
-
-  var elapsed = 0
-  for (start, length) in times {
-    expect start == elapsed
-    elapsed += length
+  Filmed { lesson, svg, movie } = filmed(each(examples), step_time: 2s)
+  var headings = List<Text>()
+  for chapter in lesson.chapters {
+    count = chapter.steps.size
+    headings.push(chapter.title)
+    for step in 1..=count { headings.push("{chapter.title} Step {step} of {count}") }
+    headings.push(chapter.title)
   }
 
-  expect display_time(svg, "none;inline") == some((0, elapsed))
-  expect svg.count(" dur='{elapsed + 2000}ms' repeatCount='indefinite'") == svg.count("<animate")
+  headings.push("Answer")
+
+  // A gap would leave a scene with no heading, and an overlap would give it two.
+  seen = List.filled_by(movie.cuts.size - 1, scene => Band.header.text(movie.frame(scene, 50.0)))
+  expect seen == headings
+
+  [verdict_start, period] = movie.cuts.last_items(2) else panic("there's a verdict")
+  expect period == verdict_start + 2000
+  expect svg.count(" dur='{period}ms' repeatCount='indefinite'") == svg.count("<animate")
 }
 
 test "each step's scene has its caption" {
-  lesson = Lesson.new(parser.parse(each(examples)))
-  svg = film(lesson, 2s)
+  Filmed { lesson, svg, .. } = filmed(each(examples), step_time: 2s)
   scenes = svg.lines().filter(line => line.contains(">Step "))
   steps = lesson.chapters.flat_map(chapter => chapter.steps)
   expect scenes.size == steps.size
@@ -141,8 +131,7 @@ fn answer_in(frame: [Painted], equation: Equation) -> Text {
 }
 
 fn watch(typed: Str, step_time: Duration, as_decimal: Bool = false) {
-  lesson = Lesson.new(parser.parse(typed), as_decimal)
-  movie = Movie.new(film(lesson, step_time))
+  Filmed { lesson, movie, .. } = filmed(typed, as_decimal, step_time)
   var scene: Size = 0
   for chapter in lesson.chapters {
     scene = watch_chapter(movie, scene, chapter, lesson.original.equation)
@@ -175,9 +164,10 @@ test "so does each scene for a generated equation or inequality" (
 }
 
 fn last_scene(typed: Str, as_decimal: Bool = false) -> Text {
-  equation = parser.parse(typed)
-  frame = Movie.new(film(Lesson.new(equation, as_decimal), 5s)).still()
-  "{answer_in(frame, equation)} | {Band.caption.text(frame).cut_text(" every step").0}"
+  Filmed { lesson, movie, .. } = filmed(typed, as_decimal)
+  frame = movie.still()
+  answer = answer_in(frame, lesson.original.equation)
+  "{answer} | {Band.caption.text(frame).cut_text(" every step").0}"
 }
 
 test last_scene {

@@ -1,6 +1,4 @@
-fn ratio(top: Int, bottom: Int) -> Fraction {
-  Fraction.from_int(top).over(Fraction.from_int(bottom)) else panic("the test divides by zero")
-}
+import ./fixtures { ratio }
 
 test "fractions are written in lowest terms, with the sign in front" {
   expect "{ratio(4, 6)} {ratio(4, -6)} {ratio(-4, -2)} {ratio(0, -5)}" == "2/3 −2/3 2 0"

@@ -1,4 +1,4 @@
-import ./parser
+import ./fixtures { lesson_for, ratio, taught }
 import ./samples { Expression }
 
 fn expect_progress(first: Stage, steps: [Step]) {
@@ -7,17 +7,14 @@ fn expect_progress(first: Stage, steps: [Step]) {
 }
 
 test "every step changes the printed line" (left: Expression, right: Expression) {
-  lesson = Lesson.new(parser.parse("{left.typed()} = {right.typed()}"))
+  lesson = lesson_for("{left.typed()} = {right.typed()}")
   for chapter in lesson.chapters { expect_progress(lesson.original, chapter.steps) }
 
   // Few generated equations have a negative answer, so each is checked with every kind of number.
   for (top, bottom) in [(0, 1), (2, 1), (-2, 1), (2, 3), (-2, 3)] {
-    x = Fraction.from_int(top).over(Fraction.from_int(bottom)) else panic("no bottom is zero")
-    expect_progress(lesson.original, Trial.new(lesson.original, x).steps)
+    expect_progress(lesson.original, Trial.new(lesson.original, ratio(top, bottom)).steps)
   }
 }
-
-fn taught(typed: Str) -> Text { Lesson.new(parser.parse(typed)).text() }
 
 test "an inequality is solved, and checked at its boundary and just inside" {
   expect taught("2x + 3 < 9") == """
@@ -317,7 +314,7 @@ test "no caption calls an inequality an equation, or asks for equal sides" (
   right: Expression,
 ) {
   if comparison is :equal { return }
-  lesson = Lesson.new(parser.parse("{left.typed()} {comparison.sign} {right.typed()}"))
+  lesson = lesson_for("{left.typed()} {comparison.sign} {right.typed()}")
   openings = lesson.chapters.map(chapter => chapter.opening.detail).join(" ")
   expect not (openings + lesson.text()).replace("inequality", "").contains("equa")
 }

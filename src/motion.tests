@@ -1,12 +1,11 @@
-import ./parser
+import ./fixtures { lesson_for }
 import ./samples { Expression }
-import ./lesson { Lesson }
 import ./typeset { Shape, typeset }
 
 const pitch = 400
 
 fn first_motion(typed: Str, as_decimal: Bool = false) -> Motion {
-  lesson = Lesson.new(parser.parse(typed), as_decimal)
+  lesson = lesson_for(typed, as_decimal)
   step = lesson.chapters[0].steps[0]
   Motion.plan(typeset(lesson.original.equation), step, typeset(step.after.equation), pitch)
 }
@@ -106,7 +105,7 @@ test "the flights end as exactly the new line, and leave no number or letter beh
   left: Expression,
   right: Expression,
 ) {
-  lesson = Lesson.new(parser.parse("{left.typed()} = {right.typed()}"))
+  lesson = lesson_for("{left.typed()} = {right.typed()}")
   for chapter in lesson.chapters {
     var before = typeset(lesson.original.equation)
     for step in chapter.steps {

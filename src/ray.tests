@@ -1,6 +1,7 @@
+import ./fixtures { ratio }
+
 fn ray(comparison: Comparison, top: Int, bottom: Int = 1) -> Ray {
-  boundary = Fraction.from_int(top).over(Fraction.from_int(bottom)) else panic("no bottom is zero")
-  Ray { comparison, boundary }
+  Ray { comparison, boundary: ratio(top, bottom) }
 }
 
 test "an interval has a square bracket where its boundary is included" {

@@ -1,9 +1,7 @@
 // These tests follow each number and letter through a step, frame by frame, in the finished SVG.
 import ./comparison { Comparison }
 import ./equation { SymbolId }
-import ./film { film }
-import ./lesson { Lesson }
-import ./parser
+import ./fixtures { Filmed, filmed, lesson_for }
 import ./reader { Joint, Reading, comparison_in, looks_like }
 import ./samples { Expression }
 import ./screen { Band, arrived, screen }
@@ -379,8 +377,7 @@ fn expect_sign_followed(footage: Footage, before: Comparison, after: Comparison)
 
 // With the decimal, a lesson has all the steps that it has without, and maybe one more.
 fn follow(typed: Str) {
-  lesson = Lesson.new(parser.parse(typed), as_decimal: true)
-  movie = Movie.new(film(lesson, 5s))
+  Filmed { lesson, movie, .. } = filmed(typed, as_decimal: true)
   var opening: Size = 0
   for chapter in lesson.chapters {
     var before = copy lesson.original
@@ -423,7 +420,7 @@ const examples: List<Text> = [
 ]
 
 test "the examples have every kind of step" {
-  lessons = examples.map(typed => Lesson.new(parser.parse(typed), as_decimal: true))
+  lessons = examples.map(typed => lesson_for(typed, as_decimal: true))
   steps = lessons.flat_map(lesson => lesson.chapters.flat_map(chapter => chapter.steps))
   expect Set.of(steps.map(step => step.move)) == Set.of(Move.all)
 }
@@ -442,7 +439,7 @@ test "so can those of a generated equation or inequality" (
 }
 
 test "two numbers don't vanish before their total appears" {
-  movie = Movie.new(film(Lesson.new(parser.parse("1 + 2 = x")), 5s))
+  movie = filmed("1 + 2 = x").movie
   shapes = Band.board.ink(movie.frame(1, F64(each(40..=70))))
   numbers = shapes.filter(shape => shape.figure is :words("1" | "2" | "3", _))
 
@@ -452,7 +449,7 @@ test "two numbers don't vanish before their total appears" {
 
 test "two pairs of opposites don't rest on one spot" {
   (typed, scene) = each(("3x + 5 - (5 + 3x) = x", 2), ("x + 3 - 3 - x = 0", 1))
-  movie = Movie.new(film(Lesson.new(parser.parse(typed)), 5s))
+  movie = filmed(typed).movie
   met = Band.between_lines.ink(movie.frame(scene, 64.0))
     .filter(shape => shape.figure is :words(_, _))
   expect met.size >= 4 and met.all(shape => met.count(other => other.box.overlaps(shape.box)) == 1)
@@ -460,11 +457,11 @@ test "two pairs of opposites don't rest on one spot" {
 
 // Follows just the first step that cancels.
 fn follow_canceling(typed: Str) {
-  lesson = Lesson.new(parser.parse(typed))
+  Filmed { lesson, movie, .. } = filmed(typed)
   steps = lesson.chapters[0].steps
   index = steps.find_where(step => step.move is :cancel) else panic("something cancels")
   before = if index == 0 { lesson.original } else { steps[index - 1].after }
-  footage = Footage.new(Movie.new(film(lesson, 5s)), 1 + index, before, steps[index])
+  footage = Footage.new(movie, 1 + index, before, steps[index])
   expect_captioned(footage, steps[index])
   expect_followed(footage, steps[index])
   expect_clear_meetings(footage, steps[index])
@@ -516,7 +513,7 @@ test "so do those that are scattered through any of a line's sums" (pairs: Pairs
 }
 
 test "the bar of (x + 1)/2 doesn't cross out x as it's multiplied by 4" {
-  movie = Movie.new(film(Lesson.new(parser.parse("(x + 1)/2 = x/4")), 5s))
+  movie = filmed("(x + 1)/2 = x/4").movie
   shapes = Band.board.ink(movie.frame(2, F64(each(50..=56))))
   bars = shapes.filter(shape => shape.figure is :strokes([[_, _]]))
   letters = shapes.filter(shape => shape.figure is :words("x", _))
@@ -551,9 +548,8 @@ test "a bar keeps in step with its own letter or sum, and so needn't give way" {
     "((1 + 2 + 3)/2)x = 1",
   )
 
-  lesson = Lesson.new(parser.parse(typed))
-  footage =
-    Footage.new(Movie.new(film(lesson, 5s)), 1, lesson.original, lesson.chapters[0].steps[0])
+  Filmed { lesson, movie, .. } = filmed(typed)
+  footage = Footage.new(movie, 1, lesson.original, lesson.chapters[0].steps[0])
   expect_nothing_crossed_out(footage)
   for joint in footage.joints {
     expect footage.joint_tracks.any(

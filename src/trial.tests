@@ -1,9 +1,9 @@
+import ./fixtures { ratio }
 import ./parser
 import ./samples { Expression, modeled, quotient }
 
 fn tried(typed: Str, top: Int, bottom: Int = 1) -> Trial {
-  x = Fraction.from_int(top).over(Fraction.from_int(bottom)) else panic("the test divides by zero")
-  Trial.new(Stage.new(parser.parse(typed)), x)
+  Trial.new(Stage.new(parser.parse(typed)), ratio(top, bottom))
 }
 
 fn Trial.lines(self) -> List<Text> { @steps.map(step => step.after.equation.text()) }

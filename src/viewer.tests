@@ -50,14 +50,13 @@ pub type Figure =
   | panel
 
 // One shape on the screen. `element` is the same in every frame, and a higher one is in front.
-// of its stroke
 pub data Painted {
   element: Size,
   figure: Figure,
   box: Box,
   color: Text,
   opacity: F64,
-  thickness: F64 = 0.0,
+  thickness: F64 = 0.0,  // of its stroke
 }
 
 // `cuts` are the times in milliseconds at which a scene begins or ends.
