@@ -16,7 +16,9 @@ pub data Reading {
 }
 
 // A fraction bar with the numbers and letters above and below it, or a dot with its two neighbors.
-pub data Joint { shape: Painted, joins: List<Painted>, denominator: List<Painted> = [] }
+pub data Joint { kind: JointKind, shape: Painted, joins: List<Painted> }
+
+pub type JointKind = dot | bar(denominator: List<Painted>)
 
 pub type Unreadable { why: Text }
 
@@ -194,7 +196,11 @@ fn Reader.product(edit self, edit items: List<Item>) -> List<Factor> {
     start = @quantities.size
     factor = @factor(edit items)
     if dot is some(item) {
-      @joints.push(Joint { shape: item.shape, joins: @quantities[start - 1..start + 1] })
+      @joints.push(Joint {
+        kind: :dot,
+        shape: item.shape,
+        joins: @quantities[start - 1..start + 1],
+      })
     } else if factor is :number(_) | :quotient(_) {
       fail Unreadable { why: "a dot is missing" }
     }
@@ -220,9 +226,9 @@ fn Reader.factor(edit self, edit items: List<Item>) -> Factor {
       if top.size > 1 { @groups.push(viewer.box_of(item.above)) }
       if bottom.size > 1 { @groups.push(viewer.box_of(item.below)) }
       @joints.push(Joint {
+        kind: :bar(@quantities[middle..]),
         shape: item.shape,
         joins: @quantities[start..],
-        denominator: @quantities[middle..],
       })
 
       :quotient(Quotient { top, bottom })

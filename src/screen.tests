@@ -18,8 +18,10 @@ pub table Band  | top: F64 | bottom: F64 {
   number_line   | 430.0    | 564.0
 }
 
-// In percent of a step's scene. At `arrived`, both lines are at rest, and nothing's been cleared.
-pub const arrived = 85.0
+// These moments are in percent of a step's scene. They're written out here, and not taken from the
+// program, so that a slip in its schedule fails a test. The terms fly from 35 to 63.
+pub const have_met = 64.0  // opposites are at rest, and don't begin to fade until 66
+pub const arrived = 85.0   // both lines are at rest, and nothing is cleared until 89
 
 pub fn Band.ink(self, frame: [Painted]) -> List<Painted> { ink_between(frame, @top, @bottom) }
 

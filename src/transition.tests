@@ -4,7 +4,7 @@ import ./equation { SymbolId }
 import ./fixtures { Filmed, filmed, lesson_for }
 import ./reader { Joint, Reading, comparison_in, looks_like }
 import ./samples { Expression }
-import ./screen { Band, arrived, screen }
+import ./screen { Band, arrived, have_met, screen }
 import ./step { Move, Stage, Step }
 import ./viewer { Box, Movie, Painted, Spot, visible }
 
@@ -204,8 +204,9 @@ fn expect_followed(footage: Footage, step: Step) {
   }
 }
 
-// The frame in which opposites have met, and haven't begun to fade.
-const meeting_frame = 38
+// The footage's first frame in which the opposites have met.
+const meeting_frame =
+  (F64(frame_count) * have_met / arrived).ceil().to_int() else panic("it's finite")
 
 // Each pair or zero comes to rest on highlights of its own color, with nothing else on them and
 // nothing of another pair between them. It's all on the board, and fades where it is.
@@ -248,8 +249,7 @@ fn expect_clear_meetings(footage: Footage, step: Step) {
 // out and left behind.
 fn expect_joints_kept(footage: Footage) {
   for joint in footage.joints {
-    if not joint.denominator.is_empty()
-        and joint.denominator.all(part => footage.leaves_behind(part)) {
+    if joint.kind is :bar(denominator) and denominator.all(part => footage.leaves_behind(part)) {
       // The new line's bar may start from the same place unseen, and fade in on the way.
       copies = footage.joint_tracks.filter(
         track => looks_like(track[0], joint.shape)
@@ -279,16 +279,13 @@ fn ends_in(track: Track, group: Box) -> Bool { group.has(track[frame_count].box.
 // Returns the places that tell which parentheses a fraction bar belongs in, or none if the track
 // isn't a bar's. A bar that merges away belongs wherever its denominator ends up.
 fn Footage.homes_of(self, bar: Track) -> List<Track>? {
-  if @new_joints.any(
-    joint => not joint.denominator.is_empty() and looks_like(joint.shape, bar[frame_count])
-  ) {
+  if @new_joints.any(joint => joint.kind is :bar(_) and looks_like(joint.shape, bar[frame_count])) {
     return [bar]
   }
 
-  joint = try @joints.first_where(
-    joint => not joint.denominator.is_empty() and looks_like(joint.shape, bar[0])
-  )
-  @tracks.filter(track => joint.denominator.any(part => looks_like(part, track[0])))
+  joint = try @joints.first_where(joint => looks_like(joint.shape, bar[0]))
+  :bar(denominator) = joint.kind else return none
+  @tracks.filter(track => denominator.any(part => looks_like(part, track[0])))
 }
 
 // Returns what this would seem to cross out if it's a bar: every letter, and the numbers,
@@ -314,11 +311,18 @@ fn Footage.gives_way(self, bar: Track) -> Bool {
     and @in_danger_from(bar).any(other => moving.any(i => brushes(bar, other, i)))
 }
 
+// The viewer's box for a digit or a letter ends at its baseline. The program's goes a little lower,
+// and it gives a bar some height too, so it takes them to touch when they're nearly two thicknesses
+// of a bar apart here. The third is to spare.
+const vertical_reach = 3.0  // in thicknesses of a bar
+
 // True if the bar comes close to the other shape, between the frames on either side of this one.
+// Close is within its own thickness to the left or right, and `vertical_reach` above or below.
 fn brushes(bar: Track, other: Track, frame: Size) -> Bool {
   gaps = [frame - 1, frame, frame + 1].map(i => {
     (a, b) = (bar[i].box, other[i].box)
-    [b.left - a.right, a.left - b.right, (b.top - a.bottom) / 3.0, (a.top - b.bottom) / 3.0]
+    (below, above) = (b.top - a.bottom, a.top - b.bottom)
+    [b.left - a.right, a.left - b.right, below / vertical_reach, above / vertical_reach]
   })
 
   every side in 0..4 { gaps.any(gap => gap[side] < bar[frame].thickness) }
@@ -440,6 +444,8 @@ test "so can those of a generated equation or inequality" (
 
 test "two numbers don't vanish before their total appears" {
   movie = filmed("1 + 2 = x").movie
+
+  // These percents of the step run from soon after the numbers set off until after they've landed.
   shapes = Band.board.ink(movie.frame(1, F64(each(40..=70))))
   numbers = shapes.filter(shape => shape.figure is :words("1" | "2" | "3", _))
 
@@ -450,7 +456,7 @@ test "two numbers don't vanish before their total appears" {
 test "two pairs of opposites don't rest on one spot" {
   (typed, scene) = each(("3x + 5 - (5 + 3x) = x", 2), ("x + 3 - 3 - x = 0", 1))
   movie = filmed(typed).movie
-  met = Band.between_lines.ink(movie.frame(scene, 64.0))
+  met = Band.between_lines.ink(movie.frame(scene, have_met))
     .filter(shape => shape.figure is :words(_, _))
   expect met.size >= 4 and met.all(shape => met.count(other => other.box.overlaps(shape.box)) == 1)
 }
@@ -514,6 +520,9 @@ test "so do those that are scattered through any of a line's sums" (pairs: Pairs
 
 test "the bar of (x + 1)/2 doesn't cross out x as it's multiplied by 4" {
   movie = filmed("(x + 1)/2 = x/4").movie
+
+  // These percents of step 2 are the last part of the flight, in which a bar that heads straight
+  // for the merging numbers goes through x + 1.
   shapes = Band.board.ink(movie.frame(2, F64(each(50..=56))))
   bars = shapes.filter(shape => shape.figure is :strokes([[_, _]]))
   letters = shapes.filter(shape => shape.figure is :words("x", _))
