@@ -2,6 +2,7 @@
 import ./comparison { Comparison }
 import ./equation { SymbolId }
 import ./fixtures { Filmed, filmed, lesson_for }
+import ./lesson { Lesson }
 import ./reader { Joint, Reading, comparison_in, looks_like }
 import ./samples { Expression }
 import ./screen { Band, arrived, have_met, screen }
@@ -11,9 +12,32 @@ import ./viewer { Box, Movie, Painted, Spot, visible }
 // One shape in each frame of a step, with an opacity of 0 where it's covered.
 type Track = List<Painted>
 
+// One of a lesson's steps, and the scene of the film that shows it.
+data Cue { scene: Size, before: Stage, step: Step, is_solving: Bool }
+
+fn cues(lesson: Lesson) -> List<Cue> {
+  var found = List<Cue>(), opening: Size = 0
+  for chapter in lesson.chapters {
+    for index, step in chapter.steps {
+      before = if index == 0 { lesson.original } else { chapter.steps[index - 1].after }
+      found.push(Cue {
+        scene: opening + 1 + index,
+        before,
+        step,
+        is_solving: chapter.outcome is none,
+      })
+    }
+
+    // Each chapter has an opening and a closing scene too.
+    opening += chapter.steps.size + 2
+  }
+
+  found
+}
+
 // A step as it's seen, up to the moment when both lines are at rest.
-type Footage {
-  move: Move,
+data Footage {
+  cue: Cue,
   frames: List<List<Painted>>,
   tracks: List<Track>,               // of the numbers and letters
   old_line: Map<SymbolId, Painted>,  // the same
@@ -27,10 +51,10 @@ type Footage {
 
 const frame_count = 50
 
-fn Footage.new(movie: Movie, scene: Size, before: Stage, step: Step) -> Footage {
+fn Footage.new(movie: Movie, cue: Cue) -> Footage {
   var frames = List<List<Painted>>(), tracks = Map<Size, Track>()
   for index in 0..=frame_count {
-    shapes = movie.shapes(scene, arrived * F64(index) / F64(frame_count))
+    shapes = movie.shapes(cue.scene, arrived * F64(index) / F64(frame_count))
     frame = visible(shapes)
     seen = Set.of(frame.map(shape => shape.element))
     for shape in shapes {
@@ -46,17 +70,25 @@ fn Footage.new(movie: Movie, scene: Size, before: Stage, step: Step) -> Footage 
   upper_line = Band.upper_line.line(frames[frame_count])
   lower_line = Band.lower_line.line(frames[frame_count])
   Footage {
-    move: step.move,
+    cue,
     frames,
     tracks: tracks.values().filter(track => track[0].figure is :words(_, _)),
-    old_line: by_id(before, upper_line),
-    new_line: by_id(step.after, lower_line),
+    old_line: by_id(cue.before, upper_line),
+    new_line: by_id(cue.step.after, lower_line),
     joints: upper_line.joints,
     joint_tracks: tracks.values().filter(track => track[0].figure is :disc | :strokes([[_, _]])),
     punctuation: tracks.values().filter(track => track[0].figure is :outline(_) | :strokes([_, _])),
     new_joints: lower_line.joints,
     new_groups: lower_line.groups,
   }
+}
+
+// Returns the lesson's first step, or its first with this move.
+fn Footage.first_step(typed: Str, move: Move? = none) -> Footage {
+  Filmed { lesson, movie, .. } = filmed(typed)
+  cue = cues(lesson).first_where(cue => move is none or move == cue.step.move)
+    else panic("there's no such step")
+  Footage.new(movie, cue)
 }
 
 fn by_id(stage: Stage, seen: Reading) -> Map<SymbolId, Painted> {
@@ -116,7 +148,7 @@ fn Footage.last(self) -> read List<Painted> { @frames[frame_count] }
 fn Footage.chips_behind(self, shape: Painted, action: Size) -> List<Painted> {
   @last().filter(
     chip => chip.figure is :panel
-      and chip.color == drawing.accent_of(@move, action).pale
+      and chip.color == drawing.accent_of(@cue.step.move, action).pale
       and chip.box.has(shape.box.center())
   )
 }
@@ -125,7 +157,7 @@ fn Footage.has_trail(self, from: Painted, to: Painted, action: Size) -> Bool {
   (starts, ends) = (@chips_behind(from, action), @chips_behind(to, action))
   @last().any(
     trail => trail.figure is :strokes([spots])
-      and trail.color == drawing.accent_of(@move, action).strong
+      and trail.color == drawing.accent_of(@cue.step.move, action).strong
       and trail.opacity > 0.5
       and starts.any(chip => chip.box.has(spots[0]))
       and ends.any(chip => chip.box.has(spots[spots.size - 1]))
@@ -146,7 +178,8 @@ fn Footage.leaves_behind(self, shape: Painted) -> Bool {
     and @tracks.all(track => not looks_like(track[0], shape) or under_way(track).is_empty())
 }
 
-fn expect_captioned(footage: Footage, step: Step) {
+fn expect_captioned(footage: Footage) {
+  step = footage.cue.step
   moving = Set.of(footage.tracks.flat_map(under_way))
   for index in moving {
     expect Band.caption.text(footage.frames[index]) == "{step.move.headline} {step.caption()}"
@@ -164,7 +197,8 @@ fn expect_captioned(footage: Footage, step: Step) {
   expect Band.caption.words(footage.last()).map(word => word.1) == colors
 }
 
-fn expect_followed(footage: Footage, step: Step) {
+fn expect_quantities_followed(footage: Footage) {
+  step = footage.cue.step
   struck = Set.of(step.actions.flat_map(action => action.canceled))
   for id, shape in footage.old_line {
     expect footage.is_struck(shape) == struck.has(id)
@@ -210,7 +244,8 @@ const meeting_frame =
 
 // Each pair or zero comes to rest on highlights of its own color, with nothing else on them and
 // nothing of another pair between them. It's all on the board, and fades where it is.
-fn expect_clear_meetings(footage: Footage, step: Step) {
+fn expect_clear_meetings(footage: Footage) {
+  step = footage.cue.step
   frame = footage.frames[meeting_frame]
   staying = Set.of(footage.last().map(shape => shape.element))
   chips = frame.filter(shape => shape.figure is :panel and not staying.has(shape.element))
@@ -359,7 +394,9 @@ fn is_highlighted(sign: Painted, frame: [Painted]) -> Bool {
 }
 
 // A sign that turns narrows to its edge and opens out the other way, highlighted all the while.
-fn expect_sign_followed(footage: Footage, before: Comparison, after: Comparison) {
+fn expect_sign_followed(footage: Footage) {
+  before = footage.cue.before.equation.comparison
+  after = footage.cue.step.after.equation.comparison
   track = footage.sign()
   expect track.size == footage.frames.size and track.all(sign => sign.opacity > 0.99)
 
@@ -379,28 +416,19 @@ fn expect_sign_followed(footage: Footage, before: Comparison, after: Comparison)
   expect is_highlighted(track[0], footage.last())
 }
 
+fn follow_step(footage: Footage) {
+  expect_captioned(footage)
+  expect_quantities_followed(footage)
+  expect_joints_kept(footage)
+  expect_nothing_crossed_out(footage)
+  if footage.cue.step.move is :cancel { expect_clear_meetings(footage) }
+  if footage.cue.is_solving { expect_sign_followed(footage) }
+}
+
 // With the decimal, a lesson has all the steps that it has without, and maybe one more.
-fn follow(typed: Str) {
+fn follow_lesson(typed: Str) {
   Filmed { lesson, movie, .. } = filmed(typed, as_decimal: true)
-  var opening: Size = 0
-  for chapter in lesson.chapters {
-    var before = copy lesson.original
-    for index, step in chapter.steps {
-      footage = Footage.new(movie, opening + 1 + index, before, step)
-      expect_captioned(footage, step)
-      expect_followed(footage, step)
-      expect_joints_kept(footage)
-      expect_nothing_crossed_out(footage)
-      if step.move is :cancel { expect_clear_meetings(footage, step) }
-      if chapter.outcome is none {
-        expect_sign_followed(footage, before.equation.comparison, step.after.equation.comparison)
-      }
-
-      before = step.after
-    }
-
-    opening += chapter.steps.size + 2
-  }
+  for cue in cues(lesson) { follow_step(Footage.new(movie, cue)) }
 }
 
 const examples: List<Text> = [
@@ -430,7 +458,7 @@ test "the examples have every kind of step" {
 }
 
 test "each number and letter can be followed to where it goes, under its caption" {
-  follow(each(examples))
+  follow_lesson(each(examples))
 }
 
 test "so can those of a generated equation or inequality" (
@@ -439,7 +467,7 @@ test "so can those of a generated equation or inequality" (
   right: Expression,
 ) {
   set_time_limit(120s)
-  follow("{left.typed()} {comparison.sign} {right.typed()}")
+  follow_lesson("{left.typed()} {comparison.sign} {right.typed()}")
 }
 
 test "two numbers don't vanish before their total appears" {
@@ -461,30 +489,17 @@ test "two pairs of opposites don't rest on one spot" {
   expect met.size >= 4 and met.all(shape => met.count(other => other.box.overlaps(shape.box)) == 1)
 }
 
-// Follows just the first step that cancels.
-fn follow_canceling(typed: Str) {
-  Filmed { lesson, movie, .. } = filmed(typed)
-  steps = lesson.chapters[0].steps
-  index = steps.find_where(step => step.move is :cancel) else panic("something cancels")
-  before = if index == 0 { lesson.original } else { steps[index - 1].after }
-  footage = Footage.new(movie, 1 + index, before, steps[index])
-  expect_captioned(footage, steps[index])
-  expect_followed(footage, steps[index])
-  expect_clear_meetings(footage, steps[index])
-  expect_nothing_crossed_out(footage)
-}
-
 test "each pair and each zero meets in a clear place" {
-  follow_canceling(
-    each(
-      "3x + 5 - (5 + 3x) = x",
-      "x + 3 + 0 - 3 = 1",
-      "1/2 + x/3 - 1/2 = 1",  // taller than the usual space between the lines
-      "1 + 2 + 3 + 4 + 5 + 6 + 7 + x - 7 - 6 - 5 - 4 - 3 - 2 - 1 = 0 + 0",
-      // wider than the line, once they're side by side
-      "(x + 1 - 1 + 2 - 2 + 3 - 3 + 4 - 4)/(1 + 5 - 5 + 6 - 6 + 7 - 7 + 8 - 8) = 1",
-    )
+  typed = each(
+    "3x + 5 - (5 + 3x) = x",
+    "x + 3 + 0 - 3 = 1",
+    "1/2 + x/3 - 1/2 = 1",  // taller than the usual space between the lines
+    "1 + 2 + 3 + 4 + 5 + 6 + 7 + x - 7 - 6 - 5 - 4 - 3 - 2 - 1 = 0 + 0",
+    // wider than the line, once they're side by side
+    "(x + 1 - 1 + 2 - 2 + 3 - 3 + 4 - 4)/(1 + 5 - 5 + 6 - 6 + 7 - 7 + 8 - 8) = 1",
   )
+
+  follow_step(Footage.first_step(typed, move: :cancel))
 }
 
 table Opposite   | typed: Str {
@@ -515,7 +530,8 @@ test "so do those that are scattered through any of a line's sums" (pairs: Pairs
   }
 
   typed = sums.map(sum => sum.join(" "))
-  follow_canceling("{typed[0]} + 2(x {typed[1]}) = {typed[2]} + (x {typed[3]})/(1 {typed[4]})")
+  line = "{typed[0]} + 2(x {typed[1]}) = {typed[2]} + (x {typed[3]})/(1 {typed[4]})"
+  follow_step(Footage.first_step(line, move: :cancel))
 }
 
 test "the bar of (x + 1)/2 doesn't cross out x as it's multiplied by 4" {
@@ -530,7 +546,7 @@ test "the bar of (x + 1)/2 doesn't cross out x as it's multiplied by 4" {
 }
 
 test "no bar crosses out a letter or a parenthesized sum" {
-  follow(
+  follow_lesson(
     each(
       "(x + 1)/2 = x/4",
       "2(x + 1)/3 - x/4 = 1/2 - (x - 2)",
@@ -557,8 +573,7 @@ test "a bar keeps in step with its own letter or sum, and so needn't give way" {
     "((1 + 2 + 3)/2)x = 1",
   )
 
-  Filmed { lesson, movie, .. } = filmed(typed)
-  footage = Footage.new(movie, 1, lesson.original, lesson.chapters[0].steps[0])
+  footage = Footage.first_step(typed)
   expect_nothing_crossed_out(footage)
   for joint in footage.joints {
     expect footage.joint_tracks.any(
