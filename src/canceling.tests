@@ -16,7 +16,7 @@ test "whole terms cancel if they add up to zero, whatever x is" {
   expect not cancels("0(x + 3)", [[5, 6]])
 }
 
-test "they have to be whole, in one sum, and in one action" {
+test "terms that cancel have to be whole, in one sum, and in one action" {
   expect not cancels("2x + 1 - 2x", [[0, 1, 5, 6]])
   expect not cancels("x + 1 - x", [[1, 5]])
   expect not cancels("3 + (x - 3)", [[0, 1, 6, 7]])
@@ -34,7 +34,7 @@ test "numbers cancel if they multiply to one" {
   expect not cancels("0 * 2x", [[2]])
 }
 
-test "they have to be in one product, and in one action" {
+test "numbers that cancel have to be in one product, and in one action" {
   expect not cancels("(3 + x)/3", [[2, 7]])
   expect not cancels("3 + x/3", [[1, 7]])
   expect not cancels("3 * 2x/3", [[1], [7]])

@@ -261,7 +261,7 @@ test "a whole number gets no decimal" {
     """
 }
 
-test "nor does an equation with no solution" {
+test "an equation with no solution gets no decimal" {
   expect taught("x + 0.5 = x", as_decimal: true) == """
     Solve for x
           x + 0.5 = x

@@ -150,11 +150,11 @@ fn watch(typed: Str, step_time: Duration, as_decimal: Bool = false) {
 
 test "each scene shows the lesson's own lines and words" { watch(each(examples), each(1s, 3600s)) }
 
-test "so does each scene when the answer is a decimal" {
+test "each scene shows the lesson's lines and words when the answer is a decimal" {
   watch(each("1.08p = 54.27", "3 - 4x >= 13", "x > 1/20", "1024x = 1"), 5s, as_decimal: true)
 }
 
-test "so does each scene for a generated equation or inequality" (
+test "each scene shows the lines and words of a generated equation or inequality" (
   left: Expression,
   comparison: Comparison,
   right: Expression,

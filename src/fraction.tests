@@ -31,7 +31,9 @@ test "the least common denominator is the least" {
 
 type SmallBottom = Int where 1 <= it <= 12
 
-test "no smaller number makes them all whole" (parts: [(i8, SmallBottom); 4]) {
+test "no number below the least common denominator makes all the fractions whole" (
+  parts: [(i8, SmallBottom); 4],
+) {
   var least = 1
   while not parts.all(((top, bottom)) => (top * least) % bottom == 0) { least += 1 }
   fractions = parts.map(((top, bottom)) => ratio(top, bottom))

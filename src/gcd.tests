@@ -1,4 +1,4 @@
-test "it agrees with the library's, on numbers of several limbs with a common factor" (
+test "gcd agrees with the library's, on numbers of several limbs with a common factor" (
   a: List<u64>,
   b: List<u64>,
   factor: List<u64>,
@@ -8,7 +8,7 @@ test "it agrees with the library's, on numbers of several limbs with a common fa
   expect gcd(x, y) == x.gcd(y)
 }
 
-test "it agrees with the library's, on either side of each limit" {
+test "gcd agrees with the library's, on either side of each limit" {
   near_power =
     Nat.from_u64(1).shl(each(0, 59, 60, 61, 64, 128)).to_integer().add_int(each(-1, 0, 1))
   x = near_power.magnitude

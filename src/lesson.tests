@@ -358,7 +358,7 @@ test "one step writes every decimal as a fraction, inside and outside parenthese
     """
 }
 
-test "it lists them in reading order, however deep they are" {
+test "a caption lists the decimals in reading order, however deep they are" {
   expect taught("0.5(0.2(x + 0.5) + 1) < 1.5") == """
     Solve for x
           0.5(0.2(x + 0.5) + 1) < 1.5
@@ -413,7 +413,7 @@ test "it lists them in reading order, however deep they are" {
     """
 }
 
-test "it lists a fraction's top before its bottom" {
+test "a caption lists the decimals of a fraction's top before those of its bottom" {
   expect taught("0.5(x + 1.5)/0.25 = 8") == """
     Solve for x
           0.5(x + 1.5)/0.25 = 8

@@ -86,7 +86,9 @@ data Pair { term: Opposite, sum: Spread, first: Spread, second: Spread }
 
 type Pairs = List<Pair> where 1 <= it.size <= 8
 
-test "so do those that are scattered through any of a line's sums" (pairs: Pairs) {
+test "opposites that are scattered through a line's sums each meet in a clear place" (
+  pairs: Pairs,
+) {
   set_time_limit(120s)
   var sums = List.filled<List<Text>>(5, ["+ 5"])
   for pair in pairs {

@@ -71,7 +71,7 @@ test "a bar stays behind with a denominator that's struck out" {
   expect motion.struck.size == 2 and motion.of_shape(:bar).is_empty()
 }
 
-test "it does so even if the new line has a bar, which comes from the other fraction" {
+test "a bar stays with its struck denominator even if the new line has another fraction's bar" {
   motion = first_motion("x/3 * 3/2 = 1")
   starts = Set.of(motion.of_shape(:bar).map(bar => bar.from.x))
   expect starts.keys() == [motion.of_shape(:digits("2"))[0].from.x]

@@ -16,7 +16,7 @@ test "every times sign multiplies" {
   expect reads_as("2 {each("*", "×", "·", "⋅")} 3 = x") == "2 · 3 = x"
 }
 
-test "a second sign goes in parentheses" {
+test "a minus sign that follows another operator goes in parentheses" {
   expect reads_as("x - -3 = 2 * -x") == "x − (−3) = 2(−x)"
   expect reads_as("x/-2 = 1") == "x/(−2) = 1"
 }
@@ -69,7 +69,7 @@ test "a second sign of comparison is refused" {
   expect refusal("x {first} {second} 5") == "5: there can be only one sign of comparison"
 }
 
-test "other signs are refused" {
+test "a sign of comparison such as ≠ or => is refused" {
   sign = each("≠", "!=", "<>", "=<", "=>")
   expect refusal("x {sign} 1")
     == "3: the sign of comparison can be =, <, >, <= or >=, but not {sign}"

@@ -39,14 +39,14 @@ test "opposites and zeros cancel" {
   expect applied(:cancel, "2x - 2") == "nothing to do"
 }
 
-test "they cancel at every depth at once, and each pair is listed where it's completed" {
+test "opposites cancel at every depth at once, and each pair is listed where it's completed" {
   expect applied(:cancel, "3 - 3 + 2(x + 0 - (4 - 4)/(1 + 0)) + 0")
     == "2(x − 0/1) | 3 and −3 are opposites; adding 0 changes nothing; 4 and −4 are opposites; adding 0 changes nothing; adding 0 changes nothing"
   expect applied(:cancel, "3 + 2(x - x) - 3")
     == "2(0) | x and −x are opposites; 3 and −3 are opposites"
 }
 
-test "terms that only become opposites in this step wait for another" {
+test "terms that only become opposites in a canceling step wait for another" {
   expect applied(:cancel, "(x + 1 - 1)/2 - x/2") == "x/2 − x/2 | 1 and −1 are opposites"
 }
 

@@ -115,7 +115,7 @@ test "dividing by a negative number, changing the signs and swapping the sides t
   ]
 }
 
-test "no other minus sign turns it" {
+test "a minus sign that doesn't multiply or divide both sides leaves the sign unturned" {
   expect turns(each("2x < -6", "x - 5 <= -1", "-2(1 - x) > 0", "-x/(-3) >= -1/2", "-x < 1 - x"))
     == []
 }

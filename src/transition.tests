@@ -49,11 +49,11 @@ test "the examples have every kind of step" {
   expect Set.of(steps.map(step => step.move)) == Set.of(Move.all)
 }
 
-test "each number and letter can be followed to where it goes, under its caption" {
+test "each symbol of the examples can be followed to where it goes, under its caption" {
   follow_lesson(each(examples))
 }
 
-test "so can those of a generated equation or inequality" (
+test "each symbol of a generated equation or inequality can be followed to where it goes" (
   left: Expression,
   comparison: Comparison,
   right: Expression,

@@ -13,7 +13,7 @@ test "the number goes in, and then the insides, the terms and the sides are work
     == ["3(5 − 2) + 4 = 5 + 8", "3(3) + 4 = 5 + 8", "9 + 4 = 5 + 8", "13 = 13"]
 }
 
-test "a negative number goes in parentheses" {
+test "in a check, a negative number goes in parentheses" {
   expect tried("1 - 3x = -x", -2, 3).lines() == ["1 − 3(−2/3) = −(−2/3)", "1 + 2 = 2/3", "3 = 2/3"]
 }
 
@@ -21,7 +21,7 @@ test "a negative number that stands alone needs no parentheses" {
   expect tried("x/2 + 3(x) = x", -4).lines() == ["(−4)/2 + 3(−4) = −4", "−2 − 12 = −4", "−14 = −4"]
 }
 
-test "each side comes to the model's value" (
+test "in a check, each side comes to the model's value" (
   left: Expression,
   right: Expression,
   top: i8,
