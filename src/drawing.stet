@@ -2,10 +2,11 @@
 // each is centered in its place, so a viewer that lacks Times still shows them in the right spots.
 import markup
 import ./comparison { Comparison }
+import ./geometry { Bounds, Point }
 import ./lesson { Relation }
 import ./motion { Chip }
 import ./step { Move }
-import ./typeset { Bounds, Look, Point, Row }
+import ./typeset { Look, Row }
 
 pub const ink = "#1f2937"
 pub const muted_ink = "#6b7280"

@@ -3,11 +3,12 @@ import markup
 import ./axis { axis }
 import ./caption { Phrase, caption }
 import ./drawing
+import ./geometry { Bounds, Point, origin }
 import ./lesson { Caption, Chapter, Lesson }
 import ./motion { Motion, meeting_room }
 import ./timeline { Scene, Span }
 import ./transition { Line, transition }
-import ./typeset { Bounds, Point, Row, origin, typeset }
+import ./typeset { Row, typeset }
 
 pub fn film(lesson: Lesson, step_time: Duration) -> Text {
   original = Line.of(lesson.original.equation)

@@ -1,7 +1,8 @@
 // Plans how one line turns into the next: which glyphs fly where, and what's highlighted.
 import ./equation { SymbolId }
+import ./geometry { Bounds, Point }
 import ./step { Move, Step }
-import ./typeset { Bounds, Glyph, Look, Point, Row }
+import ./typeset { Glyph, Look, Row }
 
 // How a glyph shows during its flight.
 pub type Showing =

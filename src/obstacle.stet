@@ -1,9 +1,10 @@
 // What a traveling fraction bar mustn't cross: any letter, and any enclosed sum that the bar isn't
 // inside. Flights take different curves, so two glyphs that are apart in both lines can still touch
 // on the way. That's why the trips are played through, a percent of the scene at a time.
+import ./geometry { Bounds, Point, origin }
 import ./timeline { Span }
 import ./trip { Trip }
-import ./typeset { Bounds, Enclosure, Look, Point, origin }
+import ./typeset { Enclosure, Look }
 
 // `enclosure` is the sum that the glyph lands in, or none for a letter, which no bar may cross.
 pub data Fragile { trip: Trip, enclosure: Enclosure? }

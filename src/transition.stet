@@ -5,12 +5,14 @@ import ./clearance { keep_bars_clear }
 import ./comparison { Comparison }
 import ./drawing
 import ./equation { Equation }
+import ./geometry { Point }
 import ./lesson { Relation }
 import ./motion { Motion, Trail }
+import ./route { Route }
 import ./step { Move }
-import ./timeline { Route, Scene, Span }
+import ./timeline { Scene, Span }
 import ./trip { Trip, fading_away }
-import ./typeset { Point, Row, typeset }
+import ./typeset { Row, typeset }
 
 const highlighting = Span { from: 3, to: 11 }
 const making_way = Span { from: 14, to: 31 }

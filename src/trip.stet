@@ -1,8 +1,10 @@
 // A flight with its timing: where its glyph is at each moment of the scene, and when it shows.
 // Moments are in percent of the scene.
+import ./geometry { Point }
 import ./motion { Flight, Showing }
-import ./timeline { Route, Span }
-import ./typeset { Glyph, Point }
+import ./route { Route }
+import ./timeline { Span }
+import ./typeset { Glyph }
 
 pub const fading_away = Span { from: 66, to: 78 }
 

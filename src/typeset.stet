@@ -2,14 +2,7 @@
 // comparison is at the origin, so that lines can be stacked with their signs aligned.
 import ./comparison { Comparison }
 import ./equation { Equation, Factor, Mark, SymbolId, Term }
-
-pub data Point { x: Int, y: Int }
-
-pub const origin = Point { x: 0, y: 0 }
-
-pub fn Point.plus(self, other: Point) -> Point { Point { x: @x + other.x, y: @y + other.y } }
-
-pub fn Point.minus(self, other: Point) -> Point { Point { x: @x - other.x, y: @y - other.y } }
+import ./geometry { Bounds, Point }
 
 pub type Shape =
   | unwritten_plus  // takes no room, but is where a sign comes from or goes to
@@ -37,50 +30,11 @@ pub fn Glyph.is_sign(self) -> Bool { @look.shape is :unwritten_plus | :plus | :m
 
 fn Glyph.is_quantity(self) -> Bool { @look.shape is :digits(_) | :letter(_) }
 
-pub data Bounds { left: Int, top: Int, right: Int, bottom: Int }
-
 pub fn Glyph.bounds(self) -> Bounds { @look.bounds_at(@center) }
 
 pub fn Look.bounds_at(self, center: Point) -> Bounds {
   (left, top) = (center.x - @width / 2, center.y - @height / 2)
   Bounds { left, top, right: left + @width, bottom: top + @height }
-}
-
-pub fn Bounds.union(self, other: Bounds) -> Bounds {
-  Bounds {
-    left: min(@left, other.left),
-    top: min(@top, other.top),
-    right: max(@right, other.right),
-    bottom: max(@bottom, other.bottom),
-  }
-}
-
-pub fn Bounds.moved(self, shift: Point) -> Bounds {
-  Bounds {
-    left: @left + shift.x,
-    top: @top + shift.y,
-    right: @right + shift.x,
-    bottom: @bottom + shift.y,
-  }
-}
-
-pub fn Bounds.grown(self, margin: Int) -> Bounds {
-  Bounds {
-    left: @left - margin,
-    top: @top - margin,
-    right: @right + margin,
-    bottom: @bottom + margin,
-  }
-}
-
-pub fn Bounds.width(self) -> Int { @right - @left }
-
-pub fn Bounds.height(self) -> Int { @bottom - @top }
-
-pub fn Bounds.center(self) -> Point { Point { x: (@left + @right) / 2, y: (@top + @bottom) / 2 } }
-
-pub fn Bounds.overlaps(self, other: Bounds) -> Bool {
-  @left < other.right and other.left < @right and @top < other.bottom and other.top < @bottom
 }
 
 // Its glyphs are in reading order.

@@ -2,8 +2,9 @@ import ./parser
 import ./samples { Expression }
 import ./step { Stage }
 
-fn Bounds.collides(self, other: Bounds) -> Bool {
-  @left < other.right and other.left < @right and @top < other.bottom and other.top < @bottom
+// Typesetting is checked without the program's own Bounds.overlaps.
+fn collide(a: Bounds, b: Bounds) -> Bool {
+  a.left < b.right and b.left < a.right and a.top < b.bottom and b.top < a.bottom
 }
 
 fn Row.find(self, shape: Shape) -> Glyph {
@@ -33,7 +34,7 @@ test "every symbol is set once, in order, inside the row and clear of the others
   boxes = row.glyphs.filter(glyph => glyph.is_visible()).map(glyph => glyph.bounds())
   for index, box in boxes {
     expect row.bounds.union(box) == row.bounds
-    expect not boxes[..index].any(other => other.collides(box))
+    expect not boxes[..index].any(other => collide(other, box))
   }
 }
 
