@@ -1,6 +1,7 @@
 // Keeps traveling fraction bars off letters and parenthesized sums, which would look crossed out.
 import ./motion { Flight }
 import ./obstacle { Fragile, Obstacle }
+import ./schedule { blink, setting_off }
 import ./timeline { Span }
 import ./trip { Fades, Trip }
 import ./typeset { Row, Surroundings }
@@ -122,15 +123,13 @@ fn keep_in_step(bar: Trip, companion: Trip) -> List<Trip> {
   })
 }
 
-const blink = 2  // how long a bar takes to fade out of the way, or back, in percent of the scene
-
 // The bar is gone before the clash, and only shows again after it. One that was going to fade on
 // the way doesn't come back.
 fn give_way(bar: Trip, clash: Span) -> List<Trip> {
   (coming, going) = (bar.fades.coming, bar.fades.going)
   var parts = List<Trip>()
   if coming is none {
-    has_set_off = min(bar.span.from + 1, clash.from - 1)
+    has_set_off = min(setting_off(bar.span).to, clash.from - 1)
     from = min(max(clash.from - blink, has_set_off), going?.from else clash.from)
     parts.push(Trip { ..bar, fades: Fades { going: Span { from, to: clash.from } } })
   }

@@ -6,7 +6,8 @@ import ./drawing
 import ./geometry { Bounds, Point, origin }
 import ./lesson { Caption, Chapter, Lesson }
 import ./motion { Motion, meeting_room }
-import ./timeline { Scene, Span }
+import ./schedule { SceneKind }
+import ./timeline { Scene }
 import ./transition { Line, transition }
 import ./typeset { Row, typeset }
 
@@ -34,17 +35,6 @@ pub fn film(lesson: Lesson, step_time: Duration) -> Text {
 }
 
 const reminder_space = Bounds { left: 340, top: 14, right: 940, bottom: 86 }
-const entering = Span { from: 0, to: 6 }
-
-// `share` is a scene's length, as a percentage of a step's.
-table SceneKind | share: Int {
-  opening       | 50
-  step          | 100
-  closing       | 70
-  verdict       | 100
-}
-
-fn SceneKind.length(self, step_ms: Int) -> Int { step_ms * @share / 100 }
 
 type Reel { step_ms: Int, period: Int, elapsed_ms: Int = 0, scenes: List<Html> = [] }
 
@@ -80,11 +70,8 @@ fn Reel.add_chapter(edit self, chapter: Chapter, original: Line) {
     is_last = index == chapter.steps.size - 1
     resting_place = if is_last { board.center_stage(after.row) } else { origin }
     scroll = resting_place.minus(Point { x: 0, y: board.pitch })
-    picture = scene.move(
-      transition.scrolling,
-      scroll,
-      transition(scene, before, after, motion, board.pitch),
-    )
+    picture =
+      scene.move(schedule.scrolling, scroll, transition(scene, before, after, motion, board.pitch))
 
     var phrases = List<Phrase>()
     for position, action in step.actions {
@@ -95,8 +82,8 @@ fn Reel.add_chapter(edit self, chapter: Chapter, original: Line) {
     }
 
     words = scene.fade_in(
-      entering,
-      scene.fade_out(transition.clearing, caption(step.move.headline, phrases)),
+      schedule.step_caption_in,
+      scene.fade_out(schedule.clearing, caption(step.move.headline, phrases)),
     )
     heading = header(chapter.title, "Step {index + 1} of {chapter.steps.size}")
     @scenes.push(scene.show("{heading}{board.show(picture)}{words}"))
@@ -110,20 +97,19 @@ fn Reel.add_opening(edit self, chapter: Chapter, board: Board, line: Line) {
   center = board.center_stage(line.row)
   shift = if chapter.steps.is_empty() { origin } else { origin.minus(center) }
 
-  picture = scene.move(Span { from: 75, to: 100 }, shift, moved(line.picture(), center))
-  words = scene.fade_out(Span { from: 88, to: 100 }, plain_caption(chapter.opening))
-  content = scene.fade_in(Span { from: 0, to: 14 }, "{board.show(picture)}{words}")
+  picture = scene.move(schedule.rising, shift, moved(line.picture(), center))
+  words = scene.fade_out(schedule.opening_caption_out, plain_caption(chapter.opening))
+  content = scene.fade_in(schedule.opening_in, "{board.show(picture)}{words}")
   @scenes.push(scene.show("{header(chapter.title, "")}{content}"))
 }
 
 fn Reel.add_closing(edit self, chapter: Chapter, board: Board, line: Line) {
   scene = @next_scene(:closing)
   accent = if chapter.holds { drawing.green } else { drawing.orange }
-  framing = Span { from: 0, to: 12 }
-  frame = scene.fade_in(framing, drawing.frame(line.row.bounds, accent))
+  frame = scene.fade_in(schedule.closing_in, drawing.frame(line.row.bounds, accent))
   picture = moved("{frame}{line.picture()}", board.center_stage(line.row))
-  words = scene.fade_in(framing, plain_caption(chapter.closing))
-  content = scene.fade_out(Span { from: 90, to: 100 }, "{board.show(picture)}{words}")
+  words = scene.fade_in(schedule.closing_in, plain_caption(chapter.closing))
+  content = scene.fade_out(schedule.closing_out, "{board.show(picture)}{words}")
   @scenes.push(scene.show("{header(chapter.title, "")}{content}"))
 }
 
@@ -161,7 +147,7 @@ fn verdict(scene: Scene, lesson: Lesson) -> Html {
     detail: "every step kept the solutions the same",
   })
 
-  scene.fade_in(entering, "{header("Answer", "")}{question}{answer}{number_line}{words}")
+  scene.fade_in(schedule.verdict_in, "{header("Answer", "")}{question}{answer}{number_line}{words}")
 }
 
 fn header(title: Str, count: Str) -> Html {

@@ -9,17 +9,11 @@ import ./geometry { Point }
 import ./lesson { Relation }
 import ./motion { Motion, Trail }
 import ./route { Route }
+import ./schedule { fading_away, flying, making_way }
 import ./step { Move }
 import ./timeline { Scene, Span }
-import ./trip { Trip, fading_away }
+import ./trip { Trip }
 import ./typeset { Row, typeset }
-
-const highlighting = Span { from: 3, to: 11 }
-const making_way = Span { from: 14, to: 31 }
-const striking = Span { from: 28, to: 34 }
-const flying = Span { from: 35, to: 63 }
-pub const clearing = Span { from: 89, to: 94 }
-pub const scrolling = Span { from: 90, to: 100 }
 
 pub data Line { row: Row, relation: Relation }
 
@@ -54,13 +48,15 @@ pub fn transition(scene: Scene, before: Line, after: Line, motion: Motion, pitch
   }
 
   backdrop = if motion.newcomer is some(newcomer) {
-    arriving = Span { from: 27, to: 33 }
     Html.join([
-      scene.fade_in(arriving, "{highlights}{drawing.glyph(newcomer.look, newcomer.center)}"),
+      scene.fade_in(
+        schedule.newcomer_in,
+        "{highlights}{drawing.glyph(newcomer.look, newcomer.center)}",
+      ),
       old_line,
     ])
   } else {
-    Html.join([scene.fade_in(highlighting, highlights), old_line])
+    Html.join([scene.fade_in(schedule.highlighting, highlights), old_line])
   }
 
   planned = motion.flights.map(flight => if flight.is_active {
@@ -71,7 +67,10 @@ pub fn transition(scene: Scene, before: Line, after: Line, motion: Motion, pitch
 
   trips = keep_bars_clear(planned, before.row, after.row)
   Html.join([
-    scene.fade_out(clearing, "{backdrop}{scene.fade_in(striking, Html.join(strikes))}"),
+    scene.fade_out(
+      schedule.clearing,
+      "{backdrop}{scene.fade_in(schedule.striking, Html.join(strikes))}",
+    ),
     scene.move(making_way, down, sign),
     flights(scene, trips, making_way),
     flights(scene, trips, flying),
@@ -87,12 +86,11 @@ fn turning_over(scene: Scene, before: Comparison, after: Comparison) -> Html {
 }
 
 fn relation(scene: Scene, before: Relation, after: Relation) -> Html {
-  settling = Span { from: flying.to, to: flying.to + 8 }
   match (before, after) {
     (_, _) if before == after => drawing.relation(after)
     else => {
       // A check is a question from its first step until both sides are known.
-      span = if after is :asks(_) { making_way } else { settling }
+      span = if after is :asks(_) { making_way } else { schedule.settling }
       Html.join([
         scene.fade_out(span, drawing.relation(before)),
         scene.fade_in(span, drawing.relation(after)),
@@ -111,8 +109,7 @@ fn flights(scene: Scene, trips: [Trip], span: Span) -> Html {
     layers.push(layer)
   }
 
-  setting_off = Span { from: span.from, to: span.from + 1 }
-  scene.fade_in(setting_off, Html.join(layers))
+  scene.fade_in(schedule.setting_off(span), Html.join(layers))
 }
 
 fn flight(scene: Scene, shown: Trip) -> Html {

@@ -3,10 +3,9 @@
 import ./geometry { Point }
 import ./motion { Flight, Showing }
 import ./route { Route }
+import ./schedule
 import ./timeline { Span }
 import ./typeset { Glyph }
-
-pub const fading_away = Span { from: 66, to: 78 }
 
 pub data Fades { coming: Span? = none, going: Span? = none }
 
@@ -27,16 +26,13 @@ pub fn Trip.standing(glyph: Glyph) -> Trip {
 
 // What glyphs turn into fades in as they fade out, so that there's always something to follow.
 fn fades(showing: Showing, span: Span) -> Fades {
-  length = span.to - span.from
-  midway = Span { from: span.from + length * 2 / 5, to: span.from + length * 3 / 5 }
-  meeting = Span { from: span.from + length * 2 / 3, to: span.to - length / 10 }
   match showing {
     :throughout => Fades {}
-    :first_half => Fades { going: midway }
-    :second_half => Fades { coming: midway }
-    :until_met => Fades { going: meeting }
-    :until_canceled => Fades { going: fading_away }
-    :once_there => Fades { coming: meeting }
+    :first_half => Fades { going: schedule.midway(span) }
+    :second_half => Fades { coming: schedule.midway(span) }
+    :until_met => Fades { going: schedule.merging(span) }
+    :until_canceled => Fades { going: schedule.fading_away }
+    :once_there => Fades { coming: schedule.merging(span) }
   }
 }
 
