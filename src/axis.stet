@@ -2,18 +2,15 @@
 // the middle and zero a fixed distance away, so that each label has room of its own.
 import markup
 import ./drawing { green }
+import ./layout { axis_reach, axis_y, middle, zero_distance }
 import ./number_line { Dot, NumberLine }
 
-const axis_y = 466
-const middle = 640
-const reach = 560  // from the middle to each end
-const zero_distance = 420
-const label_width = 740.0
 const largest_label = 36.0
 const character_width = 0.66  // as a share of the type size, which is enough for a wide font
 
 pub fn axis(line: NumberLine) -> Html {
-  var parts: List<Html> = [stroke("M{middle - reach} {axis_y}h{2 * reach}", drawing.muted_ink, 3)]
+  thin_line = stroke("M{middle - axis_reach} {axis_y}h{2 * axis_reach}", drawing.muted_ink, 3)
+  var parts: List<Html> = [thin_line]
   if line.shades_left { parts.push(ray(direction: -1)) }
   if line.shades_right { parts.push(ray(direction: 1)) }
 
@@ -33,7 +30,7 @@ fn stroke(path: Str, color: Str, width: Int) -> Html {
 
 // The arrowhead's tip is a little past the end of the thin line, which it hides.
 fn ray(direction: Int) -> Html {
-  (base, tip) = (middle + direction * (reach - 28), middle + direction * (reach + 8))
+  (base, tip) = (middle + direction * (axis_reach - 28), middle + direction * (axis_reach + 8))
   head = "M{tip} {axis_y}L{base} {axis_y - 20}L{base} {axis_y + 20}z"
   shaft = stroke("M{middle} {axis_y}L{base + direction} {axis_y}", green.strong, 12)
   "{shaft}<path d='{head}' fill='{green.strong}'/>"
@@ -47,6 +44,6 @@ fn dot(kind: Dot) -> Html {
 fn tick(x: Int) -> Html { stroke("M{x} {axis_y - 16}v32", drawing.ink, 3) }
 
 fn label(value: Str, x: Int) -> Html {
-  size = min(largest_label, label_width / (character_width * F64(value.char_count())))
-  "<text x='{x}' y='{axis_y + 62}' font-size='{size.to_fixed(4)}' fill='{drawing.ink}'>{value}</text>"
+  size = min(largest_label, layout.label_width / (character_width * F64(value.char_count())))
+  "<text x='{x}' y='{layout.label_baseline}' font-size='{size.to_fixed(4)}' fill='{drawing.ink}'>{value}</text>"
 }

@@ -1,14 +1,10 @@
 // Sets a caption under the equations, wrapped and shrunk to fit so that none of it is left out.
 import markup
 import ./drawing
+import ./layout { detail_height, detail_top, headline_baseline, middle, usable_width }
 
 pub data Phrase { words: Text, color: Text }
 
-const middle = 640
-const headline_baseline = 612
-const detail_top = 628
-const detail_width = 1160
-const detail_height = 80
 const largest_size = 26
 
 pub fn caption(headline: Str, phrases: [Phrase]) -> Html {
@@ -27,7 +23,7 @@ pub fn caption(headline: Str, phrases: [Phrase]) -> Html {
     )
   }
 
-  headline_size = min(32.0, F64(detail_width) / (0.6 * F64(headline.char_count())))
+  headline_size = min(32.0, F64(usable_width) / (0.6 * F64(headline.char_count())))
   "<text x='{middle}' y='{headline_baseline}' font-size='{headline_size.to_fixed(3)}' font-weight='bold' fill='{drawing.ink}'>{headline}</text>{details}"
 }
 
@@ -35,7 +31,7 @@ fn line_height(size: F64) -> F64 { 1.3 * size }
 
 // On average, a character is a little over half as wide as the type size.
 fn columns_at(size: F64) -> Int {
-  (F64(detail_width) / (0.56 * size)).to_int() else panic("the size is positive")
+  (F64(usable_width) / (0.56 * size)).to_int() else panic("the size is positive")
 }
 
 fn fits(lines: [List<Phrase>], size: F64) -> Bool {

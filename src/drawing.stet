@@ -11,6 +11,7 @@ import ./typeset { Look, Row }
 pub const ink = "#1f2937"
 pub const muted_ink = "#6b7280"
 pub const paper = "#fffdf8"
+pub const caption_panel = "#f5f2ea"
 
 // A strong color for lines and words, and a pale one to go behind glyphs.
 pub data Accent { strong: Text, pale: Text }
@@ -45,17 +46,21 @@ fn tint(hue: Int, darkest: Int, slope: Int) -> Text {
   "#{channels.join("")}"
 }
 
-pub const style: Html = """
-  <style>
-  text \{ text-anchor: middle; font-family: "Helvetica Neue", Arial, "Liberation Sans", sans-serif }
-  .start \{ text-anchor: start }
-  .end \{ text-anchor: end }
-  .math \{ color: #1f2937 }
-  .math text \{ font: 100px "Times New Roman", Times, "Liberation Serif", serif; fill: currentColor }
-  .math .letter \{ font-style: italic }
-  .math .stroke \{ fill: none; stroke: currentColor; stroke-width: 5; stroke-linecap: round }
-  </style>
-  """
+// Html allows no values in a style, so this is written without it. The only one is our own color.
+pub fn style() -> Html {
+  sheet = """
+    <style>
+    text \{ text-anchor: middle; font-family: "Helvetica Neue", Arial, "Liberation Sans", sans-serif }
+    .start \{ text-anchor: start }
+    .end \{ text-anchor: end }
+    .math \{ color: {ink} }
+    .math text \{ font: 100px "Times New Roman", Times, "Liberation Serif", serif; fill: currentColor }
+    .math .letter \{ font-style: italic }
+    .math .stroke \{ fill: none; stroke: currentColor; stroke-width: 5; stroke-linecap: round }
+    </style>
+    """
+  markup.any_html(sheet)
+}
 
 const baseline = 31
 

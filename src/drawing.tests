@@ -9,7 +9,7 @@ import ./viewer { Movie }
 fn read_back(line: Stage, kind: Relation) -> Reading {
   set = typeset(line.equation)
   space = Bounds { left: 0, top: 0, right: 1000, bottom: 500 }
-  svg: Html = "<svg>{style}{fitted(row(set, kind), set.bounds, space, 1.0)}</svg>"
+  svg: Html = "<svg>{style()}{fitted(row(set, kind), set.bounds, space, 1.0)}</svg>"
   read_line(ink_between(Movie.new(svg.xml()).still(), 0.0, 500.0))
 }
 

@@ -1,9 +1,10 @@
-// Puts a lesson's scenes in order, and writes them as one looping SVG of 1280 by 720.
+// Puts a lesson's scenes in order, and writes them as one looping SVG.
 import markup
 import ./axis { axis }
 import ./caption { Phrase, caption }
 import ./drawing
 import ./geometry { Bounds, Point, origin }
+import ./layout { LastScene }
 import ./lesson { Caption, Chapter, Lesson }
 import ./motion { Motion, meeting_room }
 import ./schedule { SceneKind }
@@ -16,25 +17,24 @@ pub fn film(lesson: Lesson, step_time: Duration) -> Text {
   var reel = Reel.new(lesson, step_time)
   for chapter in lesson.chapters { reel.add_chapter(chapter, original) }
 
+  (width, height) = (layout.width, layout.height)
   ending = reel.next_scene(:verdict)
-  progress = timeline.fill("width", 1280, reel.period)
-  reminder = drawing.fitted(original.picture(), original.row.bounds, reminder_space, 0.32)
+  progress = timeline.fill("width", width, reel.period)
+  reminder = drawing.fitted(original.picture(), original.row.bounds, layout.reminder_space, 0.32)
   svg: Html = """
-    <svg xmlns="http://www.w3.org/2000/svg" viewBox="0 0 1280 720" role="img">
+    <svg xmlns="http://www.w3.org/2000/svg" viewBox="0 0 {width} {height}" role="img">
     <title>{lesson.original.equation.text()}</title>
     <desc>{lesson.text()}</desc>
-    {drawing.style}
-    <rect width="1280" height="720" fill="{drawing.paper}"/>
-    <rect y="564" width="1280" height="156" fill="#f5f2ea"/>
-    <rect y="714" width="1280" height="6" fill="{drawing.blue.strong}">{progress}</rect>
+    {drawing.style()}
+    <rect width="{width}" height="{height}" fill="{drawing.paper}"/>
+    <rect y="{layout.caption_top}" width="{width}" height="{height - layout.caption_top}" fill="{drawing.caption_panel}"/>
+    <rect y="{height - layout.progress_height}" width="{width}" height="{layout.progress_height}" fill="{drawing.blue.strong}">{progress}</rect>
     <g opacity="0.6">{reminder}</g>
     {reel.scenes}{ending.show_last(verdict(ending, lesson))}</svg>
 
     """
   svg.xml()
 }
-
-const reminder_space = Bounds { left: 340, top: 14, right: 940, bottom: 86 }
 
 type Reel { step_ms: Int, period: Int, elapsed_ms: Int = 0, scenes: List<Html> = [] }
 
@@ -113,32 +113,19 @@ fn Reel.add_closing(edit self, chapter: Chapter, board: Board, line: Line) {
   @scenes.push(scene.show("{header(chapter.title, "")}{content}"))
 }
 
-// How far down the parts of the last scene are.
-table Layout        | question_bottom: Int | answer_bottom: Int | words_baseline: Int {
-  roomy             | 300                  | 540                | 440
-  above_number_line | 230                  | 420                | 355
-}
-
 fn verdict(scene: Scene, lesson: Lesson) -> Html {
   original = Line.of(lesson.original.equation)
-  layout: Layout = if lesson.number_line is none { :roomy } else { :above_number_line }
-  question_space = Bounds { left: 60, top: 110, right: 1220, bottom: layout.question_bottom }
-  question = drawing.fitted(original.picture(), original.row.bounds, question_space, largest_scale)
+  places: LastScene = if lesson.number_line is none { :roomy } else { :above_number_line }
+  question =
+    drawing.fitted(original.picture(), original.row.bounds, places.question_space(), largest_scale)
 
   answer: Html = match lesson.answer {
     :line(stage) => {
       line = Line.of(stage.equation)
       framed: Html = "{drawing.frame(line.row.bounds, drawing.green)}{line.picture()}"
-      space = Bounds {
-        left: 60,
-        top: layout.question_bottom + 20,
-        right: 1220,
-        bottom: layout.answer_bottom,
-      }
-
-      drawing.fitted(framed, line.row.bounds.grown(40), space, 0.9)
+      drawing.fitted(framed, line.row.bounds.grown(40), places.answer_space(), 0.9)
     }
-    :words(words) => "<text x='640' y='{layout.words_baseline}' font-size='64' font-weight='bold' fill='{drawing.blue.strong}'>{words}</text>"
+    :words(words) => "<text x='{layout.middle}' y='{places.words_baseline}' font-size='64' font-weight='bold' fill='{drawing.blue.strong}'>{words}</text>"
   }
 
   number_line: Html = if lesson.number_line is some(line) { axis(line) } else { "" }
@@ -151,8 +138,10 @@ fn verdict(scene: Scene, lesson: Lesson) -> Html {
 }
 
 fn header(title: Str, count: Str) -> Html {
+  (left, right) = (layout.header_inset, layout.width - layout.header_inset)
+  y = layout.header_baseline
   size = min(24.0, 480.0 / F64(title.char_count()))
-  "<g fill='{drawing.muted_ink}'><text class='start' x='40' y='58' font-size='{size.to_fixed(3)}' font-weight='bold'>{title}</text><text class='end' x='1240' y='58' font-size='24'>{count}</text></g>"
+  "<g fill='{drawing.muted_ink}'><text class='start' x='{left}' y='{y}' font-size='{size.to_fixed(3)}' font-weight='bold'>{title}</text><text class='end' x='{right}' y='{y}' font-size='24'>{count}</text></g>"
 }
 
 fn plain_caption(shown: Caption) -> Html {
@@ -168,10 +157,6 @@ fn moved(content: Html, shift: Point) -> Html {
 type Board { scale: F64, middle: Int, pitch: Int }
 
 const largest_scale = 0.76
-const board_width = 1160.0
-const upper_line_y = 205.0
-const line_distance = 250.0
-const line_reach = 98.0    // how far a line may extend above or below its sign
 const meeting_margin = 16  // above and below opposites that meet, in the typesetter's units
 
 // `meetings` have to fit between two of the lines.
@@ -180,12 +165,13 @@ fn Board.holding(lines: [Bounds], meetings: [Bounds] = []) -> Board {
   for bounds in lines + meetings { extent = extent.union(bounds) }
 
   reach = max(-extent.top, extent.bottom)
-  var scale = min(largest_scale, min(board_width / F64(extent.width()), line_reach / F64(reach)))
+  fitting = min(F64(layout.usable_width) / F64(extent.width()), layout.line_reach / F64(reach))
+  var scale = min(largest_scale, fitting)
   for room in meetings {
-    scale = min(scale, line_distance / F64(room.height() + 2 * (meeting_margin + reach)))
+    scale = min(scale, layout.line_distance / F64(room.height() + 2 * (meeting_margin + reach)))
   }
 
-  pitch = (line_distance / scale).to_int() else panic("the scale is positive")
+  pitch = (layout.line_distance / scale).to_int() else panic("the scale is positive")
   Board { scale, middle: extent.center().x, pitch }
 }
 
@@ -195,6 +181,7 @@ fn Board.center_stage(self, row: Row) -> Point {
 }
 
 fn Board.show(self, content: Html) -> Html {
-  transform = "translate(640 {upper_line_y}) scale({@scale}) translate({-@middle} 0)"
+  (x, y) = (layout.middle, layout.upper_line_y)
+  transform = "translate({x} {y}) scale({@scale}) translate({-@middle} 0)"
   "<g class='math' transform='{transform}'>{content}</g>"
 }

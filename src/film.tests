@@ -57,7 +57,7 @@ test "each step's scene has its caption" {
 
 test "a wide or tall line is shrunk to fit the board" {
   wide = Board.holding([Bounds { left: -9000, top: -46, right: 1000, bottom: 46 }])
-  expect wide.scale * 10_000.0 <= board_width and wide.middle == -4000
+  expect wide.scale * 10_000.0 <= F64(layout.usable_width) and wide.middle == -4000
   tall = Board.holding([Bounds { left: -100, top: -46, right: 100, bottom: 980 }])
   expect tall.scale == 0.1 and tall.pitch == 2500
 }
