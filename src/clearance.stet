@@ -1,36 +1,33 @@
 // Keeps traveling fraction bars off letters and parenthesized sums, which would look crossed out.
-import ./motion { Flight }
+import ./flight { Fades, Flight }
 import ./obstacle { Fragile, Obstacle }
 import ./schedule { blink, setting_off }
 import ./timeline { Span }
-import ./trip { Fades, Trip }
 import ./typeset { Row, Surroundings }
 
-// Returns the trips, changed so that no bar shows on an obstacle. Each remedy is for what the one
+// Returns the flights, changed so that no bar shows on an obstacle. Each remedy is for what the one
 // before it leaves: a fraction holds together, a bar keeps in step, and last it fades.
-pub fn keep_bars_clear(take planned: List<Trip>, before: Row, after: Row) -> List<Trip> {
+pub fn keep_bars_clear(take planned: List<Flight>, before: Row, after: Row) -> List<Flight> {
   if not planned.any(is_bar) { return planned }
 
   surroundings = after.surroundings()
-  trips = hold_together(planned, surroundings)
-  old_letters = before.glyphs.filter(glyph => glyph.look.shape is :letter(_)).map(Trip.standing)
-  var fragile = (old_letters + trips).filter_map(each => as_fragile(each, surroundings))
-  if fragile.is_empty() { return trips }
+  flights = hold_together(planned, surroundings)
+  old_letters = before.glyphs.filter(glyph => glyph.look.shape is :letter(_)).map(Flight.standing)
+  var fragile = (old_letters + flights).filter_map(each => as_fragile(each, surroundings))
+  if fragile.is_empty() { return flights }
 
   // Obstacles are quickest to search if the glyphs that move alike are together.
-  fragile.sort_by(
-    each => (each.enclosure else (0, 0), each.trip.span.from, each.trip.flight.from.x)
-  )
-  left_to_right = fragile.sorted_by(each => each.trip.flight.from.x)
-  var obstacles = Map<Span, Obstacle>(), cleared = List<Trip>()
-  for each in trips {
+  fragile.sort_by(each => (each.enclosure else (0, 0), each.flight.span.from, each.flight.from.x))
+  left_to_right = fragile.sorted_by(each => each.flight.from.x)
+  var obstacles = Map<Span, Obstacle>(), cleared = List<Flight>()
+  for each in flights {
     if not is_bar(each) {
       cleared.push(each)
       continue
     }
 
     obstacle = obstacles.get_or_insert_by(each.span, () => Obstacle.new(fragile, each.span))
-    steered: List<Trip> = if companion_of(each, left_to_right, surroundings) is some(companion) {
+    steered: List<Flight> = if companion_of(each, left_to_right, surroundings) is some(companion) {
       keep_in_step(each, companion)
     } else {
       [each]
@@ -44,37 +41,37 @@ pub fn keep_bars_clear(take planned: List<Trip>, before: Row, after: Row) -> Lis
   cleared
 }
 
-fn is_bar(trip: Trip) -> Bool { trip.flight.look.shape is :bar }
+fn is_bar(flight: Flight) -> Bool { flight.look.shape is :bar }
 
-fn term_of(trip: Trip, surroundings: [Surroundings]) -> Size? {
-  surroundings[try trip.flight.lands_on].term
+fn term_of(flight: Flight, surroundings: [Surroundings]) -> Size? {
+  surroundings[try flight.lands_on].term
 }
 
-fn as_fragile(trip: Trip, surroundings: [Surroundings]) -> Fragile? {
-  match trip.flight.look.shape {
-    :letter(_) => Fragile { trip, enclosure: none }
+fn as_fragile(flight: Flight, surroundings: [Surroundings]) -> Fragile? {
+  match flight.look.shape {
+    :letter(_) => Fragile { flight, enclosure: none }
     :digits(_) | :plus | :minus | :open | :close => Fragile {
-      trip,
-      enclosure: try surroundings[try trip.flight.lands_on].enclosure,
+      flight,
+      enclosure: try surroundings[try flight.lands_on].enclosure,
     }
     :bar | :dot | :unwritten_plus => none
   }
 }
 
-// The parts of a term that make way are all carried along the curve of its widest bar. On curves
+// The parts of a term that make way all follow the curve of its widest bar. On curves
 // of their own, those with further to go would drop sooner, and fall through the bar.
-fn hold_together(trips: [Trip], surroundings: [Surroundings]) -> List<Trip> {
-  var carriers = Map<Size, Trip>()
-  for each in trips {
-    if each.flight.is_active or not is_bar(each) { continue }
-    edit widest = carriers.get_or_insert(term_of(each, surroundings) else continue, each)
-    if each.flight.look.width > widest.flight.look.width { widest = each }
+fn hold_together(flights: [Flight], surroundings: [Surroundings]) -> List<Flight> {
+  var leaders = Map<Size, Flight>()
+  for each in flights {
+    if each.is_active() or not is_bar(each) { continue }
+    edit widest = leaders.get_or_insert(term_of(each, surroundings) else continue, each)
+    if each.look.width > widest.look.width { widest = each }
   }
 
-  trips.map(each => {
-    if each.flight.is_active { return each }
+  flights.map(each => {
+    if each.is_active() { return each }
     term = term_of(each, surroundings) else return each
-    Trip { ..each, carried: (carriers.get(term) else return each).carried }
+    each.on_curve_of(leaders.get(term) else return each)
   })
 }
 
@@ -84,60 +81,53 @@ const widest_neighbor = 100  // of the letters and parentheses that can stand be
 // Returns a letter or part of a sum in the bar's own term, which sets off next to the bar and which
 // the bar would run into. To go along with something further off, it would have to part from its
 // own numbers, and would look like a minus sign.
-fn companion_of(bar: Trip, left_to_right: [Fragile], surroundings: [Surroundings]) -> Trip? {
-  near = bar.flight.start().grown(next_to)
-  first =
-    left_to_right.partition_point(each => each.trip.flight.from.x < near.left - widest_neighbor)
-  end = left_to_right.partition_point(
-    each => each.trip.flight.from.x < near.right + widest_neighbor
-  )
+fn companion_of(bar: Flight, left_to_right: [Fragile], surroundings: [Surroundings]) -> Flight? {
+  near = bar.start().grown(next_to)
+  first = left_to_right.partition_point(each => each.flight.from.x < near.left - widest_neighbor)
+  end = left_to_right.partition_point(each => each.flight.from.x < near.right + widest_neighbor)
   companion = try left_to_right[first..end].first_where(
-    each => each.trip.span == bar.span
-      and each.trip.flight.showing is :throughout | :until_met
-      and each.trip.flight.start().overlaps(near)
-      and term_of(each.trip, surroundings) == term_of(bar, surroundings)
+    each => each.flight.span == bar.span
+      and each.flight.showing is :throughout | :until_met
+      and each.flight.start().overlaps(near)
+      and term_of(each.flight, surroundings) == term_of(bar, surroundings)
       and Obstacle.new([each], bar.span).clash(bar) is not none
   )
 
-  companion.trip
+  companion.flight
 }
 
 // The bar keeps the place by its companion that it has in the old line, or takes its place in the
 // new one.
-fn keep_in_step(bar: Trip, companion: Trip) -> List<Trip> {
-  shift = companion.flight.shift()
-  leaving = Flight { ..bar.flight, to: bar.flight.from.plus(shift) }
-  arriving = Flight { ..bar.flight, from: bar.flight.to.minus(shift) }
-  flights: List<Flight> = match bar.flight.showing {
-    :throughout => [
-      Flight { ..leaving, showing: :first_half },
-      Flight { ..arriving, showing: :second_half },
-    ]
-    :first_half | :until_met | :until_canceled => [leaving]
-    :second_half | :once_there => [arriving]
+fn keep_in_step(bar: Flight, companion: Flight) -> List<Flight> {
+  shift = companion.shift()
+  leaving = Flight { ..bar, to: bar.from.plus(shift) }
+  arriving = Flight { ..bar, from: bar.to.minus(shift) }
+  parts: List<Flight> = if bar.showing is :throughout {
+    [Flight { ..leaving, showing: :first_half }, Flight { ..arriving, showing: :second_half }]
+  } else if bar.fades().coming is none {
+    [leaving]
+  } else {
+    [arriving]
   }
 
-  flights.map(flight => Trip {
-    ..Trip.new(flight, bar.span, bar.route),
-    carried: companion.carried,
-  })
+  parts.map(part => part.on_curve_of(companion))
 }
 
 // The bar is gone before the clash, and only shows again after it. One that was going to fade on
 // the way doesn't come back.
-fn give_way(bar: Trip, clash: Span) -> List<Trip> {
-  (coming, going) = (bar.fades.coming, bar.fades.going)
-  var parts = List<Trip>()
+fn give_way(bar: Flight, clash: Span) -> List<Flight> {
+  Fades { coming, going } = bar.fades()
+  var parts = List<Fades>()
   if coming is none {
     has_set_off = min(setting_off(bar.span).to, clash.from - 1)
     from = min(max(clash.from - blink, has_set_off), going?.from else clash.from)
-    parts.push(Trip { ..bar, fades: Fades { going: Span { from, to: clash.from } } })
+    parts.push(Fades { going: Span { from, to: clash.from } })
   }
 
   if (going?.from else 100) > bar.span.to {
     to = max(clash.to + blink, coming?.to else clash.to)
-    parts.push(Trip { ..bar, fades: Fades { coming: Span { from: clash.to, to }, going } })
+    parts.push(Fades { coming: Span { from: clash.to, to }, going })
   }
 
-  parts
+  parts.map(fades => Flight { ..bar, showing: :giving_way(fades) })
 }

@@ -1,31 +1,11 @@
 // Plans how one line turns into the next: which glyphs fly where, and what's highlighted.
 import ./equation { SymbolId }
+import ./flight { Flight, Showing }
 import ./geometry { Bounds, Point }
+import ./route { Route }
+import ./schedule { flying, making_way }
 import ./step { Move, Step }
-import ./typeset { Glyph, Look, Row }
-
-// How a glyph shows during its flight.
-pub type Showing =
-  | throughout
-  | first_half      // it turns into something else on the way
-  | second_half     // it's what something turns into
-  | until_met       // it merges with others where they meet
-  | until_canceled  // it meets its opposite, and they fade
-  | once_there      // it's what they merge into, or is new punctuation
-
-// Glyphs that the step isn't about just make way, and do that first.
-pub data Flight {
-  look: Look,
-  from: Point,
-  to: Point,
-  showing: Showing,
-  is_active: Bool,
-  lands_on: Size? = none,  // the glyph of the new line that it becomes or merges into
-}
-
-pub fn Flight.shift(self) -> Point { @to.minus(@from) }
-
-pub fn Flight.start(self) -> Bounds { @look.bounds_at(@from) }
+import ./typeset { Glyph, Row }
 
 // A highlight behind neighboring glyphs that take part in the same action.
 pub data Chip { bounds: Bounds, action: Size }
@@ -41,12 +21,13 @@ pub data Motion {
   struck: List<Bounds> = [],  // what's crossed out in the old line
   newcomer: Glyph? = none,    // a number that the step brings in, between the lines
   turns_sign: Bool = false,
+  route: Route,  // of the terms that the step is about
 }
 
 // `pitch` is the distance between the two lines.
 pub fn Motion.plan(before: Row, step: Step, after: Row, pitch: Int) -> Motion {
   var cast = Cast.new(before, step, after, pitch)
-  var motion = Motion { move: step.move, newcomer: cast.newcomer() }
+  var motion = Motion { move: step.move, newcomer: cast.newcomer(), route: cast.route() }
   motion.turns_sign = after.comparison != before.comparison
   for index in 0..after.glyphs.size { motion.flights += cast.flights_to(after, index) }
 
@@ -96,7 +77,8 @@ fn Motion.take_joints_along(edit self, before: Row, cast: Cast) {
       from: glyph.center,
       to: area.center(),
       showing: :until_met,
-      is_active: true,
+      span: flying,
+      route: @route,
       lands_on: last,
     })
   }
@@ -173,7 +155,7 @@ fn Motion.bring_together(edit self, meeting: Meeting, pitch: Int) {
         from: glyph.center,
         to,
         showing: :until_canceled,
-        is_active: true,
+        span: flying,
       })
     }
   }
@@ -258,6 +240,10 @@ fn Cast.newcomer(self) -> Glyph? {
   if @has_newcomer { @old_line.last() } else { none }
 }
 
+fn Cast.route(self) -> Route {
+  if @has_newcomer { :from_between_lines } else { :from_a_line }
+}
+
 fn Cast.sources_of(self, glyph: Glyph) -> List<SymbolId> {
   if glyph.id is some(id) { @sources[id] } else { [] }
 }
@@ -302,7 +288,8 @@ fn Cast.flights_to(self, after: Row, index: Size) -> List<Flight> {
     from: to,
     to,
     showing: :once_there,
-    is_active,
+    span: if is_active { flying } else { making_way },
+    route: if is_active { @route() } else { :from_a_line },
     lands_on: index,
   }
 

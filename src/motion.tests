@@ -17,9 +17,9 @@ fn Motion.of_shape(self, shape: Shape) -> List<Flight> {
 test "a multiplier spreads from one place to each term" {
   motion = first_motion("3(x - 2) = 1")
   [first, second] = motion.of_shape(:digits("3")) else panic("expected two copies")
-  expect first.from == second.from and first.to != second.to and first.is_active
+  expect first.from == second.from and first.to != second.to and first.is_active()
   expect motion.chips.size == 1 and motion.trails.size == 2
-  expect not motion.of_shape(:letter('x'))[0].is_active
+  expect not motion.of_shape(:letter('x'))[0].is_active()
 }
 
 test "a term crosses the equals sign, and its sign turns on the way" {
@@ -56,12 +56,13 @@ test "12 · 1/2 keeps its dot and its bar until they merge into 6" {
   expect motion.of_shape(each(Shape.dot, Shape.bar)) is [joint]
     and joint.to == total
     and joint.showing is :until_met
-    and joint.is_active
+    and joint.is_active()
 }
 
 test "a dot that stays flies to its new place, and one between struck numbers stays behind" {
-  expect first_motion("0.5 + 2 * 3 = x").of_shape(:dot)
-    is [Flight { showing: :throughout, is_active: false, .. }]
+  expect first_motion("0.5 + 2 * 3 = x").of_shape(:dot) is [dot]
+    and dot.showing is :throughout
+    and not dot.is_active()
   expect first_motion("2 * 3x/6 = 1").of_shape(:dot).is_empty()
 }
 
@@ -98,7 +99,7 @@ test "a fraction travels with its bar, a highlight and a trail, and merges into 
   expect motion.of_shape(each(Shape.digits("201"), Shape.bar, Shape.digits("4"))) is [part]
     and part.to == decimal.to
     and part.showing is :until_met
-    and part.is_active
+    and part.is_active()
 }
 
 test "the flights end as exactly the new line, and leave no number or letter behind" (

@@ -1,16 +1,16 @@
 // What a traveling fraction bar mustn't cross: any letter, and any enclosed sum that the bar isn't
 // inside. Flights take different curves, so two glyphs that are apart in both lines can still touch
-// on the way. That's why the trips are played through, a percent of the scene at a time.
+// on the way. That's why the flights are played through, a percent of the scene at a time.
+import ./flight { Flight }
 import ./geometry { Bounds, Point, origin }
 import ./timeline { Span }
-import ./trip { Trip }
 import ./typeset { Enclosure, Look }
 
 // `enclosure` is the sum that the glyph lands in, or none for a letter, which no bar may cross.
-pub data Fragile { trip: Trip, enclosure: Enclosure? }
+pub data Fragile { flight: Flight, enclosure: Enclosure? }
 
-fn is_inside(bar: Trip, enclosure: Enclosure?) -> Bool {
-  enclosure is some((first, last)) and bar.flight.lands_on is some(index) and first <= index <= last
+fn is_inside(bar: Flight, enclosure: Enclosure?) -> Bool {
+  enclosure is some((first, last)) and bar.lands_on is some(index) and first <= index <= last
 }
 
 // One glyph, or a cluster of them, so that a bar in a long line needn't look at each.
@@ -27,9 +27,9 @@ pub fn Obstacle.new(glyphs: [Fragile], during: Span) -> Obstacle {
   require not glyphs.is_empty()
 
   if glyphs is [only] {
-    ink = ink_of(only.trip.flight.look)
-    places = only.trip.track(during).map(center => ink.moved(center))
-    return Obstacle { places, shows: only.trip.shows(), enclosure: only.enclosure }
+    ink = ink_of(only.flight.look)
+    places = only.flight.track(during).map(center => ink.moved(center))
+    return Obstacle { places, shows: only.flight.in_sight(), enclosure: only.enclosure }
   }
 
   parts =
@@ -54,8 +54,8 @@ fn ink_of(look: Look) -> Bounds {
 
 // Returns the time from the bar's first touch to its last, while they both show. The obstacle has
 // to have been made for the bar's span.
-pub fn Obstacle.clash(self, bar: Trip) -> Span? {
-  (track, shows) = (bar.track(bar.span), bar.shows())
+pub fn Obstacle.clash(self, bar: Flight) -> Span? {
+  (track, shows) = (bar.track(bar.span), bar.in_sight())
   var found: Span? = none
   for moment in shows.from..min(shows.to, bar.span.to) {
     if @is_touched(bar, track, moment) {
@@ -67,12 +67,12 @@ pub fn Obstacle.clash(self, bar: Trip) -> Span? {
 }
 
 // True if that happens at any time from this moment to the next.
-fn Obstacle.is_touched(self, bar: Trip, track: [Point], moment: Int) -> Bool {
+fn Obstacle.is_touched(self, bar: Flight, track: [Point], moment: Int) -> Bool {
   if not (@shows.from <= moment < @shows.to) or is_inside(bar, @enclosure) { return false }
 
   i = moment - bar.span.from
   seen_from_bar =
     @places[i].moved(origin.minus(track[i])).union(@places[i + 1].moved(origin.minus(track[i + 1])))
-  seen_from_bar.overlaps(ink_of(bar.flight.look))
+  seen_from_bar.overlaps(ink_of(bar.look))
     and (@parts.is_empty() or @parts.any(part => part.is_touched(bar, track, moment)))
 }

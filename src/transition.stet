@@ -5,6 +5,7 @@ import ./clearance { keep_bars_clear }
 import ./comparison { Comparison }
 import ./drawing
 import ./equation { Equation }
+import ./flight { Flight }
 import ./geometry { Point }
 import ./lesson { Relation }
 import ./motion { Motion, Trail }
@@ -12,7 +13,6 @@ import ./route { Route }
 import ./schedule { fading_away, flying, making_way }
 import ./step { Move }
 import ./timeline { Scene, Span }
-import ./trip { Trip }
 import ./typeset { Row, typeset }
 
 pub data Line { row: Row, relation: Relation }
@@ -27,10 +27,10 @@ pub fn Line.picture(self) -> Html { drawing.row(@row, @relation) }
 // Draws the step with its old line at the origin, and the new one `pitch` below. At the end, all
 // but the new line is cleared away.
 pub fn transition(scene: Scene, before: Line, after: Line, motion: Motion, pitch: Int) -> Html {
-  route: Route = if motion.newcomer is none { :from_a_line } else { :from_between_lines }
-  chips: List<Html> = motion.chips.map(chip => drawing.chip(chip, motion.move))
-  trails: List<Html> = motion.trails.map(each => trail(scene, each, motion.move, route))
-  flying_chips: List<Html> = motion.trails.map(each => flying_chip(scene, each, motion.move, route))
+  (move, route) = (motion.move, motion.route)
+  chips: List<Html> = motion.chips.map(chip => drawing.chip(chip, move))
+  trails: List<Html> = motion.trails.map(each => trail(scene, each, move, route))
+  flying_chips: List<Html> = motion.trails.map(each => flying_chip(scene, each, move, route))
   strikes: List<Html> = motion.struck.map(drawing.strike)
   old_line = before.picture()
   down = Point { x: 0, y: pitch }
@@ -59,21 +59,15 @@ pub fn transition(scene: Scene, before: Line, after: Line, motion: Motion, pitch
     Html.join([scene.fade_in(schedule.highlighting, highlights), old_line])
   }
 
-  planned = motion.flights.map(flight => if flight.is_active {
-    Trip.new(flight, flying, route)
-  } else {
-    Trip.new(flight, making_way, :from_a_line)
-  })
-
-  trips = keep_bars_clear(planned, before.row, after.row)
+  steered = keep_bars_clear(motion.flights, before.row, after.row)
   Html.join([
     scene.fade_out(
       schedule.clearing,
       "{backdrop}{scene.fade_in(schedule.striking, Html.join(strikes))}",
     ),
     scene.move(making_way, down, sign),
-    flights(scene, trips, making_way),
-    flights(scene, trips, flying),
+    flights(scene, steered, making_way),
+    flights(scene, steered, flying),
   ])
 }
 
@@ -99,10 +93,10 @@ fn relation(scene: Scene, before: Relation, after: Relation) -> Html {
   }
 }
 
-// Draws the trips of this span. The glyphs that show in the same way share their fades.
-fn flights(scene: Scene, trips: [Trip], span: Span) -> Html {
+// Draws the flights of this span. The glyphs that show in the same way share their fades.
+fn flights(scene: Scene, all: [Flight], span: Span) -> Html {
   var layers = List<Html>()
-  for fades, group in trips.filter(each => each.span == span).group_by(each => each.fades) {
+  for fades, group in all.filter(each => each.span == span).group_by(each => each.fades()) {
     var layer = Html.join(group.map(each => flight(scene, each)))
     if fades.coming is some(coming) { layer = scene.fade_in(coming, layer) }
     if fades.going is some(going) { layer = scene.fade_out(going, layer) }
@@ -112,10 +106,10 @@ fn flights(scene: Scene, trips: [Trip], span: Span) -> Html {
   scene.fade_in(schedule.setting_off(span), Html.join(layers))
 }
 
-fn flight(scene: Scene, shown: Trip) -> Html {
-  glyph = drawing.glyph(shown.flight.look, shown.flight.from)
-  sliding = scene.move(shown.span, shown.slide(), glyph, :straight)
-  scene.move(shown.span, shown.carried, sliding, shown.route)
+fn flight(scene: Scene, shown: Flight) -> Html {
+  glyph = drawing.glyph(shown.look, shown.from)
+  sliding = scene.move(shown.span, shown.straight_shift, glyph, :straight)
+  scene.move(shown.span, shown.curved_shift(), sliding, shown.route)
 }
 
 fn trail(scene: Scene, shown: Trail, move: Move, route: Route) -> Html {
