@@ -76,3 +76,38 @@ pub fn Flight.in_sight(self) -> Span {
   fades = @fades()
   Span { from: fades.coming?.from else @span.from, to: fades.going?.to else 100 }
 }
+
+// Returns the flights by which these old glyphs turn into a new one. `arrival` is how the new one
+// would come if it had no source.
+pub fn flights_from(sources: [Glyph], arrival: Flight) -> List<Flight> {
+  look = arrival.look
+  visible = sources.filter(source => source.is_visible())
+  closest =
+    visible.first_where(source => source.look == look) else visible.first() else sources.first()
+  main = closest else return if look.is_visible() { [arrival] } else { [] }
+
+  var flights = List<Flight>()
+  for source in visible {
+    showing: Showing = if source.id == main.id and source.look == look {
+      :throughout
+    } else if visible.size > 1 {
+      :until_met
+    } else {
+      :first_half
+    }
+
+    flights.push(Flight { ..arrival, look: source.look, from: source.center, showing })
+  }
+
+  if look.is_visible() and main.look != look {
+    flights.push(
+      if visible.size > 1 {
+        arrival
+      } else {
+        Flight { ..arrival, from: main.center, showing: :second_half }
+      }
+    )
+  }
+
+  flights
+}

@@ -1,9 +1,10 @@
 // Plans how one line turns into the next: which glyphs fly where, and what's highlighted.
+import ./cast { Cast }
 import ./equation { SymbolId }
-import ./flight { Flight, Showing }
+import ./flight { Flight, flights_from }
 import ./geometry { Bounds, Point }
 import ./route { Route }
-import ./schedule { flying, making_way }
+import ./schedule { flying }
 import ./step { Move, Step }
 import ./typeset { Glyph, Row }
 
@@ -26,10 +27,11 @@ pub data Motion {
 
 // `pitch` is the distance between the two lines.
 pub fn Motion.plan(before: Row, step: Step, after: Row, pitch: Int) -> Motion {
-  var cast = Cast.new(before, step, after, pitch)
+  canceled = Set.of(step.actions.flat_map(action => action.canceled))
+  cast = Cast.new(before, step, after, pitch, spent: canceled.union(bars_over(canceled, before)))
   var motion = Motion { move: step.move, newcomer: cast.newcomer(), route: cast.route() }
   motion.turns_sign = after.comparison != before.comparison
-  for index in 0..after.glyphs.size { motion.flights += cast.flights_to(after, index) }
+  for index in 0..after.glyphs.size { motion.flights += flights_to(cast, after, index) }
 
   old_runs = old_runs_of(cast.old_line, cast.action_of)
   motion.chips = old_runs.map(run => run.chip)
@@ -40,7 +42,7 @@ pub fn Motion.plan(before: Row, step: Step, after: Row, pitch: Int) -> Motion {
     }
   }
 
-  for run in runs(cast.new_line, glyph => cast.role_in_new(glyph)) {
+  for run in runs(cast.new_line, glyph => role_in_new(cast, glyph)) {
     sources = run.glyphs.flat_map(glyph => cast.sources_of(glyph))
     for index in Set.of(sources.filter_map(id => run_of.get(id))) {
       motion.trails.push(Trail { from: old_runs[index].chip, to: run.chip })
@@ -52,7 +54,7 @@ pub fn Motion.plan(before: Row, step: Step, after: Row, pitch: Int) -> Motion {
     for meeting in meetings(old_runs, before.bounds) { motion.bring_together(meeting, pitch) }
   } else {
     motion.struck = cast.old_line
-      .filter(glyph => glyph.id is some(id) and cast.canceled.has(id))
+      .filter(glyph => glyph.id is some(id) and canceled.has(id))
       .map(glyph => glyph.bounds())
   }
 
@@ -123,7 +125,7 @@ fn meetings(canceled: [Run], line: Bounds) -> List<Meeting> {
 pub fn meeting_room(before: Row, step: Step) -> Bounds? {
   if step.move is not :cancel { return none }
 
-  canceled = old_runs_of(before.glyphs, actions_by_symbol(step))
+  canceled = old_runs_of(before.glyphs, step.actions_by_symbol())
   row = meetings(canceled, before.bounds)
   height = try canceled.map(run => run.chip.bounds.height()).max()
   last = try row.last()
@@ -161,66 +163,6 @@ fn Motion.bring_together(edit self, meeting: Meeting, pitch: Int) {
   }
 }
 
-// The glyphs of both lines, and what the step says about them.
-type Cast {
-  old_line: List<Glyph>,  // in the order of their ids, with any newcomer last
-  new_line: List<Glyph>,
-  sources: List<List<SymbolId>>,  // by an id in the new line
-  action_of: Map<SymbolId, Size>,
-  dot_before: Map<SymbolId, Glyph> = Map(),  // in the old line, by the factor after it
-  canceled: Set<SymbolId>,
-  spent: Set<SymbolId>,  // what doesn't go on to the new line
-  has_newcomer: Bool = false,
-}
-
-fn Cast.new(before: Row, step: Step, after: Row, pitch: Int) -> Cast {
-  canceled = Set.of(step.actions.flat_map(action => action.canceled))
-  spent = canceled.union(bars_over(canceled, before))
-  down = Point { x: 0, y: pitch }
-  var cast = Cast {
-    old_line: before.glyphs.filter(glyph => glyph.id is not none),
-    new_line: after.glyphs.map(glyph => Glyph { ..glyph, center: glyph.center.plus(down) }),
-    sources: step.after.symbols.map(symbol => symbol.sources.filter(id => not spent.has(id))),
-    action_of: actions_by_symbol(step),
-    canceled,
-    spent,
-  }
-
-  for index, glyph in before.glyphs {
-    if glyph.look.shape is :dot { cast.dot_before[before.factor_after(index)] = glyph }
-  }
-
-  // A new number is shown once, between the lines, and its copies spread out from there.
-  newcomer_id = cast.old_line.size
-  for glyph in after.glyphs {
-    id = glyph.id else continue
-    symbol = step.after.symbols[id]
-    if symbol.kind is not :number or not symbol.sources.is_empty() { continue }
-    cast.sources[id] = [newcomer_id]
-    if not cast.has_newcomer {
-      cast.old_line.push(Glyph {
-        look: glyph.look,
-        center: Point { x: 0, y: pitch / 2 },
-        id: newcomer_id,
-      })
-
-      cast.action_of[newcomer_id] = 0
-      cast.has_newcomer = true
-    }
-  }
-
-  cast
-}
-
-fn actions_by_symbol(step: Step) -> Map<SymbolId, Size> {
-  var action_of = Map<SymbolId, Size>()
-  for index, action in step.actions {
-    for id in action.symbols { action_of[id] = index }
-  }
-
-  action_of
-}
-
 // Returns the bars whose denominators are struck out. Each stays with its denominator, since it
 // would otherwise run through its numerator, which would look struck out too.
 fn bars_over(canceled: Set<SymbolId>, row: Row) -> Set<SymbolId> {
@@ -236,104 +178,19 @@ fn bars_over(canceled: Set<SymbolId>, row: Row) -> Set<SymbolId> {
   bars
 }
 
-fn Cast.newcomer(self) -> Glyph? {
-  if @has_newcomer { @old_line.last() } else { none }
-}
-
-fn Cast.route(self) -> Route {
-  if @has_newcomer { :from_between_lines } else { :from_a_line }
-}
-
-fn Cast.sources_of(self, glyph: Glyph) -> List<SymbolId> {
-  if glyph.id is some(id) { @sources[id] } else { [] }
-}
-
-// Returns the glyphs of the new line that each symbol of the old one goes to.
-fn Cast.landings(self) -> Map<SymbolId, List<Size>> {
-  var landings = Map<SymbolId, List<Size>>()
-  for index, glyph in @new_line {
-    for id in @sources_of(glyph) { landings.get_or_insert(id, []).push(index) }
-  }
-
-  landings
-}
-
-// A dot has no id, so it comes from the dot before the factor that follows it. A fraction that was
-// a decimal has a new bar, and is traced by its digits.
-fn Cast.dot_source(self, after: Row, index: Size) -> Glyph? {
-  var sources = copy @sources[after.factor_after(index)]
-  if sources.is_empty() { sources = @sources[after.joined_by(index)[1]] }
-  sources.filter_map(id => @dot_before.get(id)).first()
-}
-
-fn Cast.flights_to(self, after: Row, index: Size) -> List<Flight> {
-  glyph = @new_line[index]
-  sources: List<Glyph> = if glyph.look.shape is not :dot {
-    Set.of(@sources_of(glyph)).keys().map(id => @old_line[id])
-  } else if @dot_source(after, index) is some(dot) {
-    [dot]
-  } else {
-    []
-  }
+fn flights_to(cast: Cast, after: Row, index: Size) -> List<Flight> {
+  (glyph, sources) = (cast.new_line[index], cast.old_glyphs_of(after, index))
 
   // A bar or a dot waits for what it joins, if all of that flies.
   joined = after.joined_by(index)
-  is_active = sources.is_empty()
-    or @role_in_new(glyph) is :actor(_)
-    or (not joined.is_empty()
-      and joined.all(id => @sources[id].any(source => @action_of.has(source))))
-  to = glyph.center
-  arrival = Flight {
-    look: glyph.look,
-    from: to,
-    to,
-    showing: :once_there,
-    span: if is_active { flying } else { making_way },
-    route: if is_active { @route() } else { :from_a_line },
-    lands_on: index,
-  }
-
-  if sources.is_empty() and glyph.look.shape is :bar and @sole_source(joined) is some(whole) {
+  waits = not joined.is_empty() and joined.all(id => cast.is_actor(id))
+  arrival = cast.arrival(index, sources, waits)
+  if sources.is_empty() and glyph.look.shape is :bar and cast.sole_source(joined) is some(whole) {
     // When 0.5 turns into 1/2 on the way, the bar comes with the digits.
     return [Flight { ..arrival, from: whole.center, showing: :second_half }]
   }
 
-  visible = sources.filter(source => source.is_visible())
-  main = visible.first_where(source => source.look == glyph.look)
-    else visible.first()
-    else sources.first()
-  origin = main else return if glyph.is_visible() { [arrival] } else { [] }
-
-  var flights = List<Flight>()
-  for source in visible {
-    showing: Showing = if source.id == origin.id and source.look == glyph.look {
-      :throughout
-    } else if visible.size > 1 {
-      :until_met
-    } else {
-      :first_half
-    }
-
-    flights.push(Flight { ..arrival, look: source.look, from: source.center, showing })
-  }
-
-  if glyph.is_visible() and origin.look != glyph.look {
-    flights.push(
-      if visible.size > 1 {
-        arrival
-      } else {
-        Flight { ..arrival, from: origin.center, showing: :second_half }
-      }
-    )
-  }
-
-  flights
-}
-
-// Returns the old glyph that all of these come from, if there's just one.
-fn Cast.sole_source(self, ids: [SymbolId]) -> Glyph? {
-  [source] = Set.of(ids.flat_map(id => @sources[id])).keys() else return none
-  @old_line[source]
+  flights_from(sources, arrival)
 }
 
 // Punctuation comes from nowhere, and goes along with whatever is around it.
@@ -347,14 +204,9 @@ fn old_runs_of(old_line: [Glyph], action_of: Map<SymbolId, Size>) -> List<Run> {
   })
 }
 
-fn Cast.role_in_new(self, glyph: Glyph) -> Role {
-  sources = @sources_of(glyph)
-  if sources.is_empty() { return :punctuation }
-  if sources.filter_map(id => @action_of.get(id)).first() is some(action) {
-    :actor(action)
-  } else {
-    :bystander
-  }
+fn role_in_new(cast: Cast, glyph: Glyph) -> Role {
+  if cast.sources_of(glyph).is_empty() { return :punctuation }
+  if cast.action_behind(glyph) is some(action) { :actor(action) } else { :bystander }
 }
 
 // The visible glyphs that share one chip.

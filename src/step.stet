@@ -50,3 +50,13 @@ pub fn Step.new(take change: Change) -> Step {
 }
 
 pub fn Step.caption(self) -> Text { @actions.map(action => action.words).join("; ") }
+
+// Returns the position of the action that each symbol takes part in, if it's in one.
+pub fn Step.actions_by_symbol(self) -> Map<SymbolId, Size> {
+  var action_of = Map<SymbolId, Size>()
+  for index, action in @actions {
+    for id in action.symbols { action_of[id] = index }
+  }
+
+  action_of
+}

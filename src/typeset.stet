@@ -17,6 +17,8 @@ pub type Shape =
 
 pub data Look { shape: Shape, width: Int, height: Int }
 
+pub fn Look.is_visible(self) -> Bool { @shape is not :unwritten_plus }
+
 pub data Glyph {
   look: Look,
   center: Point,
@@ -24,7 +26,7 @@ pub data Glyph {
   depth: Int = 0,  // how many parentheses and fractions it's inside
 }
 
-pub fn Glyph.is_visible(self) -> Bool { @look.shape is not :unwritten_plus }
+pub fn Glyph.is_visible(self) -> Bool { @look.is_visible() }
 
 pub fn Glyph.is_sign(self) -> Bool { @look.shape is :unwritten_plus | :plus | :minus }
 
