@@ -3,8 +3,8 @@
 import markup
 import ./comparison { Comparison }
 import ./geometry { Bounds, Point }
+import ./highlight { Chip }
 import ./lesson { Relation }
-import ./motion { Chip }
 import ./step { Move }
 import ./typeset { Look, Row }
 

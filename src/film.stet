@@ -6,7 +6,8 @@ import ./drawing
 import ./geometry { Bounds, Point, origin }
 import ./layout { LastScene }
 import ./lesson { Caption, Chapter, Lesson }
-import ./motion { Motion, meeting_room }
+import ./meeting { meeting_room }
+import ./motion { Motion }
 import ./schedule { SceneKind }
 import ./timeline { Scene }
 import ./transition { Line, transition }

@@ -2,71 +2,63 @@
 import ./cast { Cast }
 import ./equation { SymbolId }
 import ./flight { Flight, flights_from }
-import ./geometry { Bounds, Point }
+import ./geometry { Bounds }
+import ./highlight { Chip, Trail, old_runs_of, trails_from }
+import ./meeting { CanceledTerm, bring_together }
 import ./route { Route }
 import ./schedule { flying }
 import ./step { Move, Step }
 import ./typeset { Glyph, Row }
 
-// A highlight behind neighboring glyphs that take part in the same action.
-pub data Chip { bounds: Bounds, action: Size }
-
-pub data Trail { from: Chip, to: Chip, fades: Bool = false }
-
 // The old line is at the origin, and the new one is below it.
 pub data Motion {
   move: Move,
-  flights: List<Flight> = [],
-  chips: List<Chip> = [],  // in the old line
-  trails: List<Trail> = [],
-  struck: List<Bounds> = [],  // what's crossed out in the old line
-  newcomer: Glyph? = none,    // a number that the step brings in, between the lines
-  turns_sign: Bool = false,
-  route: Route,  // of the terms that the step is about
+  flights: List<Flight>,
+  chips: List<Chip>,  // in the old line
+  trails: List<Trail>,
+  route: Route,          // of the trails, and of the terms that leave them
+  struck: List<Bounds>,  // what's crossed out in the old line
+  newcomer: Glyph?,      // a number that the step brings in, between the lines
+  turns_sign: Bool,
 }
 
 // `pitch` is the distance between the two lines.
 pub fn Motion.plan(before: Row, step: Step, after: Row, pitch: Int) -> Motion {
   canceled = Set.of(step.actions.flat_map(action => action.canceled))
   cast = Cast.new(before, step, after, pitch, spent: canceled.union(bars_over(canceled, before)))
-  var motion = Motion { move: step.move, newcomer: cast.newcomer(), route: cast.route() }
-  motion.turns_sign = after.comparison != before.comparison
-  for index in 0..after.glyphs.size { motion.flights += flights_to(cast, after, index) }
+  runs = old_runs_of(cast.old_line, cast.action_of)
 
-  old_runs = old_runs_of(cast.old_line, cast.action_of)
-  motion.chips = old_runs.map(run => run.chip)
-  var run_of = Map<SymbolId, Size>()
-  for index, run in old_runs {
-    for glyph in run.glyphs {
-      if glyph.id is some(id) { run_of[id] = index }
-    }
-  }
-
-  for run in runs(cast.new_line, glyph => role_in_new(cast, glyph)) {
-    sources = run.glyphs.flat_map(glyph => cast.sources_of(glyph))
-    for index in Set.of(sources.filter_map(id => run_of.get(id))) {
-      motion.trails.push(Trail { from: old_runs[index].chip, to: run.chip })
-    }
-  }
-
-  if step.move is :cancel {
-    motion.struck = motion.chips.map(chip => chip.bounds)
-    for meeting in meetings(old_runs, before.bounds) { motion.bring_together(meeting, pitch) }
+  // Opposites are struck out whole, and go to meet. Numbers that cancel in a product stay put.
+  (struck, opposites): (List<Bounds>, List<CanceledTerm>) = if step.move is :cancel {
+    (runs.map(run => run.chip.bounds), bring_together(runs, before.bounds, pitch))
   } else {
-    motion.struck = cast.old_line
-      .filter(glyph => glyph.id is some(id) and canceled.has(id))
-      .map(glyph => glyph.bounds())
+    numbers = cast.old_line.filter(glyph => glyph.id is some(id) and canceled.has(id))
+    (numbers.map(glyph => glyph.bounds()), [])
   }
 
-  motion.take_joints_along(before, cast)
-  motion
+  var flights = List<Flight>()
+  for index in 0..after.glyphs.size { flights += flights_to(cast, after, index) }
+  for term in opposites { flights += term.flights() }
+  flights += taken_along(cast, before, flights)
+
+  Motion {
+    move: step.move,
+    flights,
+    chips: runs.map(run => run.chip),
+    trails: trails_from(runs, cast) + opposites.map(term => term.trail()),
+    route: cast.route(),
+    struck,
+    newcomer: cast.newcomer(),
+    turns_sign: after.comparison != before.comparison,
+  }
 }
 
 // A bar or a dot that the new line does without still goes along with what it joins, until that
 // merges. It heads for the middle of where they land, unless clearance.stet has to steer it.
-fn Motion.take_joints_along(edit self, before: Row, cast: Cast) {
+fn taken_along(cast: Cast, before: Row, planned: [Flight]) -> List<Flight> {
   landings = cast.landings()
-  has_flight = Set.of(@flights.map(flight => (flight.from, flight.look)))
+  has_flight = Set.of(planned.map(flight => (flight.from, flight.look)))
+  var flights = List<Flight>()
   for index, glyph in before.glyphs {
     if has_flight.has((glyph.center, glyph.look)) { continue }
     if glyph.id is some(id) and cast.spent.has(id) { continue }
@@ -74,93 +66,18 @@ fn Motion.take_joints_along(edit self, before: Row, cast: Cast) {
     last = places.last() else continue  // for a bar, where its denominator goes
     var area = cast.new_line[last].bounds()
     for place in places { area = area.union(cast.new_line[place].bounds()) }
-    @flights.push(Flight {
+    flights.push(Flight {
       look: glyph.look,
       from: glyph.center,
       to: area.center(),
       showing: :until_met,
       span: flying,
-      route: @route,
+      route: cast.route(),
       lands_on: last,
     })
   }
-}
 
-// A pair of opposites or a zero, and the left end of the place where it comes to rest.
-type Meeting { runs: List<Run>, left: Int }
-
-const meeting_space = 20  // between two opposites
-const meeting_gap = 48    // between one meeting and the next
-
-fn Meeting.width(self) -> Int { @runs.sum(run => run.chip.bounds.width() + meeting_space) }
-
-// Returns the meetings from left to right. Each is under the middle of its terms if that's free.
-// They stay under the line, unless they're wider than it, and then they stick out to its left.
-fn meetings(canceled: [Run], line: Bounds) -> List<Meeting> {
-  var row = List<Meeting>()
-  for _, group in canceled.group_by(run => run.chip.action) {
-    middle = group.sum(run => run.chip.bounds.center().x) / group.size
-    var meeting = Meeting { runs: group, left: middle }
-    meeting.left -= meeting.width() / 2
-    row.push(meeting)
-  }
-
-  row.sort_by(meeting => meeting.left + meeting.width() / 2)
-  var edge = line.left
-  for edit meeting in row {
-    meeting.left = max(meeting.left, edge)
-    edge = meeting.left + meeting.width() + meeting_gap
-  }
-
-  edge = line.right
-  for edit meeting in reverse row {
-    meeting.left = min(meeting.left, edge - meeting.width())
-    edge = meeting.left - meeting_gap
-  }
-
-  row
-}
-
-// Returns the room that this step's opposites need between the lines, centered on y = 0.
-pub fn meeting_room(before: Row, step: Step) -> Bounds? {
-  if step.move is not :cancel { return none }
-
-  canceled = old_runs_of(before.glyphs, step.actions_by_symbol())
-  row = meetings(canceled, before.bounds)
-  height = try canceled.map(run => run.chip.bounds.height()).max()
-  last = try row.last()
-  Bounds {
-    left: row[0].left,
-    top: -height / 2,
-    right: last.left + last.width(),
-    bottom: height / 2,
-  }
-}
-
-// Opposites slide side by side, halfway between the lines, and fade there.
-fn Motion.bring_together(edit self, meeting: Meeting, pitch: Int) {
-  var left = meeting.left
-  for run in meeting.runs {
-    bounds = run.chip.bounds
-    shift = Point { x: left + meeting_space / 2 - bounds.left, y: pitch / 2 - bounds.center().y }
-    left += bounds.width() + meeting_space
-    @trails.push(Trail {
-      from: run.chip,
-      to: Chip { ..run.chip, bounds: bounds.moved(shift) },
-      fades: true,
-    })
-
-    for glyph in run.glyphs {
-      to = glyph.center.plus(shift)
-      @flights.push(Flight {
-        look: glyph.look,
-        from: glyph.center,
-        to,
-        showing: :until_canceled,
-        span: flying,
-      })
-    }
-  }
+  flights
 }
 
 // Returns the bars whose denominators are struck out. Each stays with its denominator, since it
@@ -191,53 +108,4 @@ fn flights_to(cast: Cast, after: Row, index: Size) -> List<Flight> {
   }
 
   flights_from(sources, arrival)
-}
-
-// Punctuation comes from nowhere, and goes along with whatever is around it.
-type Role = actor(Size) | bystander | punctuation
-
-fn old_runs_of(old_line: [Glyph], action_of: Map<SymbolId, Size>) -> List<Run> {
-  runs(old_line, glyph => if glyph.id is some(id) and action_of.get(id) is some(action) {
-    :actor(action)
-  } else {
-    :bystander
-  })
-}
-
-fn role_in_new(cast: Cast, glyph: Glyph) -> Role {
-  if cast.sources_of(glyph).is_empty() { return :punctuation }
-  if cast.action_behind(glyph) is some(action) { :actor(action) } else { :bystander }
-}
-
-// The visible glyphs that share one chip.
-type Run { chip: Chip, glyphs: List<Glyph> }
-
-// Each term gets its own run, so that two like terms are seen to be two until they merge.
-fn runs(glyphs: [Glyph], role_of: fn(Glyph) -> Role) -> List<Run> {
-  var found = List<Run>(), members = List<Glyph>(), action: Size = 0
-  for glyph in glyphs {
-    role = role_of(glyph)
-    continues = members.first() is some(first)
-      and not starts_next_term(glyph, first.depth)
-      and (role is :punctuation or role == :actor(action))
-    if not continues { found.extend(run_from(replace(edit members, []), action)) }
-    if role is :actor(index) {
-      action = index
-      members.push(glyph)
-    }
-  }
-
-  found + run_from(members, action)
-}
-
-fn starts_next_term(glyph: Glyph, depth: Int) -> Bool {
-  glyph.is_sign() and (glyph.depth == 0 or (glyph.is_visible() and glyph.depth <= depth))
-}
-
-// Returns no run if there's nothing to see.
-fn run_from(members: [Glyph], action: Size) -> List<Run> {
-  glyphs = members.filter(glyph => glyph.is_visible())
-  var bounds = (glyphs.first() else return []).bounds()
-  for glyph in glyphs { bounds = bounds.union(glyph.bounds()) }
-  [Run { chip: Chip { bounds, action }, glyphs }]
 }

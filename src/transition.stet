@@ -7,8 +7,9 @@ import ./drawing
 import ./equation { Equation }
 import ./flight { Flight }
 import ./geometry { Point }
+import ./highlight { Trail }
 import ./lesson { Relation }
-import ./motion { Motion, Trail }
+import ./motion { Motion }
 import ./route { Route }
 import ./schedule { fading_away, flying, making_way }
 import ./step { Move }
