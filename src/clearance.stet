@@ -1,6 +1,6 @@
 // Keeps traveling fraction bars off letters and parenthesized sums, which would look crossed out.
 import ./flight { Fades, Flight }
-import ./obstacle { Fragile, Obstacle }
+import ./obstacle { Cluster, Obstacle }
 import ./schedule { blink, setting_off }
 import ./timeline { Span }
 import ./typeset { Row, Surroundings }
@@ -13,20 +13,20 @@ pub fn keep_bars_clear(take planned: List<Flight>, before: Row, after: Row) -> L
   surroundings = after.surroundings()
   flights = hold_together(planned, surroundings)
   old_letters = before.glyphs.filter(glyph => glyph.look.shape is :letter(_)).map(Flight.standing)
-  var fragile = (old_letters + flights).filter_map(each => as_fragile(each, surroundings))
-  if fragile.is_empty() { return flights }
+  var obstacles = (old_letters + flights).filter_map(each => Obstacle.of(each, surroundings))
+  if obstacles.is_empty() { return flights }
 
-  // Obstacles are quickest to search if the glyphs that move alike are together.
-  fragile.sort_by(each => (each.enclosure else (0, 0), each.flight.span.from, each.flight.from.x))
-  left_to_right = fragile.sorted_by(each => each.flight.from.x)
-  var obstacles = Map<Span, Obstacle>(), cleared = List<Flight>()
+  // A cluster is quickest to search if the glyphs that move alike are together.
+  obstacles.sort_by(each => (each.enclosure else (0, 0), each.flight.span.from, each.flight.from.x))
+  left_to_right = obstacles.sorted_by(each => each.flight.from.x)
+  var clusters = Map<Span, Cluster>(), cleared = List<Flight>()
   for each in flights {
     if not is_bar(each) {
       cleared.push(each)
       continue
     }
 
-    obstacle = obstacles.get_or_insert_by(each.span, () => Obstacle.new(fragile, each.span))
+    cluster = clusters.get_or_insert_by(each.span, () => Cluster.new(obstacles, each.span))
     steered: List<Flight> = if companion_of(each, left_to_right, surroundings) is some(companion) {
       keep_in_step(each, companion)
     } else {
@@ -34,7 +34,7 @@ pub fn keep_bars_clear(take planned: List<Flight>, before: Row, after: Row) -> L
     }
 
     for bar in steered {
-      cleared.extend(if obstacle.clash(bar) is some(clash) { give_way(bar, clash) } else { [bar] })
+      cleared.extend(if cluster.clash(bar) is some(clash) { give_way(bar, clash) } else { [bar] })
     }
   }
 
@@ -45,17 +45,6 @@ fn is_bar(flight: Flight) -> Bool { flight.look.shape is :bar }
 
 fn term_of(flight: Flight, surroundings: [Surroundings]) -> Size? {
   surroundings[try flight.lands_on].term
-}
-
-fn as_fragile(flight: Flight, surroundings: [Surroundings]) -> Fragile? {
-  match flight.look.shape {
-    :letter(_) => Fragile { flight, enclosure: none }
-    :digits(_) | :plus | :minus | :open | :close => Fragile {
-      flight,
-      enclosure: try surroundings[try flight.lands_on].enclosure,
-    }
-    :bar | :dot | :unwritten_plus => none
-  }
 }
 
 // The parts of a term that make way all follow the curve of its widest bar. On curves
@@ -81,7 +70,7 @@ const widest_neighbor = 100  // of the letters and parentheses that can stand be
 // Returns a letter or part of a sum in the bar's own term, which sets off next to the bar and which
 // the bar would run into. To go along with something further off, it would have to part from its
 // own numbers, and would look like a minus sign.
-fn companion_of(bar: Flight, left_to_right: [Fragile], surroundings: [Surroundings]) -> Flight? {
+fn companion_of(bar: Flight, left_to_right: [Obstacle], surroundings: [Surroundings]) -> Flight? {
   near = bar.start().grown(next_to)
   first = left_to_right.partition_point(each => each.flight.from.x < near.left - widest_neighbor)
   end = left_to_right.partition_point(each => each.flight.from.x < near.right + widest_neighbor)
@@ -90,7 +79,7 @@ fn companion_of(bar: Flight, left_to_right: [Fragile], surroundings: [Surroundin
       and each.flight.showing is :throughout | :until_met
       and each.flight.start().overlaps(near)
       and term_of(each.flight, surroundings) == term_of(bar, surroundings)
-      and Obstacle.new([each], bar.span).clash(bar) is not none
+      and Cluster.new([each], bar.span).clash(bar) is not none
   )
 
   companion.flight

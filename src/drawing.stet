@@ -62,7 +62,21 @@ pub fn style() -> Html {
   markup.any_html(sheet)
 }
 
-const baseline = 31
+// A glyph is drawn about its center, and its ink stops short of its bounds.
+const baseline = 31  // below the center
+const bar_inset = 6  // at each end of a fraction bar
+const side_room = 3  // a sign is set 56 wide and drawn 50 wide, and a letter has about as much room
+
+// Text is set 92 high, which is 46 above its center, and a digit in Times only reaches 37. The
+// same room is allowed below, so a fraction's top and bottom are clear of its bar at rest.
+const head_room = 8
+
+// Returns about how far the ink of `glyph` reaches, if it's drawn at the origin.
+pub fn ink_of(look: Look) -> Bounds {
+  (side, end) = if look.shape is :bar { (bar_inset, 0) } else { (side_room, head_room) }
+  (across, down) = (look.width / 2 - side, look.height / 2 - end)
+  Bounds { left: -across, top: -down, right: across, bottom: down }
+}
 
 pub fn glyph(look: Look, at: Point) -> Html {
   (x, y) = (at.x, at.y)
@@ -70,7 +84,7 @@ pub fn glyph(look: Look, at: Point) -> Html {
     :unwritten_plus => ""
     :plus => stroke("M{x - 25} {y}h50M{x} {y - 25}v50")
     :minus => stroke("M{x - 25} {y}h50")
-    :bar => stroke("M{x - look.width / 2 + 6} {y}h{look.width - 12}")
+    :bar => stroke("M{x - look.width / 2 + bar_inset} {y}h{look.width - 2 * bar_inset}")
     :dot => "<circle cx='{x}' cy='{y}' r='6' fill='currentColor'/>"
     :digits(digits) => "<text x='{x}' y='{y + baseline}'>{digits}</text>"
     :letter(name) => "<text x='{x}' y='{y + baseline}' class='letter'>{name}</text>"
