@@ -19,7 +19,13 @@ pub type Cast {
 }
 
 // `pitch` is the distance between the two lines.
-pub fn Cast.new(before: Row, step: Step, after: Row, pitch: Int, spent: Set<SymbolId>) -> Cast {
+pub fn Cast.new(
+  before: Row,
+  step: Step,
+  after: Row,
+  pitch: Int,
+  take spent: Set<SymbolId>,
+) -> Cast {
   down = Point { x: 0, y: pitch }
   var cast = Cast {
     old_line: before.glyphs.filter(glyph => glyph.id is not none),

@@ -1,12 +1,11 @@
 // Plans how one line turns into the next: which glyphs fly where, and what's highlighted.
 import ./cast { Cast }
-import ./equation { SymbolId }
 import ./flight { Flight, flights_from }
 import ./geometry { Bounds }
 import ./highlight { Chip, Trail, old_runs_of, trails_from }
+import ./joints
 import ./meeting { CanceledTerm, bring_together }
 import ./route { Route }
-import ./schedule { flying }
 import ./step { Move, Step }
 import ./typeset { Glyph, Row }
 
@@ -24,8 +23,16 @@ pub data Motion {
 
 // `pitch` is the distance between the two lines.
 pub fn Motion.plan(before: Row, step: Step, after: Row, pitch: Int) -> Motion {
+  var motion = Motion.unsteered(before, step, after, pitch)
+  motion.flights = joints.keep_bars_clear(take motion.flights, before, after)
+  motion
+}
+
+// Sends each glyph to where it's going, whatever is in its way.
+fn Motion.unsteered(before: Row, step: Step, after: Row, pitch: Int) -> Motion {
   canceled = Set.of(step.actions.flat_map(action => action.canceled))
-  cast = Cast.new(before, step, after, pitch, spent: canceled.union(bars_over(canceled, before)))
+  spent = canceled.union(joints.bars_left_behind(before, canceled))
+  cast = Cast.new(before, step, after, pitch, spent)
   runs = old_runs_of(cast.old_line, cast.action_of)
 
   // Opposites are struck out whole, and go to meet. Numbers that cancel in a product stay put.
@@ -37,9 +44,17 @@ pub fn Motion.plan(before: Row, step: Step, after: Row, pitch: Int) -> Motion {
   }
 
   var flights = List<Flight>()
-  for index in 0..after.glyphs.size { flights += flights_to(cast, after, index) }
+  for index, glyph in after.glyphs {
+    sources = cast.old_glyphs_of(after, index)
+    flights += if glyph.is_joint() {
+      joints.flights_to(cast, after, index, sources)
+    } else {
+      flights_from(sources, cast.arrival(index, sources))
+    }
+  }
+
   for term in opposites { flights += term.flights() }
-  flights += taken_along(cast, before, flights)
+  flights += joints.taken_along(cast, before, flights)
 
   Motion {
     move: step.move,
@@ -51,61 +66,4 @@ pub fn Motion.plan(before: Row, step: Step, after: Row, pitch: Int) -> Motion {
     newcomer: cast.newcomer(),
     turns_sign: after.comparison != before.comparison,
   }
-}
-
-// A bar or a dot that the new line does without still goes along with what it joins, until that
-// merges. It heads for the middle of where they land, unless clearance.stet has to steer it.
-fn taken_along(cast: Cast, before: Row, planned: [Flight]) -> List<Flight> {
-  landings = cast.landings()
-  has_flight = Set.of(planned.map(flight => (flight.from, flight.look)))
-  var flights = List<Flight>()
-  for index, glyph in before.glyphs {
-    if has_flight.has((glyph.center, glyph.look)) { continue }
-    if glyph.id is some(id) and cast.spent.has(id) { continue }
-    places = before.joined_by(index).filter_map(id => landings.get(id)).flat_map(each => each)
-    last = places.last() else continue  // for a bar, where its denominator goes
-    var area = cast.new_line[last].bounds()
-    for place in places { area = area.union(cast.new_line[place].bounds()) }
-    flights.push(Flight {
-      look: glyph.look,
-      from: glyph.center,
-      to: area.center(),
-      showing: :until_met,
-      span: flying,
-      route: cast.route(),
-      lands_on: last,
-    })
-  }
-
-  flights
-}
-
-// Returns the bars whose denominators are struck out. Each stays with its denominator, since it
-// would otherwise run through its numerator, which would look struck out too.
-fn bars_over(canceled: Set<SymbolId>, row: Row) -> Set<SymbolId> {
-  var bars = Set<SymbolId>()
-  for index, glyph in row.glyphs {
-    if glyph.look.shape is :bar
-        and glyph.id is some(id)
-        and row.denominator_of(index).all(number => canceled.has(number)) {
-      bars.add(id)
-    }
-  }
-
-  bars
-}
-
-fn flights_to(cast: Cast, after: Row, index: Size) -> List<Flight> {
-  (glyph, sources) = (cast.new_line[index], cast.old_glyphs_of(after, index))
-
-  // A bar or a dot waits for what it joins, if all of that flies.
-  joined = after.joined_by(index)
-  waits = not joined.is_empty() and joined.all(id => cast.is_actor(id))
-  arrival = cast.arrival(index, sources, waits)
-  if sources.is_empty() and glyph.look.shape is :bar and cast.sole_source(joined) is some(whole) {
-    // When 0.5 turns into 1/2 on the way, the bar comes with the digits.
-    return [Flight { ..arrival, from: whole.center, showing: :second_half }]
-  }
-
-  flights_from(sources, arrival)
 }

@@ -1,3 +1,4 @@
+// These tests say where each glyph is sent. joints.tests watches how the bars are then steered.
 import ./fixtures { lesson_for }
 import ./samples { Expression }
 import ./typeset { Shape, typeset }
@@ -7,7 +8,7 @@ const pitch = 400
 fn first_motion(typed: Str, as_decimal: Bool = false) -> Motion {
   lesson = lesson_for(typed, as_decimal)
   step = lesson.chapters[0].steps[0]
-  Motion.plan(typeset(lesson.original.equation), step, typeset(step.after.equation), pitch)
+  Motion.unsteered(typeset(lesson.original.equation), step, typeset(step.after.equation), pitch)
 }
 
 fn Motion.of_shape(self, shape: Shape) -> List<Flight> {
@@ -111,7 +112,7 @@ test "the flights end as exactly the new line, and leave no number or letter beh
     var before = typeset(lesson.original.equation)
     for step in chapter.steps {
       after = typeset(step.after.equation)
-      motion = Motion.plan(before, step, after, pitch)
+      motion = Motion.unsteered(before, step, after, pitch)
       landed =
         motion.flights.filter(flight => flight.showing is :throughout | :second_half | :once_there)
       wanted = after.glyphs.filter(glyph => glyph.is_visible())

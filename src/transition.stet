@@ -1,7 +1,6 @@
 // Animates one step. Its terms are highlighted in the old line, the rest of the line drops into
 // place below, and then the highlighted terms fly down to join it, leaving trails.
 import markup
-import ./clearance { keep_bars_clear }
 import ./comparison { Comparison }
 import ./drawing
 import ./equation { Equation }
@@ -60,15 +59,14 @@ pub fn transition(scene: Scene, before: Line, after: Line, motion: Motion, pitch
     Html.join([scene.fade_in(schedule.highlighting, highlights), old_line])
   }
 
-  steered = keep_bars_clear(motion.flights, before.row, after.row)
   Html.join([
     scene.fade_out(
       schedule.clearing,
       "{backdrop}{scene.fade_in(schedule.striking, Html.join(strikes))}",
     ),
     scene.move(making_way, down, sign),
-    flights(scene, steered, making_way),
-    flights(scene, steered, flying),
+    flights(scene, motion.flights, making_way),
+    flights(scene, motion.flights, flying),
   ])
 }
 

@@ -30,6 +30,9 @@ pub fn Glyph.is_visible(self) -> Bool { @look.is_visible() }
 
 pub fn Glyph.is_sign(self) -> Bool { @look.shape is :unwritten_plus | :plus | :minus }
 
+// True of a fraction bar or a times dot, which joins numbers and letters together.
+pub fn Glyph.is_joint(self) -> Bool { @look.shape is :bar | :dot }
+
 fn Glyph.is_quantity(self) -> Bool { @look.shape is :digits(_) | :letter(_) }
 
 pub fn Glyph.bounds(self) -> Bounds { @look.bounds_at(@center) }

@@ -1,9 +1,73 @@
-// Keeps traveling fraction bars off letters and parenthesized sums, which would look crossed out.
-import ./flight { Fades, Flight }
+// All that a fraction bar does in a step, in the order that it's decided:
+// 1. It stays in the old line if its denominator is struck out (`bars_left_behind`).
+// 2. If the new line has it, it flies there along with what it joins (`flights_to`).
+// 3. If not, it still goes along with what it joins, until that merges (`taken_along`).
+// 4. Whenever it travels, it's kept off letters and parenthesized sums (`keep_bars_clear`).
+// A times dot is the other kind of joint, and does 2 and 3. In a pair of opposites, a joint is just
+// one more glyph of a term that goes to its meeting, and then only 4 applies.
+import ./cast { Cast }
+import ./equation { SymbolId }
+import ./flight { Fades, Flight, flights_from }
 import ./obstacle { Cluster, Obstacle }
-import ./schedule { blink, setting_off }
+import ./schedule { blink, flying, setting_off }
 import ./timeline { Span }
-import ./typeset { Row, Surroundings }
+import ./typeset { Glyph, Row, Surroundings }
+
+// Returns the bars whose denominators are struck out. Each stays with its denominator, since it
+// would otherwise run through its numerator, which would look struck out too.
+pub fn bars_left_behind(row: Row, canceled: Set<SymbolId>) -> Set<SymbolId> {
+  var bars = Set<SymbolId>()
+  for index, glyph in row.glyphs {
+    if glyph.look.shape is :bar
+        and glyph.id is some(id)
+        and row.denominator_of(index).all(number => canceled.has(number)) {
+      bars.add(id)
+    }
+  }
+
+  bars
+}
+
+// Returns the flights that make the new line's joint at `index`, out of these old glyphs.
+pub fn flights_to(cast: Cast, after: Row, index: Size, sources: [Glyph]) -> List<Flight> {
+  // It waits for what it joins, if all of that flies.
+  joined = after.joined_by(index)
+  arrival = cast.arrival(index, sources, waits: joined.all(id => cast.is_actor(id)))
+
+  // When 0.5 turns into 1/2 on the way, the bar comes with the digits.
+  if sources.is_empty() and is_bar(arrival) and cast.sole_source(joined) is some(whole) {
+    return [Flight { ..arrival, from: whole.center, showing: :second_half }]
+  }
+
+  flights_from(sources, arrival)
+}
+
+// Returns a flight for each joint of the old line that has none `planned`. It heads for the middle
+// of where the things that it joins land.
+pub fn taken_along(cast: Cast, before: Row, planned: [Flight]) -> List<Flight> {
+  landings = cast.landings()
+  has_flight = Set.of(planned.map(flight => (flight.from, flight.look)))
+  var flights = List<Flight>()
+  for index, glyph in before.glyphs {
+    if has_flight.has((glyph.center, glyph.look)) { continue }
+    if glyph.id is some(id) and cast.spent.has(id) { continue }
+    places = before.joined_by(index).filter_map(id => landings.get(id)).flat_map(each => each)
+    last = places.last() else continue  // for a bar, where its denominator goes
+    var area = cast.new_line[last].bounds()
+    for place in places { area = area.union(cast.new_line[place].bounds()) }
+    flights.push(Flight {
+      look: glyph.look,
+      from: glyph.center,
+      to: area.center(),
+      showing: :until_met,
+      span: flying,
+      route: cast.route(),
+      lands_on: last,
+    })
+  }
+
+  flights
+}
 
 // Returns the flights, changed so that no bar shows on an obstacle. Each remedy is for what the one
 // before it leaves: a fraction holds together, a bar keeps in step, and last it fades.
@@ -47,8 +111,8 @@ fn term_of(flight: Flight, surroundings: [Surroundings]) -> Size? {
   surroundings[try flight.lands_on].term
 }
 
-// The parts of a term that make way all follow the curve of its widest bar. On curves
-// of their own, those with further to go would drop sooner, and fall through the bar.
+// The parts of a term that make way all follow the curve of its widest bar. On curves of their own,
+// those with further to go would drop sooner, and fall through the bar.
 fn hold_together(flights: [Flight], surroundings: [Surroundings]) -> List<Flight> {
   var leaders = Map<Size, Flight>()
   for each in flights {
