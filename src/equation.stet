@@ -44,6 +44,11 @@ pub fn Term.map_factors(self, change: fn(Factor) -> Factor) -> Term {
   Term { sign: @sign, negative: @negative, factors: @factors.map(change) }
 }
 
+// Returns this term with each sum that's directly inside one of its factors changed.
+pub fn Term.map_sums(self, change: fn([Term]) -> List<Term>) -> Term {
+  @map_factors(factor => factor.map_sums(change))
+}
+
 // Returns this factor with each sum that's directly inside it changed.
 pub fn Factor.map_sums(self, change: fn([Term]) -> List<Term>) -> Factor {
   match self {

@@ -43,7 +43,7 @@ pub fn cancel(terms: [Term], edit actions: List<Action>) -> List<Term> {
 }
 
 fn cancel_inside(term: Term, edit actions: List<Action>) -> Term {
-  term.map_factors(factor => factor.map_sums(sum => cancel(sum, edit actions)))
+  term.map_sums(sum => cancel(sum, edit actions))
 }
 
 fn canceling(words: Str, terms: [Term]) -> Action {

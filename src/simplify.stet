@@ -1,92 +1,98 @@
-// The rules that rewrite part of one side, and keep that side's value.
+// The rules that rewrite part of one side, and keep that side's value. Each acts everywhere that it
+// fits, or returns none if it fits nowhere.
 import ./equation { Equation, Factor, Group, Mark, Term, sum_text }
 import ./like_terms
 import ./product { Product, number_term }
 import ./step { Action, Change, Move }
 import ./symbols { ids_in }
 
-pub table Rule     | move: Move {
-  rewrite_decimals | :rewrite_decimals
-  work_out         | :work_out
-  cancel           | :cancel
-  combine_inside   | :combine  // only inside parentheses and fractions
-  combine          | :combine
-  distribute       | :distribute
-}
-
-// Applies the rule everywhere that it fits, or returns none if it fits nowhere.
-pub fn Rule.apply(self, equation: Equation) -> Change? {
-  var actions = List<Action>()
-  left = @rewrite_side(equation.left, edit actions)
-  right = @rewrite_side(equation.right, edit actions)
-  if actions.is_empty() { return none }
-  Change {
-    move: @move,
-    actions,
-    equation: Equation { left, comparison: equation.comparison, right },
-  }
-}
-
-// A decimal or a term that cancels has no sum of several terms inside it, so those two rules can
+// A decimal or a term that cancels has no sum of several terms inside it, so these two rules can
 // act at every depth at once.
-fn Rule.rewrite_side(self, side: [Term], edit actions: List<Action>) -> List<Term> {
-  match self {
-    :rewrite_decimals => rewrite_decimals(side, edit actions)
-    :cancel => like_terms.cancel(side, edit actions)
-    :work_out | :combine_inside | :combine | :distribute =>
-      @rewrite_sum(side, edit actions, is_side: true)
-  }
+
+pub fn rewrite_decimals(equation: Equation) -> Change? {
+  on_each_side(equation, :rewrite_decimals, sum_without_decimals)
 }
 
-// Works from the inside out. Whatever changed inside is left for a later step, so that no symbol
-// has two things happen to it at once.
-fn Rule.rewrite_sum(
-  self,
+pub fn cancel(equation: Equation) -> Change? { on_each_side(equation, :cancel, like_terms.cancel) }
+
+// The others work from the inside out. Whatever changed inside is left for a later step, so that no
+// symbol has two things happen to it at once.
+
+pub fn work_out(equation: Equation) -> Change? {
+  on_each_side(equation, :work_out, (side, edit actions) => {
+    rewrite_terms(side, edit actions, work_out_term)
+  })
+}
+
+pub fn distribute(equation: Equation) -> Change? {
+  on_each_side(equation, :distribute, (side, edit actions) => {
+    rewrite_terms(side, edit actions, distribute_term)
+  })
+}
+
+pub fn combine(equation: Equation) -> Change? { on_each_side(equation, :combine, combine_sum) }
+
+// Combines like terms only inside parentheses and fractions.
+pub fn combine_inside(equation: Equation) -> Change? {
+  on_each_side(equation, :combine, combine_inner_sums)
+}
+
+fn on_each_side(
+  equation: Equation,
+  move: Move,
+  rewrite: fn([Term], edit List<Action>) -> List<Term>,
+) -> Change? {
+  var actions = List<Action>()
+  left = rewrite(equation.left, edit actions)
+  right = rewrite(equation.right, edit actions)
+  if actions.is_empty() { return none }
+  Change { move, actions, equation: Equation { left, comparison: equation.comparison, right } }
+}
+
+// Rewrites each term in which nothing deeper was rewritten. `rewrite` returns none to leave it.
+fn rewrite_terms(
   terms: [Term],
   edit actions: List<Action>,
-  is_side: Bool = false,
+  rewrite: fn(Term, edit List<Action>) -> List<Term>?,
 ) -> List<Term> {
-  before_sum = actions.size
   var rewritten = List<Term>()
   for term in terms {
-    before_term = actions.size
-    inside = term.map_factors(factor => factor.map_sums(sum => @rewrite_sum(sum, edit actions)))
-    if actions.size == before_term and @rewrite_term(term, edit actions) is some(replacement) {
+    count = actions.size
+    inside = term.map_sums(sum => rewrite_terms(sum, edit actions, rewrite))
+    if actions.size == count and rewrite(term, edit actions) is some(replacement) {
       rewritten.extend(replacement)
     } else {
       rewritten.push(inside)
     }
   }
 
-  if actions.size > before_sum { return rewritten }
-  match self {
-    :combine_inside if is_side => rewritten
-    :combine_inside | :combine => like_terms.combine(terms, edit actions)
-    :rewrite_decimals | :cancel | :work_out | :distribute => rewritten
-  }
+  rewritten
 }
 
-fn Rule.rewrite_term(self, term: Term, edit actions: List<Action>) -> List<Term>? {
-  match self {
-    :work_out => work_out(term, edit actions)
-    :distribute => distribute(term, edit actions)
-    :rewrite_decimals | :cancel | :combine_inside | :combine => none
-  }
+fn combine_sum(terms: [Term], edit actions: List<Action>) -> List<Term> {
+  count = actions.size
+  inside = combine_inner_sums(terms, edit actions)
+  if actions.size == count { like_terms.combine(terms, edit actions) } else { inside }
 }
 
-fn rewrite_decimals(terms: [Term], edit actions: List<Action>) -> List<Term> {
+fn combine_inner_sums(terms: [Term], edit actions: List<Action>) -> List<Term> {
+  terms.map(term => term.map_sums(sum => combine_sum(sum, edit actions)))
+}
+
+fn sum_without_decimals(terms: [Term], edit actions: List<Action>) -> List<Term> {
   terms.map(term => term.map_factors(factor => without_decimals(factor, edit actions)))
 }
 
 fn without_decimals(factor: Factor, edit actions: List<Action>) -> Factor {
-  :number(number) = factor else return factor.map_sums(sum => rewrite_decimals(sum, edit actions))
+  :number(number) =
+    factor else return factor.map_sums(sum => sum_without_decimals(sum, edit actions))
   if number.places == 0 { return factor }
 
   actions.push(Action { words: "{number.text()} is {number.value}", symbols: number.mark.ids })
   number_term(number.value, Mark {}, number.mark.ids).factors[0]
 }
 
-fn work_out(term: Term, edit actions: List<Action>) -> List<Term>? {
+fn work_out_term(term: Term, edit actions: List<Action>) -> List<Term>? {
   var product = try Product.of(term)
   if product.is_shortest(term) { return none }
 
@@ -104,7 +110,7 @@ fn work_out(term: Term, edit actions: List<Action>) -> List<Term>? {
 }
 
 // A fractional multiplier is left alone, since clearing the fractions makes it whole.
-fn distribute(term: Term, edit actions: List<Action>) -> List<Term>? {
+fn distribute_term(term: Term, edit actions: List<Action>) -> List<Term>? {
   match term.factors {
     [:number(multiplier), :group(group)] => {
       signed = Term { ..term, factors: [:number(multiplier)] }

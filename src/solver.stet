@@ -3,7 +3,7 @@ import ./balance
 import ./decimal { write_as_decimal }
 import ./equation { Equation, Term, is_plain_number }
 import ./fraction { Fraction }
-import ./simplify { Rule }
+import ./simplify
 import ./solutions { Solutions, truth }
 import ./step { Change }
 import ./symbols { mean_the_same }
@@ -52,13 +52,13 @@ pub fn is_finished(line: Equation, solutions: Solutions) -> Bool {
 
 // Each rule relies on those before it having nothing left to do.
 fn next_change(equation: Equation) -> Change? {
-  Rule.rewrite_decimals.apply(equation)
-    else Rule.work_out.apply(equation)
-    else Rule.cancel.apply(equation)
-    else Rule.combine_inside.apply(equation)
+  simplify.rewrite_decimals(equation)
+    else simplify.work_out(equation)
+    else simplify.cancel(equation)
+    else simplify.combine_inside(equation)
     else balance.clear_fractions(equation)
-    else Rule.distribute.apply(equation)
-    else Rule.combine.apply(equation)
+    else simplify.distribute(equation)
+    else simplify.combine(equation)
     else balance.collect_letters(equation)
     else balance.collect_numbers(equation)
     else balance.isolate_letter(equation)
