@@ -1,10 +1,10 @@
 // The still pictures that the animation is made of. Only digits and letters depend on a font, and
 // each is centered in its place, so a viewer that lacks Times still shows them in the right spots.
 import markup
+import ./chapter { Relation }
 import ./comparison { Comparison }
 import ./geometry { Bounds, Point }
 import ./highlight { Chip }
-import ./lesson { Relation }
 import ./step { Move }
 import ./typeset { Look, Row }
 

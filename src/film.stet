@@ -2,14 +2,16 @@
 import markup
 import ./axis { axis }
 import ./caption { Phrase, caption }
+import ./chapter { Caption, Chapter }
 import ./drawing
 import ./geometry { Bounds, Point, origin }
 import ./layout { LastScene }
-import ./lesson { Caption, Chapter, Lesson }
+import ./lesson { Lesson }
 import ./meeting { meeting_room }
 import ./motion { Motion }
 import ./schedule { SceneKind }
 import ./timeline { Scene }
+import ./transcript { transcript }
 import ./transition { Line, transition }
 import ./typeset { Row, typeset }
 
@@ -25,7 +27,7 @@ pub fn film(lesson: Lesson, step_time: Duration) -> Text {
   svg: Html = """
     <svg xmlns="http://www.w3.org/2000/svg" viewBox="0 0 {width} {height}" role="img">
     <title>{lesson.original.equation.text()}</title>
-    <desc>{lesson.text()}</desc>
+    <desc>{transcript(lesson)}</desc>
     {drawing.style()}
     <rect width="{width}" height="{height}" fill="{drawing.paper}"/>
     <rect y="{layout.caption_top}" width="{width}" height="{height - layout.caption_top}" fill="{drawing.caption_panel}"/>

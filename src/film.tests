@@ -1,7 +1,7 @@
+import ./chapter { Relation }
 import ./comparison { Comparison }
 import ./equation { Equation }
 import ./fixtures { Filmed, filmed }
-import ./lesson { Relation }
 import ./reader { Reading, ink_between, looks_like, read_line }
 import ./samples { Expression }
 import ./screen { Band, arrived }

@@ -3,6 +3,7 @@ import ./film { film }
 import ./fraction { Fraction }
 import ./lesson { Lesson }
 import ./parser
+import ./transcript { transcript }
 import ./viewer { Movie }
 
 pub fn ratio(top: Int, bottom: Int) -> Fraction {
@@ -15,7 +16,9 @@ pub fn lesson_for(typed: Str, as_decimal: Bool = false) -> Lesson {
 }
 
 // Returns the lesson as plain text.
-pub fn taught(typed: Str, as_decimal: Bool = false) -> Text { lesson_for(typed, as_decimal).text() }
+pub fn taught(typed: Str, as_decimal: Bool = false) -> Text {
+  transcript(lesson_for(typed, as_decimal))
+}
 
 // A lesson and its film, both as it's written and in the viewer.
 pub data Filmed { lesson: Lesson, svg: Text, movie: Movie }

@@ -1,5 +1,6 @@
 // Everything that a student is shown, in order: the solving, the checks and the verdict.
 import ./accounts { all_accounted_for, announces_turn }
+import ./chapter { Caption, Chapter }
 import ./comparison { Comparison }
 import ./equation { Equation, sum_text }
 import ./fraction { Fraction }
@@ -7,44 +8,13 @@ import ./number_line { NumberLine }
 import ./ray { Ray }
 import ./solutions { Solutions, sum_value, truth }
 import ./solver
-import ./step { Stage, Step }
+import ./step { Stage }
 import ./teaching { are_checks, has_same_sides, is_solving, presents, teaches, tries }
 import ./trial { Trial, ends_at_numbers, has_sides }
 import ./value { compare_alike }
 import ./working { Working }
 
 part proofs/lesson
-
-// What stands between a line's two sides.
-pub type Relation = states(Comparison) | asks(Comparison) | differs
-
-pub fn Relation.sign(self) -> Text {
-  match self {
-    :states(comparison) => comparison.sign
-    :asks(:equal) => "≟"
-    :asks(comparison) => "{comparison.sign}?"
-    :differs => "≠"
-  }
-}
-
-pub data Caption { headline: Text, detail: Text }
-
-// A run of steps from the original equation.
-pub data Chapter {
-  title: Text,
-  opening: Caption,
-  steps: List<Step>,
-  outcome: Relation?,  // what a check finds in its last line, or none if this is the solving
-  closing: Caption,
-  holds: Bool,  // false if it ends by finding the original false
-}
-
-// The relation in the line that the step at `index` leads to.
-pub fn Chapter.relation_after(self, index: Size) -> Relation {
-  comparison = @steps[index].after.equation.comparison
-  outcome = @outcome else return :states(comparison)
-  if index == @steps.size - 1 { outcome } else { :asks(comparison) }
-}
 
 // The line that gives the solutions, or a few words if they're none or all of the numbers.
 pub type Answer = line(Stage) | words(Text)
@@ -269,19 +239,4 @@ fn bears_out(gaps: [Fraction], comparison: Comparison, solutions: Solutions) -> 
   }
 
   gaps.all(gap => gap == gaps[0]) and holds[0] == (solutions is not :no_number)
-}
-
-pub fn Lesson.text(self) -> Text {
-  var text = ""
-  for chapter in @chapters {
-    text.add("{chapter.title}\n      {@original.equation.text()}\n")
-    for index, step in chapter.steps {
-      text.add("  {step.move.headline}: {step.caption()}.\n")
-      text.add("      {step.after.equation.text_with(chapter.relation_after(index).sign())}\n")
-    }
-
-    text.add("  {chapter.closing.headline}: {chapter.closing.detail}.\n\n")
-  }
-
-  text + "{@verdict}.\n"
 }

@@ -1,5 +1,7 @@
 import ./fixtures { lesson_for, ratio, taught }
 import ./samples { Expression }
+import ./step { Step }
+import ./transcript { transcript }
 
 fn expect_progress(first: Stage, steps: [Step]) {
   lines = [first.equation.text()] + steps.map(step => step.after.equation.text())
@@ -316,7 +318,7 @@ test "no caption calls an inequality an equation, or asks for equal sides" (
   if comparison is :equal { return }
   lesson = lesson_for("{left.typed()} {comparison.sign} {right.typed()}")
   openings = lesson.chapters.map(chapter => chapter.opening.detail).join(" ")
-  expect not (openings + lesson.text()).replace("inequality", "").contains("equa")
+  expect not (openings + transcript(lesson)).replace("inequality", "").contains("equa")
 }
 
 test "one step writes every decimal as a fraction, inside and outside parentheses" {

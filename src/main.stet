@@ -6,6 +6,7 @@ import ./film { film }
 import ./lesson { Lesson }
 import ./parser
 import ./teaching { teaches }
+import ./transcript { transcript }
 
 // Solves a linear equation or inequality, such as "3(x - 2) = x/2 + 4" or "5 - 2x >= 11", and
 // prints the steps as an animated SVG.
@@ -28,7 +29,7 @@ fn main() -> u8 {
       any parser.parse(typed) returned equation {
         typed == options.equation.text()
           and if options.text {
-            any Lesson.text(lesson) returned text { output == text and teaches(lesson, equation) }
+            any transcript(lesson) returned text { output == text and teaches(lesson, equation) }
           } else {
             any film(lesson, _) returned svg { output == svg and teaches(lesson, equation) }
           }
@@ -57,7 +58,7 @@ fn main() -> u8 {
 
   lesson = Lesson.new(equation, as_decimal: options.decimal)
   output = if options.text {
-    lesson.text()
+    transcript(lesson)
   } else {
     film(lesson, Duration.from_seconds(options.seconds))
   }

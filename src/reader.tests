@@ -1,7 +1,7 @@
 // Reads an equation off the screen as a student would, by the shapes and where they are.
+import ./chapter { Relation }
 import ./comparison { Comparison }
 import ./equation { Equation, Factor, Group, Quotient, Term }
-import ./lesson { Relation }
 import ./parser
 import ./step { Stage }
 import ./viewer { Box, Painted, Spot }

@@ -1,8 +1,9 @@
 // What it means for a lesson to be right. Only claims use this.
 import ./accounts { all_accounted_for }
+import ./chapter { Chapter }
 import ./equation { Equation, sum_text }
 import ./fraction { Fraction }
-import ./lesson { Chapter, Lesson, has_to_be, has_to_be_on, only_solution, ray_of_solutions }
+import ./lesson { Lesson, has_to_be, has_to_be_on, only_solution, ray_of_solutions }
 import ./solutions { Solutions, are_equal, order_of_sides, sum_value, truth }
 import ./solver { is_finished }
 import ./symbols { mean_the_same }

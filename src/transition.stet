@@ -1,13 +1,13 @@
 // Animates one step. Its terms are highlighted in the old line, the rest of the line drops into
 // place below, and then the highlighted terms fly down to join it, leaving trails.
 import markup
+import ./chapter { Relation }
 import ./comparison { Comparison }
 import ./drawing
 import ./equation { Equation }
 import ./flight { Flight }
 import ./geometry { Point }
 import ./highlight { Trail }
-import ./lesson { Relation }
 import ./motion { Motion }
 import ./route { Route }
 import ./schedule { fading_away, flying, making_way }
