@@ -1,7 +1,9 @@
+import ./comparison { Comparison }
 import ./fixtures { lesson_for, ratio, taught }
 import ./samples { Expression }
 import ./step { Step }
 import ./transcript { transcript }
+import ./trial { Trial }
 
 fn expect_progress(first: Stage, steps: [Step]) {
   lines = [first.equation.text()] + steps.map(step => step.after.equation.text())

@@ -1,7 +1,7 @@
 // What a number line shows of the solutions.
 import ./comparison { order_between }
+import ./conclusion { Conclusion }
 import ./fraction { Fraction }
-import ./solutions { Solutions }
 
 pub type Dot = hollow | filled
 
@@ -26,21 +26,20 @@ pub spec fn NumberLine.includes(self, x: Fraction) -> Bool {
   }
 }
 
-// `numeral` is the boundary as it's to be written, if there is one.
-pub fn NumberLine.of(solutions: Solutions, numeral: Str) -> NumberLine {
-  claim every x: Fraction { result.includes(x) == solutions.has(x) }
-  claim if solutions is :only(_) | :ray(_) { result.label == numeral }
+pub fn NumberLine.of(conclusion: Conclusion) -> NumberLine {
+  claim every x: Fraction { result.includes(x) == conclusion.solutions().has(x) }
+  claim if conclusion is :only(_, numeral) | :ray(_, numeral) { result.label == numeral }
 
   zero = Fraction.from_int(0)
-  match solutions {
-    :only(middle) => NumberLine {
+  match conclusion {
+    :only(middle, numeral) => NumberLine {
       middle,
       label: numeral,
       dot: :filled,
       shades_left: false,
       shades_right: false,
     }
-    :ray(ray) => NumberLine {
+    :ray(ray, numeral) => NumberLine {
       middle: ray.boundary,
       label: numeral,
       dot: if ray.has_boundary() { :filled } else { :hollow },

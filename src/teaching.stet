@@ -3,11 +3,12 @@ import ./accounts { all_accounted_for }
 import ./chapter { Chapter }
 import ./equation { Equation, sum_text }
 import ./fraction { Fraction }
-import ./lesson { Lesson, has_to_be, has_to_be_on, only_solution, ray_of_solutions }
+import ./lesson { Lesson }
 import ./solutions { Solutions, are_equal, order_of_sides, sum_value, truth }
 import ./solver { is_finished }
 import ./symbols { mean_the_same }
 import ./trial { ends_at_numbers }
+import ./wording { number_closing, number_verdict, ray_closing, ray_verdict }
 
 pub spec fn teaches(lesson: Lesson, equation: Equation) -> Bool {
   opaque
@@ -102,11 +103,11 @@ spec fn gives_answer(lesson: Lesson, solutions: Solutions) -> Bool {
   closing = lesson.chapters.first()?.closing
   is_finished(last.equation, solutions) and match solutions {
     :only(_) => lesson.answer == :line(last)
-      and closing?.detail == has_to_be(letter, numeral)
-      and lesson.verdict == only_solution(letter, numeral)
+      and closing?.detail == number_closing(letter, numeral)
+      and lesson.verdict == number_verdict(letter, numeral)
     :ray(ray) => lesson.answer == :line(last)
-      and closing?.detail == has_to_be_on(letter, ray, numeral)
-      and lesson.verdict == ray_of_solutions(letter, ray, numeral)
+      and closing?.detail == ray_closing(letter, ray, numeral)
+      and lesson.verdict == ray_verdict(letter, ray, numeral)
       and if lesson.number_line is some(line) { line.label == numeral }
     :no_number =>
       lesson.answer == :words("No solution") and lesson.verdict == "There is no solution"

@@ -1,5 +1,5 @@
 // Why a chapter that's made from a trial is a true check.
-part of lesson
+part of checking
 
 proof fn shows_trial(chapter: Chapter, trial: Trial, original: Equation) {
   require has_sides(original, trial.x, trial.left, trial.right)
